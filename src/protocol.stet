@@ -1,0 +1,38 @@
+// Parses a line into a request. README.md describes the protocol.
+import ./pour { Terms }
+import ./refusal { Refusal }
+import ./units { LitresPerMinute, Name, Seconds }
+
+pub type Request = show_pour(Name) | command(Command)
+
+// A request that may change the state.
+pub type Command = open(pour: Name, terms: Terms) | finish(pour: Name)
+
+pub fn parse(line: [u8]) -> Request {
+  text = line.utf8() else fail Refusal.unknown
+  match text.words().list()[..] {
+    ["SHOW", "POUR", pour] => :show_pour(parse_name(pour))
+    ["OPEN", pour, pump, mix_life, bond_time, rate, silence_limit] => :command(
+      :open(parse_name(pour), Terms {
+        pump: parse_name(pump),
+        mix_life: parse_seconds(mix_life),
+        bond_time: parse_seconds(bond_time),
+        rate: parse_rate(rate),
+        silence_limit: parse_seconds(silence_limit),
+      })
+    )
+    ["FINISH", pour] => :command(:finish(parse_name(pour)))
+    [word, ..] if is_verb(word) => fail Refusal.bad
+    else => fail Refusal.unknown
+  }
+}
+
+fn is_verb(word: Str) -> Bool { word is "SHOW" | "OPEN" | "FINISH" }
+
+fn parse_name(word: Str) -> Name { Name.of(word) else fail Refusal.bad }
+fn parse_number(word: Str) -> Int { word.parse_digits(10) else fail Refusal.bad }
+fn parse_seconds(word: Str) -> Seconds { Seconds.of(parse_number(word)) else fail Refusal.bad }
+
+fn parse_rate(word: Str) -> LitresPerMinute {
+  LitresPerMinute.of(parse_number(word)) else fail Refusal.bad
+}

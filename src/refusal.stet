@@ -1,0 +1,8 @@
+// Why a request was refused. The client gets "ERR" and the case's name, and nothing has changed.
+pub type Refusal =
+  | unknown   // There's no such command.
+  | bad       // An argument is missing, malformed or out of range.
+  | missing   // There's no such pour or load.
+  | conflict  // The name is taken by a pour or a load with other details.
+  | busy      // The pump, the truck or the pour still has work in hand.
+  | full      // One of the server's quotas is used up.
