@@ -1,12 +1,14 @@
-// dispatcher --listen HOST:PORT [--data DIR]
+// TOKENS=name:token,… dispatcher --listen HOST:PORT [--data DIR]
 //
 // Sequences concrete trucks at pumps. README.md describes the protocol.
 import cli
 import net
 import system
 import tasks
+import server/config
 import server/listener
 import server/saved_state
+import ./client { Client }
 import ./state { database }
 import ./talk
 
@@ -15,13 +17,22 @@ data Options is cli.Cli {
   data: cli.File?,      // the folder that holds the pours and loads (data by default)
 }
 
-fn serve(address: net.Address) {
+fn read_tokens() -> config.Tokens {
+  tokens = config.tokens_from_env("TOKENS")
+  if tokens.names().any(name => Client.named(name) is none) {
+    fail config.exit_error(2, "each name in TOKENS has to be like site-kim, pump-a or truck-12")
+  }
+
+  tokens
+}
+
+fn serve(address: net.Address, tokens: config.Tokens) {
   has_listened = listener.serve(
     address.host,
     address.port,
     talk.options,
     port => Console.line("listening on {address.line_with_port(port)}"),
-    connection => talk.handle_connection(edit connection),
+    connection => talk.handle_connection(edit connection, tokens),
     talk.send_goodbye,
   )
   if not has_listened { tasks.quit(1) }
@@ -32,8 +43,9 @@ fn serve(address: net.Address) {
 fn main() {
   system.private_file_modes()  // so that this machine's other users can't read what it saves
   options = cli.read<Options>("dispatcher")
+  tokens = read_tokens()
   folder: Path = options.data?.path() else "data"
   with saved_state.Store = database.open_in(folder) {
-    database.upkeep().run(() => serve(options.listen))
+    database.upkeep().run(() => serve(options.listen, tokens))
   }
 }

@@ -3,8 +3,13 @@ import server/scenarios { checkpoint, power_loss, send_sigterm, start, write_byt
 
 with scenarios
 
+const names: List<Text> = ["site-kim", "pump-a", "truck-1", "truck-2", "truck-3"]
+
+fn token_of(name: Str) -> Text { "the-secret-token-of-{name}" }
+
 fn with_server(scene: fn()) {
-  scenarios.run(main, settings: ["--listen", "127.0.0.1:8090"], scene)
+  tokens = names.map(name => "{name}:{token_of(name)}").join(",")
+  scenarios.run(main, settings: ["TOKENS={tokens}", "--listen", "127.0.0.1:8090"], scene)
 }
 
 // Sends a line on the named connection, which stays open, and returns the lines that come back.
@@ -12,31 +17,57 @@ fn send(connection: Str, line: Str) -> Text {
   write_bytes(connection, "{line}\n", 10s).bytes().utf8_lossy().trim_end()
 }
 
+// Signs in on a new connection, and returns what the server says first. A client's second
+// connection has a name such as "truck-1/again".
+fn connect(connection: Str) -> Text {
+  (name, _) = connection.cut('/')
+  greeting = send(connection, "HELLO {token_of(name)}")
+  expect greeting.contains("OK {name}")
+  greeting
+}
+
+test "nothing is done or shown for a client without a token" {
+  with_server(() => {
+    first_line = each("HELLO wrong", "HELLO", "SHOW POUR slab")
+    reply = write_bytes("stranger", "{first_line}\nOPEN slab pump-a 5400 2700 500 30\n", 1s)
+    expect reply.bytes() == "ERR token\n"
+    expect reply.is_closed()
+
+    _ = connect("site-kim")
+    expect send("site-kim", "SHOW POUR slab") == "ERR missing"
+  })
+}
+
 test "a pump has one open pour at a time, which survives a power failure" {
   with_server(() => {
-    expect send("before", "OPEN slab pump-a 5400 2700 500 30") == "OK"
+    _ = connect("site-kim")
+    expect send("site-kim", "OPEN slab pump-a 5400 2700 500 30") == "OK"
 
     power_loss()
     start([])
-    expect send("after", "SHOW POUR slab") == "POUR slab pump=pump-a state=open\nOK"
-    expect send("after", "OPEN wall pump-a 5400 2700 500 30") == "ERR busy"
-    expect send("after", "FINISH slab") == "OK"
-    expect send("after", "OPEN wall pump-a 5400 2700 500 30") == "OK"
+    _ = connect("site-kim/again")
+    expect send("site-kim/again", "SHOW POUR slab") == "POUR slab pump=pump-a state=open\nOK"
+    expect send("site-kim/again", "OPEN wall pump-a 5400 2700 500 30") == "ERR busy"
+    expect send("site-kim/again", "FINISH slab") == "OK"
+    expect send("site-kim/again", "OPEN wall pump-a 5400 2700 500 30") == "OK"
   })
 }
 
 test "a line that isn't a command closes the connection, and the lines after it aren't run" {
   with_server(() => {
-    reply = write_bytes("stranger", "EHLO\nOPEN slab pump-a 5400 2700 500 30\n", 1s)
+    _ = connect("site-kim")
+    reply = write_bytes("site-kim", "EHLO\nOPEN slab pump-a 5400 2700 500 30\n", 1s)
     expect reply.bytes() == "ERR unknown\n"
     expect reply.is_closed()
-    expect send("client", "SHOW POUR slab") == "ERR missing"
+
+    _ = connect("site-kim/again")
+    expect send("site-kim/again", "SHOW POUR slab") == "ERR missing"
   })
 }
 
 test "a shutdown doesn't wait for an idle client" {
   with_server(() => {
-    expect send("client", "SHOW POUR slab") == "ERR missing"
+    _ = connect("truck-1")
     since = checkpoint()
     send_sigterm()
     expect since.exit_codes() == [0]

@@ -1,4 +1,5 @@
 // Parses a line into a request. README.md describes the protocol.
+import ./client { Client }
 import ./pour { Terms }
 import ./refusal { Refusal }
 import ./units { LitresPerMinute, Name, Seconds }
@@ -8,13 +9,19 @@ pub type Request = show_pour(Name) | command(Command)
 // A request that may change the state.
 pub type Command = open(pour: Name, terms: Terms) | finish(pour: Name)
 
+// Returns the token in a connection's first line, which is `HELLO token`.
+pub fn parse_hello(line: [u8]) -> Text? {
+  ["HELLO", token] = (try line.utf8()).words().list()[..] else return none
+  token
+}
+
 pub fn parse(line: [u8]) -> Request {
   text = line.utf8() else fail Refusal.unknown
   match text.words().list()[..] {
     ["SHOW", "POUR", pour] => :show_pour(parse_name(pour))
     ["OPEN", pour, pump, mix_life, bond_time, rate, silence_limit] => :command(
       :open(parse_name(pour), Terms {
-        pump: parse_name(pump),
+        pump: parse_pump(pump),
         mix_life: parse_seconds(mix_life),
         bond_time: parse_seconds(bond_time),
         rate: parse_rate(rate),
@@ -32,6 +39,12 @@ fn is_verb(word: Str) -> Bool { word is "SHOW" | "OPEN" | "FINISH" }
 fn parse_name(word: Str) -> Name { Name.of(word) else fail Refusal.bad }
 fn parse_number(word: Str) -> Int { word.parse_digits(10) else fail Refusal.bad }
 fn parse_seconds(word: Str) -> Seconds { Seconds.of(parse_number(word)) else fail Refusal.bad }
+
+fn parse_pump(word: Str) -> Name {
+  client = Client.named(word) else fail Refusal.bad
+  if client.role is not :pump { fail Refusal.bad }
+  client.name
+}
 
 fn parse_rate(word: Str) -> LitresPerMinute {
   LitresPerMinute.of(parse_number(word)) else fail Refusal.bad

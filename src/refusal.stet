@@ -2,6 +2,8 @@
 pub type Refusal =
   | unknown   // There's no such command.
   | bad       // An argument is missing, malformed or out of range.
+  | token     // The client hasn't signed in, or its token is wrong.
+  | denied    // It isn't for this client to say.
   | missing   // There's no such pour or load.
   | conflict  // The name is taken by a pour or a load with other details.
   | busy      // The pump, the truck or the pour still has work in hand.

@@ -2,9 +2,12 @@
 // only what's on disk.
 import error
 import net
+import server/auth_throttle
+import server/config
 import server/listener
 import server/rules
 import ./board
+import ./client { Client }
 import ./commands
 import ./protocol
 import ./refusal { Refusal }
@@ -18,11 +21,14 @@ pub const options: listener.Options = listener.Options {
   files_per_connection: 0,
 }
 
-pub fn handle_connection(edit connection: listener.Connection) {
+pub fn handle_connection(edit connection: listener.Connection, tokens: config.Tokens) {
+  client = sign_in(edit connection, tokens) else return connection.send("ERR token\n")
+  connection.idle_timeout = forever  // A client may only listen. TCP keepalive drops a dead one.
+  connection.send("OK {client.name}\n")
   loop {
     connection.mark_idle()  // A shutdown doesn't wait for a connection that is between requests.
     line = connection.read_line(max_line_size)
-    reply = respond(line) catch e {
+    reply = respond(client, line) catch e {
       match e {
         // The client may be speaking another protocol, so its later lines mustn't run as commands.
         Refusal(:unknown) => return connection.send("ERR unknown\n")
@@ -38,11 +44,20 @@ pub fn handle_connection(edit connection: listener.Connection) {
   }
 }
 
-fn respond(line: [u8]) -> Text {
+fn sign_in(edit connection: listener.Connection, tokens: config.Tokens) -> Client? {
+  connection.mark_idle()
+  token = try protocol.parse_hello(connection.read_line(max_line_size))
+  match auth_throttle.verify_token_text(connection.socket, token, tokens) {
+    :valid(name) => Client.named(name) else panic("main has checked every name")
+    :invalid | :try_later => none
+  }
+}
+
+fn respond(client: Client, line: [u8]) -> Text {
   match protocol.parse(line) {
     :show_pour(name) => board.pour_line(name, database.state().pour(name)) + "OK\n"
     :command(command) => {
-      database.change(rules.no_caller(), (state, _) => commands.run(edit state, command))
+      database.change(rules.no_caller(), (state, _) => commands.run(edit state, client, command))
       "OK\n"
     }
   }

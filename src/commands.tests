@@ -1,0 +1,60 @@
+import ./board
+
+// Handles a command as talk.stet does, but without a disk, and returns the reply.
+fn State.send(edit self, sender: Str, line: Str) -> Text {
+  client = Client.named(sender) else panic("the sender's name has no role")
+  request = protocol.parse(line) catch reason { return "ERR {reason.name}" }
+  :command(command) = request else panic("it isn't a command")
+  var draft = copy self
+  run(edit draft, client, command) catch reason { return "ERR {reason.name}" }
+  self = draft
+  "OK"
+}
+
+// Sends commands that all have to be accepted.
+fn State.does(edit self, sender: Str, lines: [Str]) {
+  for line in lines { expect @send(sender, line) == "OK" }
+}
+
+// A mix lasts 90 minutes, and the surface 45. The pump moves 500 litres a minute, and only has to
+// speak once a day.
+const open_slab = "OPEN slab pump-a 5400 2700 500 86400"
+
+test "a malformed command is refused" {
+  var state = State.new()
+  expect state.send("site-kim", each("", "open", "POUR slab")) == "ERR unknown"
+  for line in [
+    "OPEN slab",
+    "OPEN sl/ab pump-a 5400 2700 500 30",
+    "OPEN slab truck-1 5400 2700 500 30",
+    "OPEN slab pump-a 0 2700 500 30",
+    "OPEN slab pump-a 5400 -1 500 30",
+    "OPEN slab pump-a 5400 2700 0 30",
+    "OPEN slab pump-a 5400 2700 500 99999999999999999999",
+  ] {
+    expect state.send("site-kim", line) == "ERR bad"
+  }
+}
+
+test "only the site opens and finishes a pour" {
+  var state = State.new()
+  state.does("site-kim", [open_slab])
+  expect state.send(each("pump-a", "truck-1"), each(open_slab, "FINISH slab")) == "ERR denied"
+}
+
+test "a repeated OPEN doesn't change a pour's terms, or open it again" {
+  var state = State.new()
+  state.does("site-kim", [open_slab, open_slab, "FINISH slab", "FINISH slab", open_slab])
+  expect state.send("site-kim", "OPEN slab pump-a 9000 2700 500 86400") == "ERR conflict"
+  expect board.pour_line("slab", state.pour("slab")).contains("state=finished")
+}
+
+test "32 pours can be open at once" {
+  var state = State.new()
+  for i in 0..32 {
+    state.does("site-kim", ["OPEN pour-{i} pump-{i} 5400 2700 500 30"])
+  }
+
+  expect state.send("site-kim", open_slab) == "ERR full"
+  state.does("site-kim", ["FINISH pour-0", open_slab])
+}
