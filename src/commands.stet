@@ -10,11 +10,15 @@ pub fn run(edit state: State, client: Client, command: Command) {
   match command {
     :open(name, terms) => state.open_pour(name, terms)
     :finish(name) => state.edit_pour(name, pour => pour.finish())
+    :set_clock(time) => {
+      if time < state.now { fail Refusal.stale }
+      state.advance(time)
+    }
   }
 }
 
 fn may_send(client: Client, command: Command) -> Bool {
   match command {
-    :open(_, _) | :finish(_) => client.role is :site
+    :open(_, _) | :finish(_) | :set_clock(_) => client.role is :site
   }
 }

@@ -1,4 +1,4 @@
-// TOKENS=name:token,… dispatcher --listen HOST:PORT [--data DIR]
+// TOKENS=name:token,… dispatcher --listen HOST:PORT [--data DIR] [--clock real|test]
 //
 // Sequences concrete trucks at pumps. README.md describes the protocol.
 import cli
@@ -8,14 +8,19 @@ import tasks
 import server/config
 import server/listener
 import server/saved_state
+import ./changes
 import ./client { Client }
+import ./site_clock
 import ./state { database }
 import ./talk
 
-data Options is cli.Cli {
-  listen: net.Address,  // where trucks, pumps and the site connect
-  data: cli.File?,      // the folder that holds the pours and loads (data by default)
+data Options {
+  listen: net.Address,             // where trucks, pumps and the site connect
+  data: cli.File?,                 // the folder that holds the pours and loads (data by default)
+  clock: site_clock.Kind = :real,  // a test clock moves only when the site sends CLOCK
 }
+
+Options is cli.Cli { clock as "--clock" }
 
 fn read_tokens() -> config.Tokens {
   tokens = config.tokens_from_env("TOKENS")
@@ -26,14 +31,15 @@ fn read_tokens() -> config.Tokens {
   tokens
 }
 
-fn serve(address: net.Address, tokens: config.Tokens) {
+fn serve(address: net.Address, tokens: config.Tokens, clock: site_clock.Kind) {
   has_listened = listener.serve(
     address.host,
     address.port,
     talk.options,
     port => Console.line("listening on {address.line_with_port(port)}"),
-    connection => talk.handle_connection(edit connection, tokens),
+    connection => talk.handle_connection(edit connection, tokens, clock),
     talk.send_goodbye,
+    background: () => changes.keep_time(clock),
   )
   if not has_listened { tasks.quit(1) }
 }
@@ -46,6 +52,6 @@ fn main() {
   tokens = read_tokens()
   folder: Path = options.data?.path() else "data"
   with saved_state.Store = database.open_in(folder) {
-    database.upkeep().run(() => serve(options.listen, tokens))
+    database.upkeep().run(() => serve(options.listen, tokens, options.clock))
   }
 }

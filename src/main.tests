@@ -1,5 +1,7 @@
 // These tests run the real main on a simulated network, disk and clock.
-import server/scenarios { checkpoint, power_loss, send_sigterm, start, write_bytes }
+import server/scenarios {
+  checkpoint, kill, move_clock, power_loss, send_sigterm, start, wait, write_bytes,
+}
 
 with scenarios
 
@@ -7,9 +9,15 @@ const names: List<Text> = ["site-kim", "pump-a", "truck-1", "truck-2", "truck-3"
 
 fn token_of(name: Str) -> Text { "the-secret-token-of-{name}" }
 
-fn with_server(scene: fn()) {
+fn with_server(scene: fn()) { with_clock(:test, scene) }
+
+fn with_clock(clock: site_clock.Kind, scene: fn()) {
   tokens = names.map(name => "{name}:{token_of(name)}").join(",")
-  scenarios.run(main, settings: ["TOKENS={tokens}", "--listen", "127.0.0.1:8090"], scene)
+  scenarios.run(
+    main,
+    settings: ["TOKENS={tokens}", "--listen", "127.0.0.1:8090", "--clock", clock.name],
+    scene,
+  )
 }
 
 // Sends a line on the named connection, which stays open, and returns the lines that come back.
@@ -72,5 +80,55 @@ test "a shutdown doesn't wait for an idle client" {
     send_sigterm()
     expect since.exit_codes() == [0]
     expect checkpoint().at - since.at < 1_000
+  })
+}
+
+fn time_on(connection: Str) -> Int {
+  send(connection, "TIME").trim_prefix("OK time=").to_int() else panic("that isn't a time")
+}
+
+test "a test clock moves only when the site moves it, and only forward" {
+  with_server(() => {
+    expect connect("site-kim") == "OK site-kim clock=test time=0"
+    _ = connect("truck-1")
+    expect send("site-kim", "CLOCK 600") == "OK"
+    expect send("site-kim", "CLOCK 600") == "OK"
+    expect send("site-kim", "CLOCK 599") == "ERR stale"
+    expect send("truck-1", "CLOCK 700") == "ERR denied"
+
+    wait(5s)
+    start([])
+    expect connect("truck-2") == "OK truck-2 clock=test time=600"
+  })
+}
+
+test "the real clock can't be set, and keeps its pace when the machine's date is set back" {
+  with_clock(:real, () => {
+    _ = connect("site-kim")
+    began = time_on("site-kim")
+    expect send("site-kim", "CLOCK {began + 60}") == "ERR denied"
+
+    move_clock(1h)
+    expect 3_600 <= time_on("site-kim") - began <= 3_601
+    move_clock(-2h)
+    wait(10s)
+    expect 3_610 <= time_on("site-kim") - began <= 3_611
+  })
+}
+
+test "time carries on from where it was if the date is set back during a restart" {
+  with_clock(:real, () => {
+    _ = connect("site-kim")
+    began = time_on("site-kim")
+    expect send("site-kim", "OPEN slab pump-a 5400 2700 500 30") == "OK"
+    wait(20s)
+    kill()
+    move_clock(-1h)
+    start([])
+    wait(10s)
+
+    // It can lose the second that it hadn't yet saved, and the fraction of the one that it had.
+    _ = connect("truck-1")
+    expect 28 <= time_on("truck-1") - began <= 31
   })
 }

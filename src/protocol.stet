@@ -2,12 +2,12 @@
 import ./client { Client }
 import ./pour { Terms }
 import ./refusal { Refusal }
-import ./units { LitresPerMinute, Name, Seconds }
+import ./units { LitresPerMinute, Name, Seconds, Time }
 
-pub type Request = show_pour(Name) | command(Command)
+pub type Request = time | show_pour(Name) | command(Command)
 
 // A request that may change the state.
-pub type Command = open(pour: Name, terms: Terms) | finish(pour: Name)
+pub type Command = open(pour: Name, terms: Terms) | finish(pour: Name) | set_clock(Time)
 
 // Returns the token in a connection's first line, which is `HELLO token`.
 pub fn parse_hello(line: [u8]) -> Text? {
@@ -18,6 +18,7 @@ pub fn parse_hello(line: [u8]) -> Text? {
 pub fn parse(line: [u8]) -> Request {
   text = line.utf8() else fail Refusal.unknown
   match text.words().list()[..] {
+    ["TIME"] => :time
     ["SHOW", "POUR", pour] => :show_pour(parse_name(pour))
     ["OPEN", pour, pump, mix_life, bond_time, rate, silence_limit] => :command(
       :open(parse_name(pour), Terms {
@@ -29,15 +30,17 @@ pub fn parse(line: [u8]) -> Request {
       })
     )
     ["FINISH", pour] => :command(:finish(parse_name(pour)))
+    ["CLOCK", time] => :command(:set_clock(parse_time(time)))
     [word, ..] if is_verb(word) => fail Refusal.bad
     else => fail Refusal.unknown
   }
 }
 
-fn is_verb(word: Str) -> Bool { word is "SHOW" | "OPEN" | "FINISH" }
+fn is_verb(word: Str) -> Bool { word is "TIME" | "SHOW" | "OPEN" | "FINISH" | "CLOCK" }
 
 fn parse_name(word: Str) -> Name { Name.of(word) else fail Refusal.bad }
 fn parse_number(word: Str) -> Int { word.parse_digits(10) else fail Refusal.bad }
+fn parse_time(word: Str) -> Time { Time.of(parse_number(word)) else fail Refusal.bad }
 fn parse_seconds(word: Str) -> Seconds { Seconds.of(parse_number(word)) else fail Refusal.bad }
 
 fn parse_pump(word: Str) -> Name {

@@ -3,7 +3,7 @@ import server/saved_state
 import server/store
 import ./pour { Pour, Terms }
 import ./refusal { Refusal }
-import ./units { Name }
+import ./units { Name, Time }
 
 const max_open_pours = 32
 const max_pours = 100_000
@@ -18,6 +18,7 @@ PourIndexes is store.Indexes<Name, Pour> {
 }
 
 pub type State {
+  pub readonly now: Time = 0,
   pours: store.Table<Name, Pour, store.InMemory, PourIndexes> = store.Table(max_rows: max_pours),
 }
 
@@ -30,9 +31,17 @@ pub fn State.new() -> State { State {} }
 pub State is saved_state.Stored {
   // This runs after every change, and nothing is saved if a rule is broken.
   fn rules(before: State, after: State, edit tx: saved_state.Tx) {
+    tx.guard_rule("time never goes back", after.now >= before.now)
+
     finished_are_fixed = after.pours.all_old_rows(before.pours, pour => not pour.is_finished)
     tx.guard_rule("a finished pour never changes", finished_are_fixed)
   }
+}
+
+// Lets time pass. A time that has already been reached changes nothing.
+pub fn State.advance(edit self, to: Time) {
+  if to <= @now { return }
+  @now = to
 }
 
 // ## Pours

@@ -5,12 +5,12 @@ import net
 import server/auth_throttle
 import server/config
 import server/listener
-import server/rules
 import ./board
+import ./changes
 import ./client { Client }
-import ./commands
 import ./protocol
 import ./refusal { Refusal }
+import ./site_clock
 import ./state { database }
 
 const max_line_size = 512
@@ -21,14 +21,18 @@ pub const options: listener.Options = listener.Options {
   files_per_connection: 0,
 }
 
-pub fn handle_connection(edit connection: listener.Connection, tokens: config.Tokens) {
+pub fn handle_connection(
+  edit connection: listener.Connection,
+  tokens: config.Tokens,
+  clock: site_clock.Kind,
+) {
   client = sign_in(edit connection, tokens) else return connection.send("ERR token\n")
   connection.idle_timeout = forever  // A client may only listen. TCP keepalive drops a dead one.
-  connection.send("OK {client.name}\n")
+  connection.send("OK {client.name} clock={clock.name} time={site_clock.now(clock)}\n")
   loop {
     connection.mark_idle()  // A shutdown doesn't wait for a connection that is between requests.
     line = connection.read_line(max_line_size)
-    reply = respond(client, line) catch e {
+    reply = respond(clock, client, line) catch e {
       match e {
         // The client may be speaking another protocol, so its later lines mustn't run as commands.
         Refusal(:unknown) => return connection.send("ERR unknown\n")
@@ -53,11 +57,12 @@ fn sign_in(edit connection: listener.Connection, tokens: config.Tokens) -> Clien
   }
 }
 
-fn respond(client: Client, line: [u8]) -> Text {
+fn respond(clock: site_clock.Kind, client: Client, line: [u8]) -> Text {
   match protocol.parse(line) {
+    :time => "OK time={site_clock.now(clock)}\n"
     :show_pour(name) => board.pour_line(name, database.state().pour(name)) + "OK\n"
     :command(command) => {
-      database.change(rules.no_caller(), (state, _) => commands.run(edit state, client, command))
+      changes.submit(clock, client, command)
       "OK\n"
     }
   }

@@ -1,0 +1,43 @@
+// Saves each change to the State, whether a client or the passing of time made it.
+import tasks
+import server/rules
+import ./client { Client }
+import ./commands
+import ./protocol { Command }
+import ./refusal { Refusal }
+import ./site_clock
+import ./state { database }
+
+// Returns once the command's effects are on disk.
+pub fn submit(clock: site_clock.Kind, client: Client, command: Command) {
+  if command is :set_clock(_) and clock is :real { fail Refusal.denied }
+  now = site_clock.now(clock)
+  database.change(rules.no_caller(), (state, _) => {
+    state.advance(now)
+    commands.run(edit state, client, command)
+  })
+}
+
+// Brings the open pours up to date once a second, until it's canceled.
+pub fn keep_time(clock: site_clock.Kind) {
+  var was_failing = false
+  while tasks.sleep(1s) is :woke {
+    tick(clock) catch e {
+      if not was_failing and not tasks.is_canceled() { Log.line("can't save the time: {e}") }
+      was_failing = true
+      continue
+    }
+
+    was_failing = false
+  }
+}
+
+fn tick(clock: site_clock.Kind) {
+  now = site_clock.now(clock)
+  saved = database.state()
+  if now <= saved.now or saved.open_pour_names().is_empty() { return }
+  database.change(rules.no_caller(), (state, tx) => {
+    tx.allow_when_full()
+    state.advance(now)
+  })
+}
