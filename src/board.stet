@@ -3,6 +3,6 @@ import ./pour { Pour }
 import ./units { Name }
 
 pub fn pour_line(name: Name, pour: Pour) -> Text {
-  state = if pour.is_finished { "finished" } else { "open" }
-  "POUR {name} pump={pour.terms.pump} state={state}\n"
+  state = if pour.is_finished { "finished" } else { pour.pump.flow.name }
+  "POUR {name} pump={pour.terms.pump} state={state} hold={pour.pump.hold}\n"
 }

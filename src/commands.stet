@@ -4,12 +4,18 @@ import ./client { Client }
 import ./protocol { Command }
 import ./refusal { Refusal }
 import ./state { State }
+import ./units { Name }
 
 pub fn run(edit state: State, client: Client, command: Command) {
-  if not may_send(client, command) { fail Refusal.denied }
+  if not may_send(state, client, command) { fail Refusal.denied }
   match command {
     :open(name, terms) => state.open_pour(name, terms)
-    :finish(name) => state.edit_pour(name, pour => pour.finish())
+    :finish(name) => if not state.pour(name).is_finished {
+      state.edit_pour(name, pour => pour.finish())
+    }
+    :beat(name) => state.edit_pour(name, pour => pour.hear_pump())
+    :stop(name) => state.edit_pour(name, pour => pour.stop())
+    :resume(name, hold) => state.edit_pour(name, pour => pour.resume(hold))
     :set_clock(time) => {
       if time < state.now { fail Refusal.stale }
       state.advance(time)
@@ -17,8 +23,14 @@ pub fn run(edit state: State, client: Client, command: Command) {
   }
 }
 
-fn may_send(client: Client, command: Command) -> Bool {
+fn may_send(state: State, client: Client, command: Command) -> Bool {
   match command {
     :open(_, _) | :finish(_) | :set_clock(_) => client.role is :site
+    :beat(pour) | :resume(pour, _) => is_pump_of(state, pour, client)
+    :stop(pour) => client.role is :site or is_pump_of(state, pour, client)
   }
+}
+
+fn is_pump_of(state: State, pour: Name, client: Client) -> Bool {
+  state.pour(pour).terms.pump == client.name
 }

@@ -16,9 +16,30 @@ fn State.does(edit self, sender: Str, lines: [Str]) {
   for line in lines { expect @send(sender, line) == "OK" }
 }
 
+fn State.wait_until(edit self, time: Int) { @does("site-kim", ["CLOCK {time}"]) }
+
+// Whether the line has all of these fields.
+fn has_fields(line: Str, fields: Str) -> Bool {
+  fields.words().all(field => line.words().has(field))
+}
+
+fn State.slab_has(self, fields: Str) -> Bool {
+  has_fields(board.pour_line("slab", @pour("slab")), fields)
+}
+
 // A mix lasts 90 minutes, and the surface 45. The pump moves 500 litres a minute, and only has to
 // speak once a day.
 const open_slab = "OPEN slab pump-a 5400 2700 500 86400"
+
+const open_watchful_slab = "OPEN slab pump-a 5400 2700 500 30"
+
+// A pour whose pump is running, at time 0.
+fn running(open: Str = open_slab) -> State {
+  var state = State.new()
+  state.does("site-kim", [open])
+  state.does("pump-a", ["RESUME slab 1"])
+  state
+}
 
 test "a malformed command is refused" {
   var state = State.new()
@@ -46,7 +67,7 @@ test "a repeated OPEN doesn't change a pour's terms, or open it again" {
   var state = State.new()
   state.does("site-kim", [open_slab, open_slab, "FINISH slab", "FINISH slab", open_slab])
   expect state.send("site-kim", "OPEN slab pump-a 9000 2700 500 86400") == "ERR conflict"
-  expect board.pour_line("slab", state.pour("slab")).contains("state=finished")
+  expect state.slab_has("state=finished")
 }
 
 test "32 pours can be open at once" {
@@ -57,4 +78,42 @@ test "32 pours can be open at once" {
 
   expect state.send("site-kim", open_slab) == "ERR full"
   state.does("site-kim", ["FINISH pour-0", open_slab])
+}
+
+// ## Holds
+
+test "only a pour's own pump speaks for it, though the site can stop it" {
+  var state = running()
+  line = each("BEAT slab", "STOP slab", "RESUME slab 1")
+  expect state.send(each("pump-b", "truck-1"), line) == "ERR denied"
+  expect state.send("site-kim", line) == if line == "STOP slab" { "OK" } else { "ERR denied" }
+}
+
+test "a silent pump is held, and stays held until it resumes" {
+  var state = running(open_watchful_slab)
+  state.wait_until(29)
+  state.does("pump-a", ["BEAT slab"])
+  state.wait_until(58)
+  expect state.slab_has("state=running")
+  state.wait_until(59)
+  expect state.slab_has("state=silent hold=2")
+
+  state.does("pump-a", ["BEAT slab"])
+  expect state.slab_has("state=stopped hold=2")
+  state.does("pump-a", ["RESUME slab 2", "RESUME slab 2"])
+  expect state.slab_has("state=running")
+}
+
+test "a late RESUME can't end a newer hold" {
+  var state = running()
+  state.does("pump-a", ["STOP slab"])
+  state.does("site-kim", ["STOP slab"])
+  expect state.send("pump-a", "RESUME slab {each(1, 2, 4)}") == "ERR stale"
+  expect state.slab_has("state=stopped hold=3")
+}
+
+test "a finished pour can't be resumed" {
+  var state = running()
+  state.does("site-kim", ["FINISH slab"])
+  expect state.send("pump-a", "RESUME slab 1") == "ERR ended"
 }

@@ -7,7 +7,13 @@ import ./units { LitresPerMinute, Name, Seconds, Time }
 pub type Request = time | show_pour(Name) | command(Command)
 
 // A request that may change the state.
-pub type Command = open(pour: Name, terms: Terms) | finish(pour: Name) | set_clock(Time)
+pub type Command =
+  | open(pour: Name, terms: Terms)
+  | finish(pour: Name)
+  | beat(pour: Name)
+  | stop(pour: Name)
+  | resume(pour: Name, hold: Int)
+  | set_clock(Time)
 
 // Returns the token in a connection's first line, which is `HELLO token`.
 pub fn parse_hello(line: [u8]) -> Text? {
@@ -30,13 +36,18 @@ pub fn parse(line: [u8]) -> Request {
       })
     )
     ["FINISH", pour] => :command(:finish(parse_name(pour)))
+    ["BEAT", pour] => :command(:beat(parse_name(pour)))
+    ["STOP", pour] => :command(:stop(parse_name(pour)))
+    ["RESUME", pour, hold] => :command(:resume(parse_name(pour), parse_number(hold)))
     ["CLOCK", time] => :command(:set_clock(parse_time(time)))
     [word, ..] if is_verb(word) => fail Refusal.bad
     else => fail Refusal.unknown
   }
 }
 
-fn is_verb(word: Str) -> Bool { word is "TIME" | "SHOW" | "OPEN" | "FINISH" | "CLOCK" }
+fn is_verb(word: Str) -> Bool {
+  word is "TIME" | "SHOW" | "OPEN" | "FINISH" | "BEAT" | "STOP" | "RESUME" | "CLOCK"
+}
 
 fn parse_name(word: Str) -> Name { Name.of(word) else fail Refusal.bad }
 fn parse_number(word: Str) -> Int { word.parse_digits(10) else fail Refusal.bad }

@@ -42,6 +42,11 @@ pub State is saved_state.Stored {
 pub fn State.advance(edit self, to: Time) {
   if to <= @now { return }
   @now = to
+  for name in @open_pour_names() {
+    var pour = @pours.get(name) else panic("the index has just listed it")
+    pour.advance(to)
+    @pours.put(name, pour)
+  }
 }
 
 // ## Pours
@@ -58,12 +63,12 @@ pub fn State.open_pour(edit self, name: Name, terms: Terms) {
 
   if @pours.count_by(it => it.busy_pump, terms.pump) > 0 { fail Refusal.busy }
   if @open_pour_names().size >= max_open_pours or @pours.size() >= max_pours { fail Refusal.full }
-  @pours.insert(name, Pour(terms))
+  @pours.insert(name, Pour(terms, @now))
 }
 
 pub fn State.edit_pour(edit self, name: Name, make_edit: fn(edit Pour) fails Refusal) {
-  before = @pour(name)
-  var pour = copy before
+  var pour = @pour(name)
+  if pour.is_finished { fail Refusal.ended }
   make_edit(edit pour)
-  if pour != before { @pours.put(name, pour) }
+  @pours.put(name, pour)
 }
