@@ -1,6 +1,7 @@
 // Carries out a command on a draft of the State. The draft is discarded if the command is refused,
 // so a command doesn't have to undo its earlier edits.
 import ./client { Client }
+import ./load { Ticket }
 import ./protocol { Command }
 import ./refusal { Refusal }
 import ./state { State }
@@ -16,6 +17,15 @@ pub fn run(edit state: State, client: Client, command: Command) {
     :beat(name) => state.edit_pour(name, pour => pour.hear_pump())
     :stop(name) => state.edit_pour(name, pour => pour.stop())
     :resume(name, hold) => state.edit_pour(name, pour => pour.resume(hold))
+    :mix(id, pour, litres, mixed_at) => {
+      if litres == 0 { fail Refusal.bad }
+      state.book_load(Ticket { id, pour, truck: client.name, litres, mixed_at })
+    }
+    :depart(id) => state.edit_pour_of_load(id, pour => pour.depart(id))
+    :arrive(id) => state.edit_pour_of_load(id, pour => pour.arrive(id))
+    :cancel(id) => if state.load(id).stage is not :rejected(_) {
+      state.edit_pour_of_load(id, pour => pour.cancel(id))
+    }
     :set_clock(time) => {
       if time < state.now { fail Refusal.stale }
       state.advance(time)
@@ -27,10 +37,17 @@ fn may_send(state: State, client: Client, command: Command) -> Bool {
   match command {
     :open(_, _) | :finish(_) | :set_clock(_) => client.role is :site
     :beat(pour) | :resume(pour, _) => is_pump_of(state, pour, client)
+    :mix(_, _, _, _) => client.role is :truck
+    :depart(load) | :arrive(load) => is_truck_of(state, load, client)
+    :cancel(load) => client.role is :site or is_truck_of(state, load, client)
     :stop(pour) => client.role is :site or is_pump_of(state, pour, client)
   }
 }
 
 fn is_pump_of(state: State, pour: Name, client: Client) -> Bool {
   state.pour(pour).terms.pump == client.name
+}
+
+fn is_truck_of(state: State, load: Name, client: Client) -> Bool {
+  state.load(load).ticket.truck == client.name
 }

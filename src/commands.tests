@@ -27,6 +27,10 @@ fn State.slab_has(self, fields: Str) -> Bool {
   has_fields(board.pour_line("slab", @pour("slab")), fields)
 }
 
+fn State.load_has(self, id: Name, fields: Str) -> Bool {
+  has_fields(board.load_line(@load(id)), fields)
+}
+
 // A mix lasts 90 minutes, and the surface 45. The pump moves 500 litres a minute, and only has to
 // speak once a day.
 const open_slab = "OPEN slab pump-a 5400 2700 500 86400"
@@ -116,4 +120,67 @@ test "a finished pour can't be resumed" {
   var state = running()
   state.does("site-kim", ["FINISH slab"])
   expect state.send("pump-a", "RESUME slab 1") == "ERR ended"
+}
+
+// ## Loads
+
+test "a load goes from mixing to travel to waiting, and never skips a stage or goes back" {
+  var state = State.new()
+  state.does("site-kim", [open_slab])
+  state.does("truck-1", ["MIX one slab 8000 0"])
+  expect state.send("truck-1", "ARRIVE one") == "ERR turn"
+  expect state.load_has("one", "stage=mixing expires=5400")
+
+  state.does("truck-1", ["DEPART one", "DEPART one"])
+  expect state.load_has("one", "stage=travel")
+  state.does("truck-1", ["ARRIVE one", "ARRIVE one", "DEPART one", "MIX one slab 8000 0"])
+  expect state.load_has("one", "stage=waiting")
+  expect state.pour("slab").queue.size == 1
+}
+
+test "a load that can't be booked, or isn't the sender's, is refused" {
+  var state = running()
+  state.does("truck-1", ["MIX one slab 8000 0"])
+  for (sender, line, refusal) in [
+    ("truck-1", "MIX one slab 7000 0", "conflict"),
+    ("truck-2", "MIX one slab 8000 0", "conflict"),
+    ("truck-1", "MIX two slab 8000 0", "busy"),
+    ("truck-2", "MIX two wall 8000 0", "missing"),
+    ("truck-2", "MIX two slab 8000 1", "future"),
+    ("truck-2", "MIX two slab 0 0", "bad"),
+    ("pump-a", "MIX two slab 8000 0", "denied"),
+    ("truck-2", "DEPART one", "denied"),
+    ("truck-2", "CANCEL one", "denied"),
+    ("truck-2", "DEPART two", "missing"),
+    ("site-kim", "FINISH slab", "busy"),
+  ] {
+    expect state.send(sender, line) == "ERR {refusal}"
+  }
+}
+
+// 8,001 litres take just over 960 seconds, which counts as 961.
+test "a load is rejected as soon as it couldn't be emptied before it expires" {
+  var state = running()
+  state.does("truck-1", ["MIX one slab 8001 0", "DEPART one"])
+  state.wait_until(5400 - 962)
+  expect state.load_has("one", "stage=travel")
+  state.wait_until(5400 - 961)
+  expect state.load_has("one", "stage=rejected reason=too_late")
+  expect state.send("truck-1", "ARRIVE one") == "ERR ended"
+}
+
+test "a load ages from when it was mixed, however late the server hears of it" {
+  var state = running()
+  state.wait_until(5400)
+  state.does("truck-1", ["MIX one slab 8000 0"])
+  expect state.load_has("one", "stage=rejected reason=expired")
+}
+
+test "a canceled load frees its truck, and a repeated MIX doesn't bring it back" {
+  var state = running()
+  state.does("truck-1", ["MIX one slab 8000 0"])
+  state.does(each("truck-1", "site-kim"), ["CANCEL one", "CANCEL one"])
+  state.does("truck-1", ["MIX one slab 8000 0", "MIX two slab 8000 0"])
+  expect state.load_has("one", "stage=rejected reason=canceled")
+  expect state.pour("slab").queue.size == 1
 }

@@ -2,9 +2,9 @@
 import ./client { Client }
 import ./pour { Terms }
 import ./refusal { Refusal }
-import ./units { LitresPerMinute, Name, Seconds, Time }
+import ./units { Litres, LitresPerMinute, Name, Seconds, Time }
 
-pub type Request = time | show_pour(Name) | command(Command)
+pub type Request = time | show_pour(Name) | show_load(Name) | command(Command)
 
 // A request that may change the state.
 pub type Command =
@@ -13,6 +13,10 @@ pub type Command =
   | beat(pour: Name)
   | stop(pour: Name)
   | resume(pour: Name, hold: Int)
+  | mix(load: Name, pour: Name, litres: Litres, mixed_at: Time)
+  | depart(load: Name)
+  | arrive(load: Name)
+  | cancel(load: Name)
   | set_clock(Time)
 
 // Returns the token in a connection's first line, which is `HELLO token`.
@@ -26,6 +30,7 @@ pub fn parse(line: [u8]) -> Request {
   match text.words().list()[..] {
     ["TIME"] => :time
     ["SHOW", "POUR", pour] => :show_pour(parse_name(pour))
+    ["SHOW", "LOAD", load] => :show_load(parse_name(load))
     ["OPEN", pour, pump, mix_life, bond_time, rate, silence_limit] => :command(
       :open(parse_name(pour), Terms {
         pump: parse_pump(pump),
@@ -39,6 +44,11 @@ pub fn parse(line: [u8]) -> Request {
     ["BEAT", pour] => :command(:beat(parse_name(pour)))
     ["STOP", pour] => :command(:stop(parse_name(pour)))
     ["RESUME", pour, hold] => :command(:resume(parse_name(pour), parse_number(hold)))
+    ["MIX", load, pour, litres, mixed_at] =>
+      :command(:mix(parse_name(load), parse_name(pour), parse_litres(litres), parse_time(mixed_at)))
+    ["DEPART", load] => :command(:depart(parse_name(load)))
+    ["ARRIVE", load] => :command(:arrive(parse_name(load)))
+    ["CANCEL", load] => :command(:cancel(parse_name(load)))
     ["CLOCK", time] => :command(:set_clock(parse_time(time)))
     [word, ..] if is_verb(word) => fail Refusal.bad
     else => fail Refusal.unknown
@@ -46,12 +56,14 @@ pub fn parse(line: [u8]) -> Request {
 }
 
 fn is_verb(word: Str) -> Bool {
-  word is "TIME" | "SHOW" | "OPEN" | "FINISH" | "BEAT" | "STOP" | "RESUME" | "CLOCK"
+  word is "TIME" | "SHOW" | "OPEN" | "FINISH" | "BEAT" | "STOP" | "RESUME" | "MIX" | "DEPART"
+    | "ARRIVE" | "CANCEL" | "CLOCK"
 }
 
 fn parse_name(word: Str) -> Name { Name.of(word) else fail Refusal.bad }
 fn parse_number(word: Str) -> Int { word.parse_digits(10) else fail Refusal.bad }
 fn parse_time(word: Str) -> Time { Time.of(parse_number(word)) else fail Refusal.bad }
+fn parse_litres(word: Str) -> Litres { Litres.of(parse_number(word)) else fail Refusal.bad }
 fn parse_seconds(word: Str) -> Seconds { Seconds.of(parse_number(word)) else fail Refusal.bad }
 
 fn parse_pump(word: Str) -> Name {

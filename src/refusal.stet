@@ -7,6 +7,8 @@ pub type Refusal =
   | missing   // There's no such pour or load.
   | conflict  // The name is taken by a pour or a load with other details.
   | busy      // The pump, the truck or the pour still has work in hand.
+  | turn      // The load hasn't reached the stage for that.
+  | future    // The time that it gives hasn't come yet.
   | ended     // The pour or the load has ended.
   | stale     // It's about a time, a hold or a deadline that's no longer the current one.
   | full      // One of the server's quotas is used up.

@@ -1,12 +1,20 @@
 // The stored data, and the rules that every change to it has to follow.
 import server/saved_state
 import server/store
+import ./load { Load, Ticket }
 import ./pour { Pour, Terms }
 import ./refusal { Refusal }
 import ./units { Name, Time }
 
 const max_open_pours = 32
 const max_pours = 100_000
+const max_loads = 1_000_000
+
+// A load lives in its pour until it ends, and here from then on. The row is never removed, so that
+// a repeated message can't book the load again.
+data LoadRow { pour: Name, ended: Load? = none }
+
+data TruckRow { latest_load: Name }
 
 data PourIndexes { busy_pump: store.Index<Text> }
 
@@ -20,6 +28,8 @@ PourIndexes is store.Indexes<Name, Pour> {
 pub type State {
   pub readonly now: Time = 0,
   pours: store.Table<Name, Pour, store.InMemory, PourIndexes> = store.Table(max_rows: max_pours),
+  loads: store.Table<Name, LoadRow> = store.Table(max_rows: max_loads),
+  trucks: store.Table<Name, TruckRow> = store.Table(),
 }
 
 pub State is store.Tables
@@ -35,6 +45,9 @@ pub State is saved_state.Stored {
 
     finished_are_fixed = after.pours.all_old_rows(before.pours, pour => not pour.is_finished)
     tx.guard_rule("a finished pour never changes", finished_are_fixed)
+
+    ended_are_fixed = after.loads.all_old_rows(before.loads, row => row.ended is none)
+    tx.guard_rule("a load that has ended never changes", ended_are_fixed)
   }
 }
 
@@ -45,7 +58,7 @@ pub fn State.advance(edit self, to: Time) {
   for name in @open_pour_names() {
     var pour = @pours.get(name) else panic("the index has just listed it")
     pour.advance(to)
-    @pours.put(name, pour)
+    @settle(name, pour)
   }
 }
 
@@ -70,5 +83,48 @@ pub fn State.edit_pour(edit self, name: Name, make_edit: fn(edit Pour) fails Ref
   var pour = @pour(name)
   if pour.is_finished { fail Refusal.ended }
   make_edit(edit pour)
+  @settle(name, pour)
+}
+
+// Every edit of a pour ends here, so that what follows from it is saved in the same change.
+fn State.settle(edit self, name: Name, take pour: Pour) {
+  for load in pour.drop_rejected() { @record_end(load) }
   @pours.put(name, pour)
+}
+
+// ## Loads
+
+pub fn State.load(self, id: Name) -> Load {
+  row = @loads.get(id) else fail Refusal.missing
+  row.ended else @pour(row.pour).load(id) else panic("a load that hasn't ended is in its pour")
+}
+
+// Returns whether the load is still in its pour's queue.
+pub fn State.is_open_load(self, id: Name) -> Bool {
+  @loads.get(id) is some(row) and row.ended is none
+}
+
+pub fn State.latest_load(self, truck: Name) -> Name? { @trucks.get(truck)?.latest_load }
+
+pub fn State.book_load(edit self, ticket: Ticket) {
+  if @loads.has(ticket.id) {
+    if @load(ticket.id).ticket != ticket { fail Refusal.conflict }
+    return
+  }
+
+  if @latest_load(ticket.truck) is some(id) and @is_open_load(id) { fail Refusal.busy }
+  if @loads.size() >= max_loads { fail Refusal.full }
+  @loads.insert(ticket.id, LoadRow { pour: ticket.pour })
+  @trucks.put(ticket.truck, TruckRow { latest_load: ticket.id })
+  @edit_pour(ticket.pour, pour => pour.book(ticket))
+}
+
+pub fn State.edit_pour_of_load(edit self, id: Name, make_edit: fn(edit Pour) fails Refusal) {
+  row = @loads.get(id) else fail Refusal.missing
+  if row.ended is not none { fail Refusal.ended }
+  @edit_pour(row.pour, make_edit)
+}
+
+fn State.record_end(edit self, load: Load) {
+  @loads.put(load.ticket.id, LoadRow { pour: load.ticket.pour, ended: load })
 }

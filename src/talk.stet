@@ -61,6 +61,7 @@ fn respond(clock: site_clock.Kind, client: Client, line: [u8]) -> Text {
   match protocol.parse(line) {
     :time => "OK time={site_clock.now(clock)}\n"
     :show_pour(name) => board.pour_line(name, database.state().pour(name)) + "OK\n"
+    :show_load(id) => board.load_line(database.state().load(id)) + "OK\n"
     :command(command) => {
       changes.submit(clock, client, command)
       "OK\n"

@@ -1,0 +1,62 @@
+// One truckload of concrete, and the stages that it moves through.
+import bytes { Bytes }
+import ./refusal { Refusal }
+import ./units { Deadline, Litres, LitresPerMinute, Name, Seconds, Time }
+
+// What a truck says about a load as it's mixed. No other load ever has the same ID.
+pub data Ticket { id: Name, pour: Name, truck: Name, litres: Litres, mixed_at: Time }
+  where litres > 0
+
+pub type Rejection = expired | too_late | canceled
+
+pub type Stage = mixing | travel | waiting | rejected(Rejection)
+
+pub type Load {
+  pub readonly ticket: Ticket,
+  pub readonly expires: Deadline,
+  pub readonly stage: Stage = :mixing,
+}
+  // A rejection is final.
+  claim every pub method {
+    if old @stage is :rejected(_) { @stage == old @stage }
+  }
+
+pub Load is Bytes
+
+pub fn Load.new(ticket: Ticket, mix_life: Seconds) -> Load {
+  Load { ticket, expires: ticket.mixed_at + mix_life }
+}
+
+pub fn Load.has_ended(self) -> Bool { @stage is :rejected(_) }
+
+// Returns the first second at which it's too late to empty the load before it expires.
+pub fn Load.too_late_at(self, rate: LitresPerMinute) -> Int {
+  @expires - (@ticket.litres * 60).ceil_div(rate)
+}
+
+// A message about a stage that the load has already passed is a repeat, and changes nothing.
+pub fn Load.depart(edit self) {
+  match @stage {
+    :mixing => @stage = :travel
+    :travel | :waiting => {}
+    :rejected(_) => fail Refusal.ended
+  }
+}
+
+pub fn Load.arrive(edit self) {
+  match @stage {
+    :mixing => fail Refusal.turn
+    :travel => @stage = :waiting
+    :waiting => {}
+    :rejected(_) => fail Refusal.ended
+  }
+}
+
+pub fn Load.cancel(edit self) {
+  if not @has_ended() { @stage = :rejected(:canceled) }
+}
+
+pub fn Load.reject_if_too_late(edit self, now: Time, rate: LitresPerMinute) {
+  if @has_ended() or now < @too_late_at(rate) { return }
+  @stage = :rejected(if now >= @expires { :expired } else { :too_late })
+}
