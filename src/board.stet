@@ -1,17 +1,35 @@
-// The lines that tell a client how things stand.
+// The lines that tell a client how things stand. Each takes the present time, so that it's right
+// even if the latest seconds haven't been saved.
 import ./load { Load, Stage }
 import ./pour { Pour }
-import ./units { Name }
+import ./state { State }
+import ./units { Name, Time }
 
-pub fn pour_line(name: Name, pour: Pour) -> Text {
-  state = if pour.is_finished { "finished" } else { pour.pump.flow.name }
-  "POUR {name} pump={pour.terms.pump} state={state} hold={pour.pump.hold}\n"
+pub fn pour_line(name: Name, pour: Pour, now: Time) -> Text {
+  pump = pour.pump.as_of(now)
+  state = if pour.is_finished { "finished" } else { pump.flow.name }
+  "POUR {name} pump={pour.terms.pump} state={state} hold={pump.hold}"
+    + " loads={pour.loads_placed} placed={pour.litres_placed}\n"
 }
 
-pub fn load_line(load: Load) -> Text {
+pub fn load_line(state: State, id: Name, now: Time) -> Text {
+  load = state.load(id)
   ticket = load.ticket
-  "LOAD {ticket.id} pour={ticket.pour} truck={ticket.truck} stage={stage_text(load.stage)}"
-    + " litres={ticket.litres} expires={load.expires}\n"
+  "LOAD {id} {instruction(state.pour(ticket.pour), load, now)} stage={stage_text(load.stage)}"
+    + " pour={ticket.pour} truck={ticket.truck} litres={ticket.litres} placed={load.placed}"
+    + " expires={load.expires}\n"
+}
+
+// What the load's truck is to do, and its place in line if it has one.
+fn instruction(pour: Pour, load: Load, now: Time) -> Text {
+  if pour.on_pump == load {
+    if pour.cleared_until(now) is some(until) { return "do=discharge until={until} place=pump" }
+    return if load.has_ended() { "do=leave place=pump" } else { "do=hold place=pump" }
+  }
+
+  index = pour.queue.find_where(queued => queued.ticket.id == load.ticket.id) else return "do=leave"
+  if pour.pump.as_of(now).flow is not :running { return "do=hold place={index + 1}" }
+  "do={if load.stage is :waiting { "wait" } else { "proceed" }} place={index + 1}"
 }
 
 fn stage_text(stage: Stage) -> Text {
@@ -19,6 +37,8 @@ fn stage_text(stage: Stage) -> Text {
     :mixing => "mixing"
     :travel => "travel"
     :waiting => "waiting"
+    :discharging => "discharging"
+    :done => "done"
     :rejected(reason) => "rejected reason={reason.name}"
   }
 }

@@ -26,6 +26,17 @@ pub fn run(edit state: State, client: Client, command: Command) {
     :cancel(id) => if state.load(id).stage is not :rejected(_) {
       state.edit_pour_of_load(id, pour => pour.cancel(id))
     }
+    :pumped(id, total) => state.edit_pour_of_load(id, pour => {
+      pour.hear_pump()
+      pour.record_progress(id, total)
+    })
+    :done(id, total) => {
+      if client.role is :pump and state.is_open_load(id) {
+        state.edit_pour_of_load(id, pour => pour.hear_pump())
+      }
+
+      state.release_load(id, total)
+    }
     :set_clock(time) => {
       if time < state.now { fail Refusal.stale }
       state.advance(time)
@@ -40,6 +51,10 @@ fn may_send(state: State, client: Client, command: Command) -> Bool {
     :mix(_, _, _, _) => client.role is :truck
     :depart(load) | :arrive(load) => is_truck_of(state, load, client)
     :cancel(load) => client.role is :site or is_truck_of(state, load, client)
+    :pumped(load, _) => is_pump_of(state, state.load(load).ticket.pour, client)
+    // The site can say it for a pump that has broken down.
+    :done(load, _) =>
+      client.role is :site or is_pump_of(state, state.load(load).ticket.pour, client)
     :stop(pour) => client.role is :site or is_pump_of(state, pour, client)
   }
 }

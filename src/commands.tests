@@ -18,17 +18,22 @@ fn State.does(edit self, sender: Str, lines: [Str]) {
 
 fn State.wait_until(edit self, time: Int) { @does("site-kim", ["CLOCK {time}"]) }
 
+// Mixes 8,000 litres for the slab, which take 960 seconds to pump, and brings them to the site.
+fn State.deliver(edit self, truck: Str, id: Str) {
+  @does(truck, ["MIX {id} slab 8000 {@now}", "DEPART {id}", "ARRIVE {id}"])
+}
+
 // Whether the line has all of these fields.
 fn has_fields(line: Str, fields: Str) -> Bool {
   fields.words().all(field => line.words().has(field))
 }
 
 fn State.slab_has(self, fields: Str) -> Bool {
-  has_fields(board.pour_line("slab", @pour("slab")), fields)
+  has_fields(board.pour_line("slab", @pour("slab"), @now), fields)
 }
 
 fn State.load_has(self, id: Name, fields: Str) -> Bool {
-  has_fields(board.load_line(@load(id)), fields)
+  has_fields(board.load_line(self, id, @now), fields)
 }
 
 // A mix lasts 90 minutes, and the surface 45. The pump moves 500 litres a minute, and only has to
@@ -183,4 +188,92 @@ test "a canceled load frees its truck, and a repeated MIX doesn't bring it back"
   state.does("truck-1", ["MIX one slab 8000 0", "MIX two slab 8000 0"])
   expect state.load_has("one", "stage=rejected reason=canceled")
   expect state.pour("slab").queue.size == 1
+}
+
+// ## Discharging
+
+test "trucks get the pump in the order that their loads were booked" {
+  var state = running()
+  state.does("truck-1", ["MIX one slab 8000 0", "DEPART one"])
+  state.deliver("truck-2", "two")
+  expect state.load_has("one", "do=proceed place=1") and state.load_has("two", "do=wait place=2")
+  expect state.send("pump-a", each("PUMPED two 10", "DONE two 8000")) == "ERR turn"
+
+  state.does("truck-1", ["ARRIVE one"])
+  expect state.load_has("one", "do=discharge until=4440") and state.load_has("two", "do=wait")
+  state.does("pump-a", ["PUMPED one 8000"])
+  expect state.load_has("one", "do=leave place=pump stage=done")
+  expect state.load_has("two", "do=wait")
+
+  state.does("pump-a", ["DONE one 8000"])
+  expect state.load_has("two", "do=discharge")
+}
+
+test "the next truck goes ahead once a late one is canceled" {
+  var state = running()
+  state.does("truck-1", ["MIX one slab 8000 0"])
+  state.deliver("truck-2", "two")
+  state.does("site-kim", ["CANCEL one"])
+  expect state.load_has("two", "do=discharge")
+}
+
+test "a load is counted once, however its messages are repeated" {
+  var state = running()
+  state.deliver("truck-1", "one")
+  state.deliver("truck-2", "two")
+  state.does("pump-a", ["PUMPED one 500", "PUMPED one 500", "PUMPED one 100"])
+  expect state.load_has("one", "placed=500")
+  expect state.send("pump-a", "DONE one 499") == "ERR conflict"
+  expect state.send("pump-a", each("PUMPED one 8001", "DONE one 8001")) == "ERR over"
+
+  state.does("pump-a", ["DONE one 7000", "DONE one 7000"])
+  state.does("truck-1", ["MIX one slab 8000 0"])
+  expect state.send("pump-a", "DONE one 8000") == "ERR conflict"
+  expect state.send("pump-a", "PUMPED one 8000") == "ERR ended"
+  expect state.slab_has("loads=1 placed=7000")
+  expect state.load_has("one", "stage=done placed=7000") and state.load_has("two", "do=discharge")
+}
+
+test "a stop holds the truck on the pump and those that follow" {
+  var state = running()
+  state.deliver("truck-1", "one")
+  state.deliver("truck-2", "two")
+  state.does("truck-3", ["MIX three slab 8000 0"])
+  state.does("pump-a", ["STOP slab"])
+  expect state.load_has(each("one", "two", "three"), "do=hold")
+
+  state.does("pump-a", ["DONE one 0"])
+  expect state.load_has("two", "do=hold place=1") and state.slab_has("loads=0")
+  state.does("pump-a", ["RESUME slab 2"])
+  expect state.load_has("two", "do=discharge") and state.load_has("three", "do=proceed")
+}
+
+test "a clearance lasts only while the pump is heard from" {
+  var state = running(open_watchful_slab)
+  state.deliver("truck-1", "one")
+  state.wait_until(20)
+  state.does("pump-a", ["PUMPED one 100"])
+  expect state.load_has("one", "do=discharge until=50")
+  expect has_fields(board.load_line(state, "one", 50), "do=hold")
+
+  // The site's word isn't a sign of life from the pump.
+  state.deliver("truck-2", "two")
+  state.wait_until(40)
+  state.does("site-kim", ["DONE one 200"])
+  expect state.load_has("two", "do=discharge until=50")
+}
+
+test "a load that's rejected on the pump keeps the pump until its truck has pulled away" {
+  var state = running()
+  state.deliver("truck-1", "one")
+  state.does("pump-a", ["PUMPED one 7500", "STOP slab"])
+  state.wait_until(5400 - 60)
+  state.deliver("truck-2", "two")
+  state.does("pump-a", ["RESUME slab 2"])
+  expect state.load_has("one", "do=leave place=pump stage=rejected reason=too_late")
+  expect state.load_has("two", "do=wait")
+  expect state.send("truck-1", "MIX three slab 8000 0") == "ERR busy"
+
+  state.does("pump-a", ["DONE one 7500"])
+  expect state.load_has("two", "do=discharge") and state.slab_has("loads=1 placed=7500")
 }

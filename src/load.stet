@@ -9,13 +9,14 @@ pub data Ticket { id: Name, pour: Name, truck: Name, litres: Litres, mixed_at: T
 
 pub type Rejection = expired | too_late | canceled
 
-pub type Stage = mixing | travel | waiting | rejected(Rejection)
+pub type Stage = mixing | travel | waiting | discharging | done | rejected(Rejection)
 
 pub type Load {
   pub readonly ticket: Ticket,
   pub readonly expires: Deadline,
   pub readonly stage: Stage = :mixing,
-}
+  pub readonly placed: Litres = 0,
+} where placed <= ticket.litres
   // A rejection is final.
   claim every pub method {
     if old @stage is :rejected(_) { @stage == old @stage }
@@ -27,19 +28,19 @@ pub fn Load.new(ticket: Ticket, mix_life: Seconds) -> Load {
   Load { ticket, expires: ticket.mixed_at + mix_life }
 }
 
-pub fn Load.has_ended(self) -> Bool { @stage is :rejected(_) }
+pub fn Load.has_ended(self) -> Bool { @stage is :done | :rejected(_) }
 
 // Returns the first second at which it's too late to empty the load before it expires.
 pub fn Load.too_late_at(self, rate: LitresPerMinute) -> Int {
-  @expires - (@ticket.litres * 60).ceil_div(rate)
+  @expires - ((@ticket.litres - @placed) * 60).ceil_div(rate)
 }
 
 // A message about a stage that the load has already passed is a repeat, and changes nothing.
 pub fn Load.depart(edit self) {
   match @stage {
     :mixing => @stage = :travel
-    :travel | :waiting => {}
-    :rejected(_) => fail Refusal.ended
+    :travel | :waiting | :discharging => {}
+    :done | :rejected(_) => fail Refusal.ended
   }
 }
 
@@ -47,13 +48,34 @@ pub fn Load.arrive(edit self) {
   match @stage {
     :mixing => fail Refusal.turn
     :travel => @stage = :waiting
-    :waiting => {}
-    :rejected(_) => fail Refusal.ended
+    :waiting | :discharging => {}
+    :done | :rejected(_) => fail Refusal.ended
   }
 }
 
 pub fn Load.cancel(edit self) {
+  if @stage is :done { fail Refusal.ended }
   if not @has_ended() { @stage = :rejected(:canceled) }
+}
+
+pub fn Load.begin_discharge(edit self) {
+  require @stage is :waiting
+
+  @stage = :discharging
+}
+
+// A pump reports a load's running total, so a repeated or late report adds nothing.
+pub fn Load.record_total(edit self, total: Litres) {
+  if total > @ticket.litres { fail Refusal.over }
+  @placed = max(@placed, total)
+  if @stage is :discharging and @placed == @ticket.litres { @stage = :done }
+}
+
+// The truck has pulled away from the pump, perhaps before it was empty.
+pub fn Load.end_discharge(edit self, total: Litres) {
+  if total < @placed { fail Refusal.conflict }
+  @record_total(total)
+  if not @has_ended() { @stage = :done }
 }
 
 pub fn Load.reject_if_too_late(edit self, now: Time, rate: LitresPerMinute) {

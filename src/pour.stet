@@ -3,7 +3,7 @@ import bytes { Bytes }
 import ./load { Load, Ticket }
 import ./pump { Pump }
 import ./refusal { Refusal }
-import ./units { LitresPerMinute, Name, Seconds, Time }
+import ./units { Litres, LitresPerMinute, Name, Seconds, Time }
 
 // What the site supplies when it opens a pour.
 pub data Terms {
@@ -18,6 +18,11 @@ pub type Pour {
   pub readonly terms: Terms,
   pub readonly pump: Pump,
   pub readonly queue: List<Load> = [],  // In the order that they were booked.
+  // Even a load that has ended stays here until its truck is known to have pulled away.
+  pub readonly on_pump: Load? = none,
+  // These two count the loads that have left the pump, having placed something.
+  pub readonly loads_placed: Int = 0,
+  pub readonly litres_placed: Int = 0,
   pub readonly is_finished: Bool = false,
 }
 
@@ -30,7 +35,7 @@ pub fn Pour.new(terms: Terms, now: Time) -> Pour {
 pub fn Pour.advance(edit self, to: Time) { @pump.advance(to) }
 
 pub fn Pour.finish(edit self) {
-  if not @queue.is_empty() { fail Refusal.busy }
+  if @on_pump is not none or not @queue.is_empty() { fail Refusal.busy }
   @is_finished = true
 }
 
@@ -42,26 +47,74 @@ pub fn Pour.resume(edit self, hold: Int) { @pump.resume(hold) }
 
 // ## Loads
 
-pub fn Pour.load(self, id: Name) -> Load? { @queue.first_where(load => load.ticket.id == id) }
+pub fn Pour.load(self, id: Name) -> Load? {
+  if @on_pump is some(load) and load.ticket.id == id { return load }
+  @queue.first_where(load => load.ticket.id == id)
+}
 
 pub fn Pour.book(edit self, ticket: Ticket) {
   if ticket.mixed_at > @pump.now { fail Refusal.future }
   @queue.push(Load(ticket, @terms.mix_life))
 }
 
-fn Pour.queued(edit self, id: Name) -> edit Load fails Refusal {
+fn Pour.load_to_edit(edit self, id: Name) -> edit Load fails Refusal {
+  if edit @on_pump is some(load) and load.ticket.id == id { return load }
   edit load = @queue.first_where(load => load.ticket.id == id) else fail Refusal.missing
   load
 }
 
-pub fn Pour.depart(edit self, id: Name) { @queued(id).depart() }
-pub fn Pour.arrive(edit self, id: Name) { @queued(id).arrive() }
-pub fn Pour.cancel(edit self, id: Name) { @queued(id).cancel() }
+pub fn Pour.depart(edit self, id: Name) { @load_to_edit(id).depart() }
+pub fn Pour.arrive(edit self, id: Name) { @load_to_edit(id).arrive() }
+pub fn Pour.cancel(edit self, id: Name) { @load_to_edit(id).cancel() }
 
-// Rejects the loads that can't be emptied in time. Returns the ones that have left the queue.
-pub fn Pour.drop_rejected(edit self) -> List<Load> {
-  for edit load in @queue { load.reject_if_too_late(@pump.now, @terms.rate) }
+// ## Discharging
+
+// Rejects the loads that can't be emptied in time, and then gives the pump to the next truck if it
+// may have it. Returns the rejected loads that have left the queue.
+pub fn Pour.dispatch(edit self) -> List<Load> {
+  now = @pump.now
+  rate = @terms.rate
+  if edit @on_pump is some(load) { load.reject_if_too_late(now, rate) }
+  for edit load in @queue { load.reject_if_too_late(now, rate) }
   rejected = @queue.filter(load => load.has_ended())
   @queue.retain(load => not load.has_ended())
+
+  if @pump.flow is :running and @on_pump is none and @queue.first()?.stage == :waiting {
+    var next = @queue.remove(0)
+    next.begin_discharge()
+    @on_pump = next
+  }
+
   rejected
+}
+
+// If the truck on the pump may discharge at this time, returns the second at which it has to stop
+// unless it's cleared for longer. So a truck that's cut off from the server still stops in time.
+pub fn Pour.cleared_until(self, now: Time) -> Int? {
+  load = try @on_pump
+  if load.stage is not :discharging or @pump.flow is not :running { return none }
+  until = min(load.too_late_at(@terms.rate), @pump.runs_until())
+  if now < until { until } else { none }
+}
+
+fn Pour.load_on_pump(self, id: Name) -> Load {
+  load = @on_pump else fail Refusal.turn
+  if load.ticket.id != id { fail Refusal.turn }
+  load
+}
+
+pub fn Pour.record_progress(edit self, id: Name, total: Litres) {
+  var load = @load_on_pump(id)
+  load.record_total(total)
+  @on_pump = load
+}
+
+// Frees the pump, counts the load that was on it, and returns that load.
+pub fn Pour.release(edit self, id: Name, total: Litres) -> Load {
+  var load = @load_on_pump(id)
+  load.end_discharge(total)
+  @on_pump = none
+  @litres_placed += total
+  if total > 0 { @loads_placed += 1 }
+  load
 }

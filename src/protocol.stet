@@ -17,6 +17,8 @@ pub type Command =
   | depart(load: Name)
   | arrive(load: Name)
   | cancel(load: Name)
+  | pumped(load: Name, total: Litres)
+  | done(load: Name, total: Litres)
   | set_clock(Time)
 
 // Returns the token in a connection's first line, which is `HELLO token`.
@@ -49,6 +51,8 @@ pub fn parse(line: [u8]) -> Request {
     ["DEPART", load] => :command(:depart(parse_name(load)))
     ["ARRIVE", load] => :command(:arrive(parse_name(load)))
     ["CANCEL", load] => :command(:cancel(parse_name(load)))
+    ["PUMPED", load, total] => :command(:pumped(parse_name(load), parse_litres(total)))
+    ["DONE", load, total] => :command(:done(parse_name(load), parse_litres(total)))
     ["CLOCK", time] => :command(:set_clock(parse_time(time)))
     [word, ..] if is_verb(word) => fail Refusal.bad
     else => fail Refusal.unknown
@@ -57,7 +61,7 @@ pub fn parse(line: [u8]) -> Request {
 
 fn is_verb(word: Str) -> Bool {
   word is "TIME" | "SHOW" | "OPEN" | "FINISH" | "BEAT" | "STOP" | "RESUME" | "MIX" | "DEPART"
-    | "ARRIVE" | "CANCEL" | "CLOCK"
+    | "ARRIVE" | "CANCEL" | "PUMPED" | "DONE" | "CLOCK"
 }
 
 fn parse_name(word: Str) -> Name { Name.of(word) else fail Refusal.bad }

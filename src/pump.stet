@@ -26,14 +26,26 @@ pub fn Pump.new(silence_limit: Seconds, now: Time) -> Pump {
   Pump { silence_limit, now, last_heard: now }
 }
 
+// Returns the first second at which the pump will be held, unless it's heard from again.
+pub fn Pump.runs_until(self) -> Int { @last_heard + @silence_limit }
+
+// Returns how the pump stands at a time that may not have been saved yet.
+pub fn Pump.as_of(self, time: Time) -> Pump {
+  var pump = self
+  pump.advance(time)
+  pump
+}
+
 pub fn Pump.advance(edit self, to: Time) {
   claim @now == max(old @now, to)
 
-  @now = max(@now, to)
-  if @flow is :running and @now >= @last_heard + @silence_limit {
+  if to <= @now { return }
+  if @flow is :running and to >= @runs_until() {
     @flow = :silent
     @hold += 1
   }
+
+  @now = to
 }
 
 // Records a sign of life. Nobody knows what happened during a silence, so the hold goes on.

@@ -5,9 +5,10 @@ pub type Refusal =
   | token     // The client hasn't signed in, or its token is wrong.
   | denied    // It isn't for this client to say.
   | missing   // There's no such pour or load.
-  | conflict  // The name is taken by a pour or a load with other details.
+  | conflict  // It contradicts what the server was told before about that pour or load.
   | busy      // The pump, the truck or the pour still has work in hand.
   | turn      // The load hasn't reached the stage for that.
+  | over      // It's more than the truck carried.
   | future    // The time that it gives hasn't come yet.
   | ended     // The pour or the load has ended.
   | stale     // It's about a time, a hold or a deadline that's no longer the current one.

@@ -4,14 +4,14 @@ import server/store
 import ./load { Load, Ticket }
 import ./pour { Pour, Terms }
 import ./refusal { Refusal }
-import ./units { Name, Time }
+import ./units { Litres, Name, Time }
 
 const max_open_pours = 32
 const max_pours = 100_000
 const max_loads = 1_000_000
 
-// A load lives in its pour until it ends, and here from then on. The row is never removed, so that
-// a repeated message can't book the load again.
+// A load lives in its pour until it leaves the queue or the pump, and here from then on. The row is
+// never removed, so that a repeated message can't book the load again.
 data LoadRow { pour: Name, ended: Load? = none }
 
 data TruckRow { latest_load: Name }
@@ -48,6 +48,16 @@ pub State is saved_state.Stored {
 
     ended_are_fixed = after.loads.all_old_rows(before.loads, row => row.ended is none)
     tx.guard_rule("a load that has ended never changes", ended_are_fixed)
+
+    litres_match = after.loads.totals_match(
+      before.loads,
+      row => row.pour,
+      row => row.ended?.placed else 0,
+      after.pours,
+      before.pours,
+      pour => pour.litres_placed,
+    )
+    tx.guard_rule("a pour's litres are those of its loads, each counted once", litres_match)
   }
 }
 
@@ -88,7 +98,7 @@ pub fn State.edit_pour(edit self, name: Name, make_edit: fn(edit Pour) fails Ref
 
 // Every edit of a pour ends here, so that what follows from it is saved in the same change.
 fn State.settle(edit self, name: Name, take pour: Pour) {
-  for load in pour.drop_rejected() { @record_end(load) }
+  for load in pour.dispatch() { @record_end(load) }
   @pours.put(name, pour)
 }
 
@@ -99,7 +109,7 @@ pub fn State.load(self, id: Name) -> Load {
   row.ended else @pour(row.pour).load(id) else panic("a load that hasn't ended is in its pour")
 }
 
-// Returns whether the load is still in its pour's queue.
+// Returns whether the load is still in its pour's queue or on its pump.
 pub fn State.is_open_load(self, id: Name) -> Bool {
   @loads.get(id) is some(row) and row.ended is none
 }
@@ -123,6 +133,18 @@ pub fn State.edit_pour_of_load(edit self, id: Name, make_edit: fn(edit Pour) fai
   row = @loads.get(id) else fail Refusal.missing
   if row.ended is not none { fail Refusal.ended }
   @edit_pour(row.pour, make_edit)
+}
+
+pub fn State.release_load(edit self, id: Name, total: Litres) {
+  row = @loads.get(id) else fail Refusal.missing
+  if row.ended is some(load) {
+    if load.placed != total { fail Refusal.conflict }
+    return
+  }
+
+  var pour = @pour(row.pour)
+  @record_end(pour.release(id, total))
+  @settle(row.pour, pour)
 }
 
 fn State.record_end(edit self, load: Load) {

@@ -58,10 +58,11 @@ fn sign_in(edit connection: listener.Connection, tokens: config.Tokens) -> Clien
 }
 
 fn respond(clock: site_clock.Kind, client: Client, line: [u8]) -> Text {
+  now = site_clock.now(clock)
   match protocol.parse(line) {
-    :time => "OK time={site_clock.now(clock)}\n"
-    :show_pour(name) => board.pour_line(name, database.state().pour(name)) + "OK\n"
-    :show_load(id) => board.load_line(database.state().load(id)) + "OK\n"
+    :time => "OK time={now}\n"
+    :show_pour(name) => board.pour_line(name, database.state().pour(name), now) + "OK\n"
+    :show_load(id) => board.load_line(database.state(), id, now) + "OK\n"
     :command(command) => {
       changes.submit(clock, client, command)
       "OK\n"
