@@ -7,9 +7,24 @@ import ./units { Name, Time }
 
 pub fn pour_line(name: Name, pour: Pour, now: Time) -> Text {
   pump = pour.pump.as_of(now)
-  state = if pour.is_finished { "finished" } else { pump.flow.name }
-  "POUR {name} pump={pour.terms.pump} state={state} hold={pump.hold}"
-    + " loads={pour.loads_placed} placed={pour.litres_placed}\n"
+  state = if pour.is_finished {
+    "finished"
+  } else if pump.is_cold() {
+    "cold"
+  } else {
+    pump.flow.name
+  }
+
+  deadline: Text = if pump.deadline is some(time) { "{time}" } else { "none" }
+  "POUR {name} pump={pour.terms.pump} state={state} hold={pump.hold} deadline={deadline}"
+    + " overrides={pump.overrides} loads={pour.loads_placed} placed={pour.litres_placed}\n"
+}
+
+// Returns none if there's nothing to warn of.
+pub fn warning_line(name: Name, pour: Pour, now: Time) -> Text? {
+  if pour.is_finished { return none }
+  pump = pour.pump.as_of(now)
+  "WARN {name} level={(try pump.warning()).name} deadline={try pump.deadline}\n"
 }
 
 pub fn load_line(state: State, id: Name, now: Time) -> Text {

@@ -12,9 +12,12 @@ import ./state { database }
 pub fn submit(clock: site_clock.Kind, client: Client, command: Command) {
   if command is :set_clock(_) and clock is :real { fail Refusal.denied }
   now = site_clock.now(clock)
-  database.change(rules.no_caller(), (state, _) => {
+  database.change(rules.no_caller(), (state, tx) => {
     state.advance(now)
     commands.run(edit state, client, command)
+    if command is :override(pour, deadline) {
+      tx.log_after_commit("{client.name} accepted a cold joint in {pour}, due at {deadline}")
+    }
   })
 }
 

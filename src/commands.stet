@@ -26,17 +26,18 @@ pub fn run(edit state: State, client: Client, command: Command) {
     :cancel(id) => if state.load(id).stage is not :rejected(_) {
       state.edit_pour_of_load(id, pour => pour.cancel(id))
     }
-    :pumped(id, total) => state.edit_pour_of_load(id, pour => {
+    :pumped(report) => state.edit_pour_of_load(report.load, pour => {
       pour.hear_pump()
-      pour.record_progress(id, total)
+      pour.record_progress(report)
     })
-    :done(id, total) => {
-      if client.role is :pump and state.is_open_load(id) {
-        state.edit_pour_of_load(id, pour => pour.hear_pump())
+    :done(report) => {
+      if client.role is :pump and state.is_open_load(report.load) {
+        state.edit_pour_of_load(report.load, pour => pour.hear_pump())
       }
 
-      state.release_load(id, total)
+      state.release_load(report)
     }
+    :override(name, deadline) => state.edit_pour(name, pour => pour.override(deadline))
     :set_clock(time) => {
       if time < state.now { fail Refusal.stale }
       state.advance(time)
@@ -46,15 +47,15 @@ pub fn run(edit state: State, client: Client, command: Command) {
 
 fn may_send(state: State, client: Client, command: Command) -> Bool {
   match command {
-    :open(_, _) | :finish(_) | :set_clock(_) => client.role is :site
+    :open(_, _) | :finish(_) | :override(_, _) | :set_clock(_) => client.role is :site
     :beat(pour) | :resume(pour, _) => is_pump_of(state, pour, client)
     :mix(_, _, _, _) => client.role is :truck
     :depart(load) | :arrive(load) => is_truck_of(state, load, client)
     :cancel(load) => client.role is :site or is_truck_of(state, load, client)
-    :pumped(load, _) => is_pump_of(state, state.load(load).ticket.pour, client)
+    :pumped(report) => is_pump_of(state, state.load(report.load).ticket.pour, client)
     // The site can say it for a pump that has broken down.
-    :done(load, _) =>
-      client.role is :site or is_pump_of(state, state.load(load).ticket.pour, client)
+    :done(report) =>
+      client.role is :site or is_pump_of(state, state.load(report.load).ticket.pour, client)
     :stop(pour) => client.role is :site or is_pump_of(state, pour, client)
   }
 }

@@ -32,6 +32,10 @@ fn State.slab_has(self, fields: Str) -> Bool {
   has_fields(board.pour_line("slab", @pour("slab"), @now), fields)
 }
 
+fn State.slab_warning(self) -> Text {
+  (board.warning_line("slab", @pour("slab"), @now) else "").trim_end()
+}
+
 fn State.load_has(self, id: Name, fields: Str) -> Bool {
   has_fields(board.load_line(self, id, @now), fields)
 }
@@ -197,15 +201,15 @@ test "trucks get the pump in the order that their loads were booked" {
   state.does("truck-1", ["MIX one slab 8000 0", "DEPART one"])
   state.deliver("truck-2", "two")
   expect state.load_has("one", "do=proceed place=1") and state.load_has("two", "do=wait place=2")
-  expect state.send("pump-a", each("PUMPED two 10", "DONE two 8000")) == "ERR turn"
+  expect state.send("pump-a", each("PUMPED two 10 0", "DONE two 8000 0")) == "ERR turn"
 
   state.does("truck-1", ["ARRIVE one"])
-  expect state.load_has("one", "do=discharge until=4440") and state.load_has("two", "do=wait")
-  state.does("pump-a", ["PUMPED one 8000"])
+  expect state.load_has("one", "do=discharge until=2700") and state.load_has("two", "do=wait")
+  state.does("pump-a", ["PUMPED one 8000 0"])
   expect state.load_has("one", "do=leave place=pump stage=done")
   expect state.load_has("two", "do=wait")
 
-  state.does("pump-a", ["DONE one 8000"])
+  state.does("pump-a", ["DONE one 8000 0"])
   expect state.load_has("two", "do=discharge")
 }
 
@@ -221,15 +225,15 @@ test "a load is counted once, however its messages are repeated" {
   var state = running()
   state.deliver("truck-1", "one")
   state.deliver("truck-2", "two")
-  state.does("pump-a", ["PUMPED one 500", "PUMPED one 500", "PUMPED one 100"])
+  state.does("pump-a", ["PUMPED one 500 0", "PUMPED one 500 0", "PUMPED one 100 0"])
   expect state.load_has("one", "placed=500")
-  expect state.send("pump-a", "DONE one 499") == "ERR conflict"
-  expect state.send("pump-a", each("PUMPED one 8001", "DONE one 8001")) == "ERR over"
+  expect state.send("pump-a", "DONE one 499 0") == "ERR conflict"
+  expect state.send("pump-a", each("PUMPED one 8001 0", "DONE one 8001 0")) == "ERR over"
 
-  state.does("pump-a", ["DONE one 7000", "DONE one 7000"])
+  state.does("pump-a", ["DONE one 7000 0", "DONE one 7000 0"])
   state.does("truck-1", ["MIX one slab 8000 0"])
-  expect state.send("pump-a", "DONE one 8000") == "ERR conflict"
-  expect state.send("pump-a", "PUMPED one 8000") == "ERR ended"
+  expect state.send("pump-a", "DONE one 8000 0") == "ERR conflict"
+  expect state.send("pump-a", "PUMPED one 8000 0") == "ERR ended"
   expect state.slab_has("loads=1 placed=7000")
   expect state.load_has("one", "stage=done placed=7000") and state.load_has("two", "do=discharge")
 }
@@ -242,7 +246,7 @@ test "a stop holds the truck on the pump and those that follow" {
   state.does("pump-a", ["STOP slab"])
   expect state.load_has(each("one", "two", "three"), "do=hold")
 
-  state.does("pump-a", ["DONE one 0"])
+  state.does("pump-a", ["DONE one 0 0"])
   expect state.load_has("two", "do=hold place=1") and state.slab_has("loads=0")
   state.does("pump-a", ["RESUME slab 2"])
   expect state.load_has("two", "do=discharge") and state.load_has("three", "do=proceed")
@@ -252,28 +256,123 @@ test "a clearance lasts only while the pump is heard from" {
   var state = running(open_watchful_slab)
   state.deliver("truck-1", "one")
   state.wait_until(20)
-  state.does("pump-a", ["PUMPED one 100"])
+  state.does("pump-a", ["PUMPED one 100 0"])
   expect state.load_has("one", "do=discharge until=50")
   expect has_fields(board.load_line(state, "one", 50), "do=hold")
 
   // The site's word isn't a sign of life from the pump.
   state.deliver("truck-2", "two")
   state.wait_until(40)
-  state.does("site-kim", ["DONE one 200"])
+  state.does("site-kim", ["DONE one 200 0"])
   expect state.load_has("two", "do=discharge until=50")
 }
 
 test "a load that's rejected on the pump keeps the pump until its truck has pulled away" {
   var state = running()
   state.deliver("truck-1", "one")
-  state.does("pump-a", ["PUMPED one 7500", "STOP slab"])
+  state.does("pump-a", ["PUMPED one 7500 0", "STOP slab"])
   state.wait_until(5400 - 60)
   state.deliver("truck-2", "two")
+  state.does("site-kim", ["OVERRIDE slab 2700"])
   state.does("pump-a", ["RESUME slab 2"])
   expect state.load_has("one", "do=leave place=pump stage=rejected reason=too_late")
   expect state.load_has("two", "do=wait")
   expect state.send("truck-1", "MIX three slab 8000 0") == "ERR busy"
 
-  state.does("pump-a", ["DONE one 7500"])
+  state.does("pump-a", ["DONE one 7500 0"])
   expect state.load_has("two", "do=discharge") and state.slab_has("loads=1 placed=7500")
+}
+
+test "a clearance runs out when the rest of the load could no longer be emptied in time" {
+  var state = running()
+  state.wait_until(4000)
+  state.does("truck-1", ["MIX one slab 8000 0", "DEPART one", "ARRIVE one"])
+  expect state.load_has("one", "do=discharge until=4440")
+  state.wait_until(4400)
+  state.does("pump-a", ["PUMPED one 1000 4400"])
+  expect state.load_has("one", "do=discharge until=4560")
+  state.wait_until(4560)
+  expect state.load_has("one", "do=leave stage=rejected reason=too_late")
+
+  state.does("pump-a", ["PUMPED one 1200 4560"])
+  expect state.load_has("one", "placed=1200") and state.slab_has("deadline=7100")
+}
+
+// ## Cold joints
+
+test "the deadline runs from the latest fresh concrete, and a repeated report doesn't move it" {
+  var state = running()
+  state.wait_until(100)
+  expect state.slab_has("deadline=none")
+  state.deliver("truck-1", "one")
+  expect state.slab_has("deadline=2800")
+
+  state.wait_until(300)
+  state.does("pump-a", ["PUMPED one 500 200"])
+  expect state.slab_has("deadline=2900")
+  state.does("pump-a", ["PUMPED one 500 300", "PUMPED one 600 150", "BEAT slab"])
+  expect state.send("pump-a", "PUMPED one 700 301") == "ERR future"
+  expect state.slab_has("deadline=2900")
+  state.does("pump-a", ["DONE one 8000 300"])
+  expect state.slab_has("deadline=3000")
+}
+
+test "warnings come at a stop, and with a half and a quarter of the bond time left" {
+  var state = running()
+  state.deliver("truck-1", "one")
+  expect state.slab_warning() == ""
+  state.does("pump-a", ["STOP slab"])
+  for (time, level) in [
+    (1349, "interrupted"),
+    (1350, "near"),
+    (2024, "near"),
+    (2025, "urgent"),
+    (2699, "urgent"),
+    (2700, "cold"),
+  ] {
+    state.wait_until(time)
+    expect state.slab_warning() == "WARN slab level={level} deadline=2700"
+  }
+}
+
+test "a pump can resume by itself until the second before the deadline" {
+  var state = running()
+  state.deliver("truck-1", "one")
+  state.does("pump-a", ["STOP slab"])
+  state.wait_until(2699)
+  expect state.send("site-kim", "OVERRIDE slab 2700") == "ERR early"
+  state.does("pump-a", ["RESUME slab 2"])
+  expect state.load_has("one", "do=discharge until=2700")
+}
+
+test "after a gap between trucks, it takes the site's override and then the pump's resume" {
+  var state = running()
+  state.deliver("truck-1", "one")
+  state.does("pump-a", ["DONE one 8000 0"])
+  state.wait_until(1350)
+  expect state.slab_warning() == "WARN slab level=near deadline=2700"
+  state.wait_until(2700)
+  state.deliver("truck-2", "two")
+  expect state.slab_has("state=cold hold=2") and state.load_has("two", "do=hold")
+  expect state.send("pump-a", "RESUME slab 2") == "ERR cold"
+  expect state.send(each("pump-a", "truck-2"), "OVERRIDE slab 2700") == "ERR denied"
+
+  state.does("site-kim", ["OVERRIDE slab 2700"])
+  expect state.slab_has("state=stopped deadline=5400 overrides=1")
+  expect state.load_has("two", "do=hold")
+  state.does("pump-a", ["RESUME slab 2"])
+  expect state.load_has("two", "do=discharge")
+}
+
+test "neither a late report nor an earlier override undoes a cold joint" {
+  var state = running()
+  state.deliver("truck-1", "one")
+  state.wait_until(2700)
+  state.does("pump-a", ["PUMPED one 500 2699"])
+  expect state.slab_has("state=cold deadline=2700")
+
+  state.does("site-kim", ["OVERRIDE slab 2700"])
+  state.wait_until(5400)
+  expect state.send("site-kim", "OVERRIDE slab 2700") == "ERR stale"
+  expect state.slab_has("state=cold deadline=5400 overrides=1")
 }

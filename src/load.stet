@@ -72,9 +72,7 @@ pub fn Load.record_total(edit self, total: Litres) {
 }
 
 // The truck has pulled away from the pump, perhaps before it was empty.
-pub fn Load.end_discharge(edit self, total: Litres) {
-  if total < @placed { fail Refusal.conflict }
-  @record_total(total)
+pub fn Load.end_discharge(edit self) {
   if not @has_ended() { @stage = :done }
 }
 

@@ -55,7 +55,7 @@ test "a pump has one open pour at a time, which survives a power failure" {
     start([])
     _ = connect("site-kim/again")
     expect send("site-kim/again", "SHOW POUR slab")
-      == "POUR slab pump=pump-a state=stopped hold=1 loads=0 placed=0\nOK"
+      == "POUR slab pump=pump-a state=stopped hold=1 deadline=none overrides=0 loads=0 placed=0\nOK"
     expect send("site-kim/again", "OPEN wall pump-a 5400 2700 500 30") == "ERR busy"
     expect send("site-kim/again", "FINISH slab") == "OK"
     expect send("site-kim/again", "OPEN wall pump-a 5400 2700 500 30") == "OK"

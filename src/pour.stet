@@ -14,6 +14,9 @@ pub data Terms {
   silence_limit: Seconds,  // how long the pump may go without a message
 }
 
+// What a pump says of a load: the litres that it has placed so far, and when the last went in.
+pub data Report { load: Name, total: Litres, at: Time }
+
 pub type Pour {
   pub readonly terms: Terms,
   pub readonly pump: Pump,
@@ -29,7 +32,7 @@ pub type Pour {
 pub Pour is Bytes
 
 pub fn Pour.new(terms: Terms, now: Time) -> Pour {
-  Pour { terms, pump: Pump(terms.silence_limit, now) }
+  Pour { terms, pump: Pump(terms.bond_time, terms.silence_limit, now) }
 }
 
 pub fn Pour.advance(edit self, to: Time) { @pump.advance(to) }
@@ -44,6 +47,7 @@ pub fn Pour.finish(edit self) {
 pub fn Pour.hear_pump(edit self) { @pump.hear() }
 pub fn Pour.stop(edit self) { @pump.stop() }
 pub fn Pour.resume(edit self, hold: Int) { @pump.resume(hold) }
+pub fn Pour.override(edit self, deadline: Int) { @pump.override(deadline) }
 
 // ## Loads
 
@@ -82,6 +86,7 @@ pub fn Pour.dispatch(edit self) -> List<Load> {
   if @pump.flow is :running and @on_pump is none and @queue.first()?.stage == :waiting {
     var next = @queue.remove(0)
     next.begin_discharge()
+    @pump.start_deadline()
     @on_pump = next
   }
 
@@ -97,24 +102,26 @@ pub fn Pour.cleared_until(self, now: Time) -> Int? {
   if now < until { until } else { none }
 }
 
-fn Pour.load_on_pump(self, id: Name) -> Load {
-  load = @on_pump else fail Refusal.turn
-  if load.ticket.id != id { fail Refusal.turn }
-  load
-}
+pub fn Pour.record_progress(edit self, report: Report) {
+  var load = @on_pump else fail Refusal.turn
+  if load.ticket.id != report.load { fail Refusal.turn }
+  if report.at > @pump.now { fail Refusal.future }
 
-pub fn Pour.record_progress(edit self, id: Name, total: Litres) {
-  var load = @load_on_pump(id)
-  load.record_total(total)
+  // Concrete from a rejected load is counted, but it doesn't keep the surface alive.
+  is_fresh = report.total > load.placed and load.stage is :discharging
+  load.record_total(report.total)
   @on_pump = load
+  if is_fresh { @pump.record_fresh_concrete(report.at) }
 }
 
-// Frees the pump, counts the load that was on it, and returns that load.
-pub fn Pour.release(edit self, id: Name, total: Litres) -> Load {
-  var load = @load_on_pump(id)
-  load.end_discharge(total)
+// Takes a load's last report, frees the pump, counts the load and returns it.
+pub fn Pour.release(edit self, report: Report) -> Load {
+  @record_progress(report)
+  var load = @on_pump else panic("its progress has just been recorded")
+  if report.total < load.placed { fail Refusal.conflict }
+  load.end_discharge()
   @on_pump = none
-  @litres_placed += total
-  if total > 0 { @loads_placed += 1 }
+  @litres_placed += load.placed
+  if load.placed > 0 { @loads_placed += 1 }
   load
 }

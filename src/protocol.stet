@@ -1,6 +1,6 @@
 // Parses a line into a request. README.md describes the protocol.
 import ./client { Client }
-import ./pour { Terms }
+import ./pour { Report, Terms }
 import ./refusal { Refusal }
 import ./units { Litres, LitresPerMinute, Name, Seconds, Time }
 
@@ -17,8 +17,9 @@ pub type Command =
   | depart(load: Name)
   | arrive(load: Name)
   | cancel(load: Name)
-  | pumped(load: Name, total: Litres)
-  | done(load: Name, total: Litres)
+  | pumped(Report)
+  | done(Report)
+  | override(pour: Name, deadline: Int)
   | set_clock(Time)
 
 // Returns the token in a connection's first line, which is `HELLO token`.
@@ -51,8 +52,9 @@ pub fn parse(line: [u8]) -> Request {
     ["DEPART", load] => :command(:depart(parse_name(load)))
     ["ARRIVE", load] => :command(:arrive(parse_name(load)))
     ["CANCEL", load] => :command(:cancel(parse_name(load)))
-    ["PUMPED", load, total] => :command(:pumped(parse_name(load), parse_litres(total)))
-    ["DONE", load, total] => :command(:done(parse_name(load), parse_litres(total)))
+    ["PUMPED", load, total, at] => :command(:pumped(parse_report(load, total, at)))
+    ["DONE", load, total, at] => :command(:done(parse_report(load, total, at)))
+    ["OVERRIDE", pour, deadline] => :command(:override(parse_name(pour), parse_number(deadline)))
     ["CLOCK", time] => :command(:set_clock(parse_time(time)))
     [word, ..] if is_verb(word) => fail Refusal.bad
     else => fail Refusal.unknown
@@ -61,7 +63,7 @@ pub fn parse(line: [u8]) -> Request {
 
 fn is_verb(word: Str) -> Bool {
   word is "TIME" | "SHOW" | "OPEN" | "FINISH" | "BEAT" | "STOP" | "RESUME" | "MIX" | "DEPART"
-    | "ARRIVE" | "CANCEL" | "PUMPED" | "DONE" | "CLOCK"
+    | "ARRIVE" | "CANCEL" | "PUMPED" | "DONE" | "OVERRIDE" | "CLOCK"
 }
 
 fn parse_name(word: Str) -> Name { Name.of(word) else fail Refusal.bad }
@@ -69,6 +71,10 @@ fn parse_number(word: Str) -> Int { word.parse_digits(10) else fail Refusal.bad 
 fn parse_time(word: Str) -> Time { Time.of(parse_number(word)) else fail Refusal.bad }
 fn parse_litres(word: Str) -> Litres { Litres.of(parse_number(word)) else fail Refusal.bad }
 fn parse_seconds(word: Str) -> Seconds { Seconds.of(parse_number(word)) else fail Refusal.bad }
+
+fn parse_report(load: Str, total: Str, at: Str) -> Report {
+  Report { load: parse_name(load), total: parse_litres(total), at: parse_time(at) }
+}
 
 fn parse_pump(word: Str) -> Name {
   client = Client.named(word) else fail Refusal.bad

@@ -1,33 +1,51 @@
-// Whether a pour's pump may take concrete. Anything that interrupts it begins a hold, and only the
-// pump's own RESUME ends one.
+// Whether a pour's pump may take concrete, and how close the pour is to a cold joint. Anything that
+// interrupts the pump begins a hold, and only its own RESUME ends one.
 import bytes { Bytes }
 import ./refusal { Refusal }
-import ./units { Seconds, Time }
+import ./units { Deadline, Seconds, Time }
 
 pub type Flow = running | stopped | silent
 
+pub type Warning =
+  | interrupted  // The pump is held, with over half of the bond time left.
+  | near         // Half of the bond time is left, or less.
+  | urgent       // A quarter is left, or less.
+  | cold         // The deadline has passed.
+
 pub type Pump {
+  pub readonly bond_time: Seconds,
   pub readonly silence_limit: Seconds,
   pub readonly now: Time,
   pub readonly last_heard: Time,
   pub readonly flow: Flow = :stopped,  // A pour begins on hold, until its pump says it's ready.
   // The latest hold's number. RESUME has to quote it, so a late copy can't end a newer hold.
   pub readonly hold: Int = 1,
+  // When the surface will be too stiff to bond. There's none until the first truck is cleared.
+  pub readonly deadline: Deadline? = none,
+  pub readonly overrides: Int = 0,
 }
   // A pump that has gone silent doesn't count as running.
   claim if @flow is :running { @now < @last_heard + @silence_limit }
   claim every pub method except [resume] {
     if @flow is :running { old @flow is :running }
   }
+  // The pump never runs past the deadline, and only an override brings it back from there.
+  claim if @flow is :running and @deadline is some(deadline) { @now < deadline }
+  claim every pub method except [override] {
+    if (old self).is_cold() { @is_cold() }
+  }
 
 pub Pump is Bytes
 
-pub fn Pump.new(silence_limit: Seconds, now: Time) -> Pump {
-  Pump { silence_limit, now, last_heard: now }
+pub fn Pump.new(bond_time: Seconds, silence_limit: Seconds, now: Time) -> Pump {
+  Pump { bond_time, silence_limit, now, last_heard: now }
 }
 
 // Returns the first second at which the pump will be held, unless it's heard from again.
-pub fn Pump.runs_until(self) -> Int { @last_heard + @silence_limit }
+pub fn Pump.runs_until(self) -> Int {
+  silent_at = @last_heard + @silence_limit
+  if @deadline is some(deadline) { min(silent_at, deadline) } else { silent_at }
+}
 
 // Returns how the pump stands at a time that may not have been saved yet.
 pub fn Pump.as_of(self, time: Time) -> Pump {
@@ -41,7 +59,7 @@ pub fn Pump.advance(edit self, to: Time) {
 
   if to <= @now { return }
   if @flow is :running and to >= @runs_until() {
-    @flow = :silent
+    @flow = if to >= @last_heard + @silence_limit { :silent } else { :stopped }
     @hold += 1
   }
 
@@ -63,10 +81,53 @@ pub fn Pump.stop(edit self) {
 }
 
 pub fn Pump.resume(edit self, hold: Int) {
-  claim succeeds == (hold == old @hold)
+  claim succeeds == (hold == old @hold and not (old self).is_cold())
   claim if succeeds { @flow is :running } else { self == old self }
 
+  if @is_cold() { fail Refusal.cold }
   if hold != @hold { fail Refusal.stale }
   @last_heard = @now
   @flow = :running
+}
+
+// ## The cold joint deadline
+
+pub fn Pump.is_cold(self) -> Bool {
+  claim result == (@deadline is some(deadline) and deadline <= @now)
+
+  @deadline is some(deadline) and @now >= deadline
+}
+
+// Concrete may go in from the moment that the first truck is cleared, even if no report says so.
+pub fn Pump.start_deadline(edit self) {
+  if @deadline is none { @deadline = @now + @bond_time }
+}
+
+// The deadline runs from when the concrete went in, and not from when the server heard of it.
+pub fn Pump.record_fresh_concrete(edit self, placed_at: Time) {
+  require placed_at <= @now
+
+  if @deadline is some(deadline) and not @is_cold() {
+    @deadline = max(deadline, placed_at + @bond_time)
+  }
+}
+
+// Accepts the joint at the deadline that has passed, and allows a new bond time for the next layer.
+// It has to quote that deadline, so a late copy can't accept a later joint.
+pub fn Pump.override(edit self, deadline: Int) {
+  claim succeeds == (old @deadline == deadline and deadline <= old @now)
+  claim if succeeds { @deadline == @now + @bond_time } else { self == old self }
+
+  if @deadline != deadline { fail Refusal.stale }
+  if not @is_cold() { fail Refusal.early }
+  @deadline = @now + @bond_time
+  @overrides += 1
+}
+
+pub fn Pump.warning(self) -> Warning? {
+  left = (try @deadline) - @now
+  if left <= 0 { return :cold }
+  if left <= @bond_time.ceil_div(4) { return :urgent }
+  if left <= @bond_time.ceil_div(2) { return :near }
+  if @flow is :running { none } else { :interrupted }
 }

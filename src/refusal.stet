@@ -12,4 +12,6 @@ pub type Refusal =
   | future    // The time that it gives hasn't come yet.
   | ended     // The pour or the load has ended.
   | stale     // It's about a time, a hold or a deadline that's no longer the current one.
+  | cold      // The cold joint deadline has passed, and the site hasn't overridden it.
+  | early     // The deadline hasn't passed, so there's nothing to override.
   | full      // One of the server's quotas is used up.

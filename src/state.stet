@@ -2,9 +2,9 @@
 import server/saved_state
 import server/store
 import ./load { Load, Ticket }
-import ./pour { Pour, Terms }
+import ./pour { Pour, Report, Terms }
 import ./refusal { Refusal }
-import ./units { Litres, Name, Time }
+import ./units { Name, Time }
 
 const max_open_pours = 32
 const max_pours = 100_000
@@ -135,15 +135,15 @@ pub fn State.edit_pour_of_load(edit self, id: Name, make_edit: fn(edit Pour) fai
   @edit_pour(row.pour, make_edit)
 }
 
-pub fn State.release_load(edit self, id: Name, total: Litres) {
-  row = @loads.get(id) else fail Refusal.missing
+pub fn State.release_load(edit self, report: Report) {
+  row = @loads.get(report.load) else fail Refusal.missing
   if row.ended is some(load) {
-    if load.placed != total { fail Refusal.conflict }
+    if load.placed != report.total { fail Refusal.conflict }
     return
   }
 
   var pour = @pour(row.pour)
-  @record_end(pour.release(id, total))
+  @record_end(pour.release(report))
   @settle(row.pour, pour)
 }
 

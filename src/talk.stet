@@ -61,7 +61,10 @@ fn respond(clock: site_clock.Kind, client: Client, line: [u8]) -> Text {
   now = site_clock.now(clock)
   match protocol.parse(line) {
     :time => "OK time={now}\n"
-    :show_pour(name) => board.pour_line(name, database.state().pour(name), now) + "OK\n"
+    :show_pour(name) => {
+      pour = database.state().pour(name)
+      board.pour_line(name, pour, now) + (board.warning_line(name, pour, now) else "") + "OK\n"
+    }
     :show_load(id) => board.load_line(database.state(), id, now) + "OK\n"
     :command(command) => {
       changes.submit(clock, client, command)
