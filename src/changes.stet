@@ -3,6 +3,7 @@ import tasks
 import server/rules
 import ./client { Client }
 import ./commands
+import ./news
 import ./protocol { Command }
 import ./refusal { Refusal }
 import ./site_clock
@@ -19,10 +20,21 @@ pub fn submit(clock: site_clock.Kind, client: Client, command: Command) {
       tx.log_after_commit("{client.name} accepted a cold joint in {pour}, due at {deadline}")
     }
   })
+
+  news.announce()
 }
 
-// Brings the open pours up to date once a second, until it's canceled.
+// Brings the open pours and the clients up to date once a second, until it's canceled. These are
+// two tasks, so that holds and warnings go out even while the disk is slow or failing.
 pub fn keep_time(clock: site_clock.Kind) {
+  _ = tasks.all(() => save_each_second(clock), announce_each_second)
+}
+
+fn announce_each_second() {
+  while tasks.sleep(1s) is :woke { news.announce() }
+}
+
+fn save_each_second(clock: site_clock.Kind) {
   var was_failing = false
   while tasks.sleep(1s) is :woke {
     tick(clock) catch e {
@@ -43,4 +55,6 @@ fn tick(clock: site_clock.Kind) {
     tx.allow_when_full()
     state.advance(now)
   })
+
+  news.announce()
 }

@@ -1,6 +1,7 @@
 // These tests run the real main on a simulated network, disk and clock.
 import server/scenarios {
-  checkpoint, kill, move_clock, power_loss, send_sigterm, start, wait, write_bytes,
+  checkpoint, close, kill, move_clock, power_loss, send_sigterm, set_disk_fault, start, wait,
+  write_bytes,
 }
 
 with scenarios
@@ -23,6 +24,18 @@ fn with_clock(clock: site_clock.Kind, scene: fn()) {
 // Sends a line on the named connection, which stays open, and returns the lines that come back.
 fn send(connection: Str, line: Str) -> Text {
   write_bytes(connection, "{line}\n", 10s).bytes().utf8_lossy().trim_end()
+}
+
+// Returns the lines that have been pushed to a connection.
+fn receive(connection: Str) -> Text {
+  write_bytes(connection, "", 1ms).bytes().utf8_lossy().trim_end()
+}
+
+// Sends a line, and returns just its reply.
+fn reply_to(connection: Str, line: Str) -> Text { send(connection, line).lines().last() else "" }
+
+fn does(connection: Str, lines: [Str]) {
+  for line in lines { expect reply_to(connection, line) == "OK" }
 }
 
 // Signs in on a new connection, and returns what the server says first. A client's second
@@ -49,16 +62,16 @@ test "nothing is done or shown for a client without a token" {
 test "a pump has one open pour at a time, which survives a power failure" {
   with_server(() => {
     _ = connect("site-kim")
-    expect send("site-kim", "OPEN slab pump-a 5400 2700 500 30") == "OK"
+    expect reply_to("site-kim", "OPEN slab pump-a 5400 2700 500 30") == "OK"
 
     power_loss()
     start([])
     _ = connect("site-kim/again")
     expect send("site-kim/again", "SHOW POUR slab")
       == "POUR slab pump=pump-a state=stopped hold=1 deadline=none overrides=0 loads=0 placed=0\nOK"
-    expect send("site-kim/again", "OPEN wall pump-a 5400 2700 500 30") == "ERR busy"
-    expect send("site-kim/again", "FINISH slab") == "OK"
-    expect send("site-kim/again", "OPEN wall pump-a 5400 2700 500 30") == "OK"
+    expect reply_to("site-kim/again", "OPEN wall pump-a 5400 2700 500 30") == "ERR busy"
+    expect reply_to("site-kim/again", "FINISH slab") == "OK"
+    expect reply_to("site-kim/again", "OPEN wall pump-a 5400 2700 500 30") == "OK"
   })
 }
 
@@ -85,7 +98,7 @@ test "a shutdown doesn't wait for an idle client" {
 }
 
 fn time_on(connection: Str) -> Int {
-  send(connection, "TIME").trim_prefix("OK time=").to_int() else panic("that isn't a time")
+  reply_to(connection, "TIME").trim_prefix("OK time=").to_int() else panic("that isn't a time")
 }
 
 test "a test clock moves only when the site moves it, and only forward" {
@@ -121,7 +134,7 @@ test "time carries on from where it was if the date is set back during a restart
   with_clock(:real, () => {
     _ = connect("site-kim")
     began = time_on("site-kim")
-    expect send("site-kim", "OPEN slab pump-a 5400 2700 500 30") == "OK"
+    expect reply_to("site-kim", "OPEN slab pump-a 5400 2700 500 30") == "OK"
     wait(20s)
     kill()
     move_clock(-1h)
@@ -131,5 +144,71 @@ test "time carries on from where it was if the date is set back during a restart
     // It can lose the second that it hadn't yet saved, and the fraction of the one that it had.
     _ = connect("truck-1")
     expect 28 <= time_on("truck-1") - began <= 31
+  })
+}
+
+// Connects everyone, and leaves load one discharging, with load two waiting behind it. The surface
+// lasts for 40 seconds, and the pump has to speak every 10.
+fn begin_pour() {
+  for name in names { _ = connect(name) }
+  does("site-kim", ["OPEN slab pump-a 5400 40 500 10"])
+  does("pump-a", ["RESUME slab 1"])
+  now = time_on("pump-a")
+  does("truck-1", ["MIX one slab 8000 {now}", "DEPART one", "ARRIVE one"])
+  does("truck-2", ["MIX two slab 8000 {now}", "DEPART two", "ARRIVE two"])
+  for name in names { _ = receive(name) }
+}
+
+test "each client is pushed the lines that concern it, and only when they change" {
+  with_server(() => {
+    begin_pour()
+    pour = "POUR slab pump=pump-a state=running hold=1 deadline=40 overrides=0 loads=1 placed=8000"
+    one =
+      "LOAD one do=leave stage=done pour=slab truck=truck-1 litres=8000 placed=8000 expires=5400"
+    two = "LOAD two do=discharge until=10 place=pump stage=discharging pour=slab truck=truck-2"
+      + " litres=8000 placed=0 expires=5400"
+    expect send("pump-a", "DONE one 8000 0") == "{one}\n{pour}\n{two}\nOK"
+    expect receive("site-kim") == "{one}\n{pour}\n{two}"
+    expect receive("truck-1") == "{pour}\n{one}"
+    expect receive("truck-2") == "{pour}\n{two}"
+    expect receive("truck-3") == pour
+
+    expect send("pump-a", "DONE one 8000 0") == "OK"
+    wait(3s)
+    for name in names { expect receive(name) == "" }
+  })
+}
+
+test "a client that reconnects is told how things stand now" {
+  with_server(() => {
+    begin_pour()
+    close("truck-1")
+    does("pump-a", ["STOP slab"])
+    expect connect("truck-1").lines() == [
+      "POUR slab pump=pump-a state=stopped hold=2 deadline=40 overrides=0 loads=0 placed=0",
+      "WARN slab level=interrupted deadline=40",
+      "LOAD one do=hold place=pump stage=discharging pour=slab truck=truck-1 litres=8000 placed=0"
+        + " expires=5400",
+      "OK truck-1 clock=test time=0",
+    ]
+
+    does("pump-a", ["RESUME slab 2"])
+    expect receive("truck-1").starts_with("WARN slab level=none\n")
+  })
+}
+
+test "when a pump goes silent, trucks are held and everyone is warned, even if the disk is failing" {
+  with_clock(:real, () => {
+    begin_pour()
+    set_disk_fault(each(:ok, :full, :slow(60s)))
+    wait(11s)
+    expect receive("truck-1").contains("LOAD one do=hold")
+    expect receive("truck-2").contains("LOAD two do=hold")
+    expect receive("truck-3").contains("WARN slab level=interrupted")
+
+    for level in ["near", "urgent", "cold"] {
+      wait(9.5s)
+      for name in names { expect receive(name).contains("WARN slab level={level}") }
+    }
   })
 }

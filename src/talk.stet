@@ -8,6 +8,8 @@ import server/listener
 import ./board
 import ./changes
 import ./client { Client }
+import ./feed { Feed }
+import ./news
 import ./protocol
 import ./refusal { Refusal }
 import ./site_clock
@@ -28,10 +30,19 @@ pub fn handle_connection(
 ) {
   client = sign_in(edit connection, tokens) else return connection.send("ERR token\n")
   connection.idle_timeout = forever  // A client may only listen. TCP keepalive drops a dead one.
-  connection.send("OK {client.name} clock={clock.name} time={site_clock.now(clock)}\n")
+  var feed = Feed(client)
+  var reply: Text = "OK {client.name} clock={clock.name} time={site_clock.now(clock)}\n"
   loop {
+    // The news goes first, so a client that has its reply has also seen what its command did.
+    edition = news.edition()
+    output = feed.catch_up(database.state(), site_clock.now(clock)) + reply
+    if not output.is_empty() { connection.send(output) }
+
     connection.mark_idle()  // A shutdown doesn't wait for a connection that is between requests.
-    line = connection.read_line(max_line_size)
+    reply = ""
+    line = connection.read_line_or(max_line_size, news.key, () => news.edition() != edition)
+      else continue
+
     reply = respond(clock, client, line) catch e {
       match e {
         // The client may be speaking another protocol, so its later lines mustn't run as commands.
@@ -43,8 +54,6 @@ pub fn handle_connection(
         }
       }
     }
-
-    connection.send(reply)
   }
 }
 

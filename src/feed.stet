@@ -1,0 +1,62 @@
+// Works out which lines a connection still has to be sent. It compares how things stand with what
+// was last sent, so a slow client skips ahead, and a new connection is told everything.
+import ./board
+import ./client { Client }
+import ./state { State }
+import ./units { Name, Time }
+
+type Subject = pour(Name) | warning(Name) | load(Name)
+
+pub type Feed { client: Client, sent: Map<Subject, Text> = Map() }
+
+pub fn Feed.new(client: Client) -> Feed { Feed { client } }
+
+// Returns the lines that have changed, and takes them as sent.
+pub fn Feed.catch_up(edit self, state: State, now: Time) -> Text {
+  current =
+    Map.of(subjects(state, @client, now), subject => (subject, line_about(state, subject, now)))
+
+  // What has ended gets one last line, ahead of whatever takes its place.
+  var output = ""
+  for subject, _ in @sent {
+    if not current.has(subject) { output.add(line_about(state, subject, now)) }
+  }
+
+  for subject, line in current {
+    if @sent.get(subject) != line { output.add(line) }
+  }
+
+  @sent = current
+  output
+}
+
+// Everyone hears of every open pour and its warnings. The site also hears of every load, a pump of
+// its own pour's, and a truck of its latest.
+fn subjects(state: State, client: Client, now: Time) -> List<Subject> {
+  var found = List<Subject>()
+  for name in state.open_pour_names() {
+    pour = state.pour(name) catch _ { panic("the pour has just been listed") }
+    found.push(:pour(name))
+    if board.warning_line(name, pour, now) is not none { found.push(:warning(name)) }
+    if client.role is :site or client.name == pour.terms.pump {
+      if pour.on_pump is some(load) { found.push(:load(load.ticket.id)) }
+      for load in pour.queue { found.push(:load(load.ticket.id)) }
+    }
+  }
+
+  if state.latest_load(client.name) is some(id) { found.push(:load(id)) }
+  found
+}
+
+fn line_about(state: State, subject: Subject, now: Time) -> Text {
+  {
+    match subject {
+      :pour(name) => board.pour_line(name, state.pour(name), now)
+      :warning(name) =>
+        board.warning_line(name, state.pour(name), now) else "WARN {name} level=none\n"
+      :load(id) => board.load_line(state, id, now)
+    }
+  } catch _ {
+    panic("pours and loads are never removed")
+  }
+}
