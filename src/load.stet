@@ -32,7 +32,15 @@ pub fn Load.has_ended(self) -> Bool { @stage is :done | :rejected(_) }
 
 // Returns the first second at which it's too late to empty the load before it expires.
 pub fn Load.too_late_at(self, rate: LitresPerMinute) -> Int {
+  claim every time: Int {
+    (time < result) == ((@ticket.litres - @placed) * 60 <= (@expires - time - 1) * rate)
+  }
+
   @expires - ((@ticket.litres - @placed) * 60).ceil_div(rate)
+}
+
+pub fn Load.is_usable(self, now: Time, rate: LitresPerMinute) -> Bool {
+  not @has_ended() and now < @too_late_at(rate)
 }
 
 // A message about a stage that the load has already passed is a repeat, and changes nothing.

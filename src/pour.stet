@@ -28,6 +28,37 @@ pub type Pour {
   pub readonly litres_placed: Int = 0,
   pub readonly is_finished: Bool = false,
 }
+  // **One truck.** Only the truck on the pump can be discharging, and it keeps the pump until it's
+  // released. That's also the only time that anything is counted.
+  claim every load in @queue { load.stage is not :discharging }
+  claim every pub method except [release] {
+    (if old @on_pump is some(was) { @on_pump?.ticket == was.ticket })
+      and @loads_placed == old @loads_placed
+      and @litres_placed == old @litres_placed
+  }
+
+  // **Order.** Only dispatch puts a truck on the pump, and the rest leave the queue's order alone.
+  claim every pub method except [dispatch] {
+    if old @on_pump is none { @on_pump is none }
+  }
+  claim every pub method except [dispatch, book] {
+    @queue.size == old @queue.size
+      and every i in 0..@queue.size { @queue[i].ticket == (old @queue)[i].ticket }
+  }
+
+  // **Holds.** It takes a resume to end a hold, and an override to get past a cold joint.
+  claim every pub method except [resume] {
+    if @pump.flow is :running { old @pump.flow is :running }
+  }
+  claim every pub method except [override] {
+    if (old @pump).is_cold() { @pump.is_cold() }
+  }
+  claim if @on_pump is not none { @pump.deadline is not none }
+
+  // The loads and the pump go by the site's terms.
+  claim every load in @queue { load.expires == load.ticket.mixed_at + @terms.mix_life }
+  claim if @on_pump is some(load) { load.expires == load.ticket.mixed_at + @terms.mix_life }
+  claim @pump.bond_time == @terms.bond_time and @pump.silence_limit == @terms.silence_limit
 
 pub Pour is Bytes
 
@@ -57,6 +88,8 @@ pub fn Pour.load(self, id: Name) -> Load? {
 }
 
 pub fn Pour.book(edit self, ticket: Ticket) {
+  claim if succeeds { @queue == old @queue + [Load(ticket, @terms.mix_life)] }
+
   if ticket.mixed_at > @pump.now { fail Refusal.future }
   @queue.push(Load(ticket, @terms.mix_life))
 }
@@ -73,29 +106,84 @@ pub fn Pour.cancel(edit self, id: Name) { @load_to_edit(id).cancel() }
 
 // ## Discharging
 
+// Whether what's left in the truck could be pumped before the mix expires, starting at any point in
+// the second `time`.
+spec fn can_be_emptied(load: Load, terms: Terms, time: Int) -> Bool {
+  seconds_left = load.ticket.mixed_at + terms.mix_life - (time + 1)
+  (load.ticket.litres - load.placed) * 60 <= seconds_left * terms.rate
+}
+
+// The loads that keep their places in the queue, in order.
+spec fn usable_loads(pour: Pour) -> [Load] {
+  pour.queue.filter(
+    load => load.stage is :mixing | :travel | :waiting
+      and can_be_emptied(load, pour.terms, pour.pump.now)
+  )
+}
+
 // Rejects the loads that can't be emptied in time, and then gives the pump to the next truck if it
 // may have it. Returns the rejected loads that have left the queue.
 pub fn Pour.dispatch(edit self) -> List<Load> {
+  // The first usable load gets the pump exactly when it has arrived and the pump is free to take
+  // it.
+  spec line = usable_loads(old self)
+  spec is_free = old @on_pump is none and old @pump.flow is :running
+
+  claim if is_free and line.size > 0 and line[0].stage is :waiting {
+    @on_pump is some(load)
+      and load.ticket == line[0].ticket
+      and load.stage is :discharging
+      and @queue == line[1..]
+  } else {
+    @on_pump?.ticket == (old @on_pump)?.ticket and @queue == line
+  }
+
+  rejected = @drop_rejected()
+  @admit_next()
+  rejected
+}
+
+fn Pour.drop_rejected(edit self) -> List<Load> {
+  claim @queue == usable_loads(old self)
+
   now = @pump.now
   rate = @terms.rate
   if edit @on_pump is some(load) { load.reject_if_too_late(now, rate) }
-  for edit load in @queue { load.reject_if_too_late(now, rate) }
-  rejected = @queue.filter(load => load.has_ended())
-  @queue.retain(load => not load.has_ended())
-
-  if @pump.flow is :running and @on_pump is none and @queue.first()?.stage == :waiting {
-    var next = @queue.remove(0)
-    next.begin_discharge()
-    @pump.start_deadline()
-    @on_pump = next
-  }
-
+  var rejected = @queue.filter(load => not load.is_usable(now, rate))
+  @queue.retain(load => load.is_usable(now, rate))
+  for edit load in rejected { load.reject_if_too_late(now, rate) }
   rejected
+}
+
+fn Pour.admit_next(edit self) {
+  if @pump.flow is not :running or @on_pump is not none { return }
+  if @queue.first()?.stage != :waiting { return }
+  var next = @queue.remove(0)
+  next.begin_discharge()
+  @pump.start_deadline()
+  @on_pump = next
+}
+
+// Whether no harm can come of the truck on the pump discharging during the second `time`.
+spec fn is_safe_to_discharge(pour: Pour, time: Int) -> Bool {
+  pour.on_pump is some(load)
+    and load.stage is :discharging
+    and time < load.ticket.mixed_at + pour.terms.mix_life
+    and can_be_emptied(load, pour.terms, time)
+    and pour.pump.flow is :running
+    and time - pour.pump.last_heard < pour.terms.silence_limit
+    and pour.pump.deadline is some(deadline)
+    and time < deadline
 }
 
 // If the truck on the pump may discharge at this time, returns the second at which it has to stop
 // unless it's cleared for longer. So a truck that's cut off from the server still stops in time.
 pub fn Pour.cleared_until(self, now: Time) -> Int? {
+  claim (result is not none) == is_safe_to_discharge(self, now)
+  claim if result is some(until) {
+    now < until and every time in now..until { is_safe_to_discharge(self, time) }
+  }
+
   load = try @on_pump
   if load.stage is not :discharging or @pump.flow is not :running { return none }
   until = min(load.too_late_at(@terms.rate), @pump.runs_until())
@@ -103,6 +191,12 @@ pub fn Pour.cleared_until(self, now: Time) -> Int? {
 }
 
 pub fn Pour.record_progress(edit self, report: Report) {
+  // Only a report of more concrete moves the deadline, to one bond time after that went in.
+  claim @pump.deadline == old @pump.deadline
+    or (old @on_pump is some(was)
+      and report.total > was.placed
+      and @pump.deadline == report.at + @terms.bond_time)
+
   var load = @on_pump else fail Refusal.turn
   if load.ticket.id != report.load { fail Refusal.turn }
   if report.at > @pump.now { fail Refusal.future }
@@ -116,6 +210,17 @@ pub fn Pour.record_progress(edit self, report: Report) {
 
 // Takes a load's last report, frees the pump, counts the load and returns it.
 pub fn Pour.release(edit self, report: Report) -> Load {
+  // Only the load on the pump is counted, and it's then gone, so a repeat is refused.
+  claim if succeeds {
+    (old @on_pump)?.ticket == result.ticket
+      and result.ticket.id == report.load
+      and result.placed == report.total
+      and @on_pump is none
+      and @litres_placed == old @litres_placed + report.total
+  } else {
+    @on_pump?.ticket == (old @on_pump)?.ticket and @litres_placed == old @litres_placed
+  }
+
   @record_progress(report)
   var load = @on_pump else panic("its progress has just been recorded")
   if report.total < load.placed { fail Refusal.conflict }

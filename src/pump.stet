@@ -125,6 +125,14 @@ pub fn Pump.override(edit self, deadline: Int) {
 }
 
 pub fn Pump.warning(self) -> Warning? {
+  // There's a warning from halfway to the deadline, or sooner if the pump is held.
+  claim if @deadline is some(deadline)
+      and (@flow is not :running or 2 * (deadline - @now) <= @bond_time) {
+    result is not none
+  }
+
+  claim (result == :cold) == @is_cold()
+
   left = (try @deadline) - @now
   if left <= 0 { return :cold }
   if left <= @bond_time.ceil_div(4) { return :urgent }
