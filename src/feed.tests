@@ -1,0 +1,228 @@
+// Plays random pours, with repeated, late and out-of-turn messages and with reconnections. What the
+// clients are told has to match a plain model, which uses none of the server's rules.
+import sim
+import ./commands
+import ./protocol
+
+const mix_life = 300
+const bond_time = 90
+const litres_per_second = 10
+const silence_limit = 30
+const truck_litres = 400
+const truck_count = 3
+
+// Loads are numbered, and the trucks take turns to carry them.
+type Message =
+  | mix(load: Int, at: Int)
+  | depart(load: Int)
+  | arrive(load: Int)
+  | cancel(load: Int)
+  | pumped(load: Int, total: Int, at: Int)
+  | done(load: Int, total: Int, at: Int)
+  | beat
+  | stop
+  | resume(hold: Int)
+  | override(deadline: Int)
+  | clock(time: Int)
+
+fn truck_of(load: Int) -> Text { "truck-{load % truck_count}" }
+
+fn Message.sender_and_line(self) -> (Text, Text) {
+  match self {
+    :mix(load, at) => (truck_of(load), "MIX {load} slab {truck_litres} {at}")
+    :depart(load) => (truck_of(load), "DEPART {load}")
+    :arrive(load) => (truck_of(load), "ARRIVE {load}")
+    :cancel(load) => ("site-kim", "CANCEL {load}")
+    :pumped(load, total, at) => ("pump-a", "PUMPED {load} {total} {at}")
+    :done(load, total, at) => ("pump-a", "DONE {load} {total} {at}")
+    :beat => ("pump-a", "BEAT slab")
+    :stop => ("pump-a", "STOP slab")
+    :resume(hold) => ("pump-a", "RESUME slab {hold}")
+    :override(deadline) => ("site-kim", "OVERRIDE slab {deadline}")
+    :clock(time) => ("site-kim", "CLOCK {time}")
+  }
+}
+
+// ## The model
+
+type Trip {
+  load: Int,
+  mixed_at: Int,
+  has_departed: Bool = false,
+  has_arrived: Bool = false,
+  is_rejected: Bool = false,
+  is_gone: Bool = false,
+  placed: Int = 0,
+}
+
+type Model {
+  now: Int = 0,
+  trips: List<Trip> = [],
+  on_pump: Int? = none,
+  is_held: Bool = true,
+  hold: Int = 1,
+  heard_at: Int = 0,
+  fresh_at: Int? = none,
+}
+
+fn Model.is_cold(self) -> Bool { @fresh_at is some(at) and @now - at >= bond_time }
+
+fn Model.trip(edit self, load: Int) -> edit Trip? { @trips.first_where(trip => trip.load == load) }
+
+fn Model.apply(edit self, message: Message) {
+  match message {
+    :mix(load, at) => {
+      is_busy = @trips.any(trip => truck_of(trip.load) == truck_of(load) and not trip.is_gone)
+      if not is_busy and @trip(load) is none { @trips.push(Trip { load, mixed_at: at }) }
+    }
+    :depart(load) => if edit @trip(load) is some(trip) { trip.has_departed = true }
+    :arrive(load) => if edit @trip(load) is some(trip) { trip.has_arrived = trip.has_departed }
+    :cancel(load) => if edit @trip(load) is some(trip) { trip.is_rejected = true }
+    :pumped(load, total, at) => @report(load, total, at, is_last: false)
+    :done(load, total, at) => @report(load, total, at, is_last: true)
+    :beat => @heard_at = @now
+    :stop => @begin_hold()
+    :resume(hold) => if hold == @hold and not @is_cold() {
+      @is_held = false
+      @heard_at = @now
+    }
+    :override(deadline) => if @is_cold() and @fresh_at == deadline - bond_time { @fresh_at = @now }
+    :clock(time) => @now = max(@now, time)
+  }
+
+  @settle()
+}
+
+fn Model.begin_hold(edit self) {
+  @is_held = true
+  @hold += 1
+}
+
+fn Model.report(edit self, load: Int, total: Int, at: Int, is_last: Bool) {
+  if @on_pump != load { return }
+  is_cold = @is_cold()
+  edit trip = @trips.first_where(trip => trip.load == load) else panic("it's on the pump")
+  if is_last and total < trip.placed { return }
+  is_fresh = total > trip.placed and not trip.is_rejected and not is_cold
+  trip.placed = max(trip.placed, total)
+  trip.is_gone = is_last
+  if is_fresh and @fresh_at is some(before) { @fresh_at = max(before, at) }
+  if is_last { @on_pump = none }
+  @heard_at = @now
+}
+
+fn Model.settle(edit self) {
+  if not @is_held and (@now - @heard_at >= silence_limit or @is_cold()) { @begin_hold() }
+  for edit trip in @trips {
+    seconds_needed = (truck_litres - trip.placed) / litres_per_second
+    if @now + seconds_needed >= trip.mixed_at + mix_life { trip.is_rejected = true }
+    if trip.is_rejected and @on_pump != trip.load { trip.is_gone = true }
+  }
+
+  next = @trips.first_where(trip => not trip.is_gone) else return
+  if @is_held or @on_pump is not none or not next.has_arrived { return }
+  @on_pump = next.load
+  @fresh_at = @fresh_at else @now
+}
+
+fn Model.instruction(self, trip: Trip) -> Str {
+  if trip.is_gone or trip.is_rejected or trip.placed == truck_litres { return "leave" }
+  if @is_held { return "hold" }
+  if @on_pump == trip.load { return "discharge" }
+  if trip.has_arrived { "wait" } else { "proceed" }
+}
+
+// Mostly picks a message that makes sense now, so that pours get somewhere.
+fn Model.pick_message(self) -> Message {
+  open_loads = @trips.filter(trip => not trip.is_gone).map(trip => trip.load)
+  any_load = if open_loads.is_empty() { 0 } else { sim.one_of(open_loads) }
+  pumping = if Sim.below(5) > 0 { @on_pump else any_load } else { any_load }
+  total = 100 * Sim.below(5)
+  lately = max(@now - Sim.below(20), 0)
+  match Sim.below(24) {
+    0..=2 => :mix(@trips.size + Sim.below(truck_count), max(@now - 30 * Sim.below(11), 0))
+    3..=5 => :depart(any_load)
+    6..=8 => :arrive(any_load)
+    9 => :cancel(any_load)
+    10..=11 => :pumped(pumping, total, lately)
+    12..=13 => :done(pumping, total, lately)
+    14 => :beat
+    15 => :stop
+    16..=18 => :resume(@hold)
+    19 => :override((@fresh_at else 0) + bond_time)
+    else => :clock(@now + sim.one_of([1, 9, 10, 29, 30]))
+  }
+}
+
+// ## The clients
+
+// The last line that a client was sent about each thing, under a key such as "LOAD 7".
+type Screen { feed: Feed, lines: Map<Text, Text> = Map() }
+
+fn Screen.connect(name: Str) -> Screen { Screen { feed: Feed(client_named(name)) } }
+
+fn Screen.refresh(edit self, state: State) {
+  for line in @feed.catch_up(state, state.now).lines() {
+    @lines[line.words().list()[..2].join(" ")] = line
+  }
+}
+
+fn Screen.shows(self, key: Str, field: Str) -> Bool {
+  @lines.get(key) is some(line) and line.words().has(field)
+}
+
+fn Screen.check(self, name: Str, model: Model) {
+  placed = model.trips.filter(trip => trip.is_gone).sum(trip => trip.placed)
+  expect @shows("POUR slab", "placed={placed}") and @shows("POUR slab", "hold={model.hold}")
+  expect @shows("POUR slab", "state=running") == not model.is_held
+  expect @shows("POUR slab", "state=cold") == model.is_cold()
+
+  is_warned = @lines.has("WARN slab") and not @shows("WARN slab", "level=none")
+  is_at_risk = model.fresh_at is some(at) and (model.is_held or 2 * (model.now - at) >= bond_time)
+  expect is_warned == is_at_risk
+
+  for trip in model.trips {
+    key = "LOAD {trip.load}"
+    is_due = not trip.is_gone and (not name.starts_with("truck") or name == truck_of(trip.load))
+    if is_due or @lines.has(key) { expect @shows(key, "do={model.instruction(trip)}") }
+  }
+
+  expect @lines.count((key, _) => @shows(key, "do=discharge")) <= 1
+}
+
+fn client_named(name: Str) -> Client { Client.named(name) else panic("it has no role") }
+
+// A refused command changes nothing.
+fn send(edit state: State, sender: Str, line: Str) {
+  :command(command) = protocol.parse(line) else panic("it isn't a command")
+  var draft = copy state
+  commands.run(edit draft, client_named(sender), command) catch _ { return }
+  state = draft
+}
+
+test "what every client is told matches the model, whatever is repeated, late or reconnected" {
+  set_time_limit(120s)
+  simulate(() => {
+    var state = State.new(), model = Model {}, history = List<Message>()
+    terms = "{mix_life} {bond_time} {60 * litres_per_second} {silence_limit}"
+    send(edit state, "site-kim", "OPEN slab pump-a {terms}")
+    names = ["site-kim", "pump-a", "truck-0", "truck-1", "truck-2"]
+    var screens = names.map(name => Screen.connect(name))
+
+    for _ in 0..200 {
+      is_repeat = not history.is_empty() and Sim.below(4) == 0
+      message = if is_repeat { sim.one_of(history.last_items(12)) } else { model.pick_message() }
+      history.push(message)
+      (sender, line) = message.sender_and_line()
+      send(edit state, sender, line)
+      model.apply(message)
+
+      for i, name in names {
+        if Sim.below(20) == 0 { screens[i] = Screen.connect(name) }
+        if i > 0 and Sim.below(2) == 0 { continue }  // All but the site are sometimes slow to read.
+        screens[i].refresh(state)
+        screens[i].check(name, model)
+      }
+    }
+  })
+}
