@@ -14,6 +14,7 @@ pub fn submit(clock: site_clock.Kind, client: Client, command: Command) {
   if command is :set_clock(_) and clock is :real { fail Refusal.denied }
   now = site_clock.now(clock)
   database.change(rules.no_caller(), (state, tx) => {
+    if command is :stop(_) { tx.allow_when_full() }
     state.advance(now)
     commands.run(edit state, client, command)
     if command is :override(pour, deadline) {

@@ -212,3 +212,102 @@ test "when a pump goes silent, trucks are held and everyone is warned, even if t
     }
   })
 }
+
+// ## Races and failures
+
+fn shows(connection: Str, subject: Str, fields: Str) -> Bool {
+  line = send(connection, "SHOW {subject}").lines().last_where(line => line.starts_with(subject))
+  line is some(text) and fields.words().all(field => text.words().has(field))
+}
+
+test "when a DONE comes on three connections at once, it counts once and clears one truck" {
+  with_server(() => {
+    begin_pour()
+    does("truck-3", ["MIX three slab 8000 0", "DEPART three", "ARRIVE three"])
+    _ = connect("pump-a/again")
+    senders = ["pump-a", "pump-a/again", "site-kim"]
+    replies =
+      simulate(only: [], () => tasks.map(senders, name => reply_to(name, "DONE one 8000 0")))
+    expect replies == ["OK", "OK", "OK"]
+    expect shows("site-kim", "POUR slab", "loads=1 placed=8000")
+    expect shows("site-kim", "LOAD two", "do=discharge")
+    expect shows("site-kim", "LOAD three", "do=wait place=1")
+  })
+}
+
+test "when two trucks book the same load at once, only one gets it" {
+  with_server(() => {
+    for name in names { _ = connect(name) }
+    does("site-kim", ["OPEN slab pump-a 5400 2700 500 30"])
+    trucks = ["truck-1", "truck-2"]
+    replies =
+      simulate(only: [], () => tasks.map(trucks, name => reply_to(name, "MIX one slab 8000 0")))
+    expect replies.sorted() == ["ERR conflict", "OK"]
+  })
+}
+
+test "when a RESUME races with the site's STOP, the pour ends up held" {
+  with_server(() => {
+    begin_pour()
+    does("pump-a", ["STOP slab"])
+    _ = simulate(
+      only: [],
+      () => tasks.all(
+        () => reply_to("pump-a", "RESUME slab 2"),
+        () => reply_to("site-kim", "STOP slab"),
+      ),
+    )
+    expect shows("site-kim", "LOAD one", "do=hold")
+  })
+}
+
+// This runs many times, each with a different fault inside `simulate`: a crash, a power loss, a
+// full disk or a failed sync, at each write and sync in turn.
+test "whatever fails, a confirmed DONE is kept, and sending it again counts the load once" {
+  with_server(() => {
+    begin_pour()
+    reply = simulate(() => reply_to("pump-a", "DONE one 8000 0"))
+
+    _ = connect("pump-a/again")
+    was_saved = shows("pump-a/again", "POUR slab", "loads=1 placed=8000")
+    expect was_saved or reply != "OK"
+    expect shows("pump-a/again", "LOAD one", if was_saved { "do=leave" } else { "do=discharge" })
+    expect shows("pump-a/again", "LOAD two", if was_saved { "do=discharge" } else { "do=wait" })
+
+    does("pump-a/again", ["DONE one 8000 0"])
+    expect shows("pump-a/again", "POUR slab", "loads=1 placed=8000")
+  })
+}
+
+test "a clearance that can't be saved isn't given" {
+  with_server(() => {
+    begin_pour()
+    set_disk_fault(:full)
+    expect send("pump-a", "DONE one 8000 0") == "ERR down"
+    wait(2s)
+    expect receive("truck-2") == ""
+
+    set_disk_fault(:ok)
+    does("pump-a", ["DONE one 8000 0"])
+    expect receive("truck-2").contains("LOAD two do=discharge")
+  })
+}
+
+test "a deadline that passes while the server is down needs an override, which is logged" {
+  with_clock(:real, () => {
+    begin_pour()
+    power_loss()
+    wait(1m)
+    start([])
+    greeting = connect("pump-a/again")
+    expect greeting.contains("LOAD one do=hold") and greeting.contains("state=cold hold=2")
+    expect reply_to("pump-a/again", "RESUME slab 2") == "ERR cold"
+
+    since = checkpoint()
+    warning = connect("site-kim/again").lines().first_where(line => line.starts_with("WARN"))
+    (_, deadline) = (warning else "").cut_last('=')
+    does("site-kim/again", ["OVERRIDE slab {deadline else ""}"])
+    expect since.was_logged("site-kim") and since.was_logged("accepted a cold joint")
+    expect send("pump-a/again", "RESUME slab 2").contains("LOAD one do=discharge")
+  })
+}
