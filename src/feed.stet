@@ -5,11 +5,14 @@ import ./client { Client }
 import ./state { State }
 import ./units { Name, Time }
 
-type Subject = pour(Name) | warning(Name) | load(Name)
+pub type Subject = pour(Name) | warning(Name) | load(Name)
 
 pub type Feed { client: Client, sent: Map<Subject, Text> = Map() }
 
 pub fn Feed.new(client: Client) -> Feed { Feed { client } }
+
+// Has the next catch_up include this subject's line. It has to be a pour or a load that exists.
+pub fn Feed.ask_about(edit self, subject: Subject) { @sent[subject] = "" }
 
 // Returns the lines that have changed, and takes them as sent.
 pub fn Feed.catch_up(edit self, state: State, now: Time) -> Text {

@@ -179,6 +179,20 @@ test "each client is pushed the lines that concern it, and only when they change
   })
 }
 
+test "SHOW gives one line about any pour or load, even one that has ended" {
+  with_server(() => {
+    begin_pour()
+    does("pump-a", ["DONE one 8000 0"])
+    _ = receive("truck-3")
+    expect send("truck-3", "SHOW LOAD one").lines() == [
+      "LOAD one do=leave stage=done pour=slab truck=truck-1 litres=8000 placed=8000 expires=5400",
+      "OK",
+    ]
+    expect send("truck-3", "SHOW LOAD three") == "ERR missing"
+    expect receive("truck-3") == ""
+  })
+}
+
 test "a client that reconnects is told how things stand now" {
   with_server(() => {
     begin_pour()

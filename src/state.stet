@@ -74,6 +74,8 @@ pub fn State.advance(edit self, to: Time) {
 
 // ## Pours
 
+pub fn State.has_pour(self, name: Name) -> Bool { @pours.has(name) }
+
 pub fn State.pour(self, name: Name) -> Pour { @pours.get(name) else fail Refusal.missing }
 
 pub fn State.open_pour_names(self) -> List<Name> { @pours.all_by(it => it.busy_pump).keys() }
@@ -103,6 +105,8 @@ fn State.settle(edit self, name: Name, take pour: Pour) {
 }
 
 // ## Loads
+
+pub fn State.has_load(self, id: Name) -> Bool { @loads.has(id) }
 
 pub fn State.load(self, id: Name) -> Load {
   row = @loads.get(id) else fail Refusal.missing

@@ -5,7 +5,6 @@ import net
 import server/auth_throttle
 import server/config
 import server/listener
-import ./board
 import ./changes
 import ./client { Client }
 import ./feed { Feed }
@@ -43,7 +42,7 @@ pub fn handle_connection(
     line = connection.read_line_or(max_line_size, news.key, () => news.edition() != edition)
       else continue
 
-    reply = respond(clock, client, line) catch e {
+    reply = respond(edit feed, clock, client, line) catch e {
       match e {
         // The client may be speaking another protocol, so its later lines mustn't run as commands.
         Refusal(:unknown) => return connection.send("ERR unknown\n")
@@ -66,20 +65,22 @@ fn sign_in(edit connection: listener.Connection, tokens: config.Tokens) -> Clien
   }
 }
 
-fn respond(clock: site_clock.Kind, client: Client, line: [u8]) -> Text {
-  now = site_clock.now(clock)
+// A SHOW is answered through the feed, so that an older line can never follow a newer one.
+fn respond(edit feed: Feed, clock: site_clock.Kind, client: Client, line: [u8]) -> Text {
   match protocol.parse(line) {
-    :time => "OK time={now}\n"
+    :time => return "OK time={site_clock.now(clock)}\n"
     :show_pour(name) => {
-      pour = database.state().pour(name)
-      board.pour_line(name, pour, now) + (board.warning_line(name, pour, now) else "") + "OK\n"
+      if not database.state().has_pour(name) { fail Refusal.missing }
+      feed.ask_about(:pour(name))
     }
-    :show_load(id) => board.load_line(database.state(), id, now) + "OK\n"
-    :command(command) => {
-      changes.submit(clock, client, command)
-      "OK\n"
+    :show_load(id) => {
+      if not database.state().has_load(id) { fail Refusal.missing }
+      feed.ask_about(:load(id))
     }
+    :command(command) => changes.submit(clock, client, command)
   }
+
+  "OK\n"
 }
 
 pub fn send_goodbye(socket: net.Conn, reason: listener.EndReason) {
