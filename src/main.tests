@@ -87,6 +87,18 @@ test "a line that isn't a command closes the connection, and the lines after it 
   })
 }
 
+test "a repeated HELLO leaves the connection open, and a line that's too long closes it" {
+  with_server(() => {
+    _ = connect("truck-1")
+    expect send("truck-1", "HELLO {token_of(each("truck-1", "site-kim"))}") == "ERR turn"
+    expect send("truck-1", "CLOCK 5") == "ERR denied"
+
+    reply = write_bytes("truck-1", "TIME{" ".repeat(600)}\n", 1s)
+    expect reply.bytes() == "BYE too_long\n"
+    expect reply.is_closed()
+  })
+}
+
 test "a shutdown doesn't wait for an idle client" {
   with_server(() => {
     _ = connect("truck-1")

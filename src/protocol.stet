@@ -56,6 +56,7 @@ pub fn parse(line: [u8]) -> Request {
     ["DONE", load, total, at] => :command(:done(parse_report(load, total, at)))
     ["OVERRIDE", pour, deadline] => :command(:override(parse_name(pour), parse_number(deadline)))
     ["CLOCK", time] => :command(:set_clock(parse_time(time)))
+    ["HELLO", ..] => fail Refusal.turn
     [word, ..] if is_verb(word) => fail Refusal.bad
     else => fail Refusal.unknown
   }

@@ -7,7 +7,7 @@ pub type Refusal =
   | missing   // There's no such pour or load.
   | conflict  // It contradicts what the server was told before about that pour or load.
   | busy      // The pump, the truck or the pour still has work in hand.
-  | turn      // The load hasn't reached the stage for that.
+  | turn      // It's out of turn, as when a load hasn't reached the stage for it.
   | over      // It's more than the truck carried.
   | future    // The time that it gives hasn't come yet.
   | ended     // The pour or the load has ended.
