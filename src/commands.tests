@@ -59,6 +59,9 @@ test "a malformed command is refused" {
   expect state.send("site-kim", each("", "open", "POUR slab")) == "ERR unknown"
   for line in [
     "OPEN slab",
+    "OPEN slab boom 5400 2700 500 30",
+    "CLOCK 253402300800",
+    "DONE one 100001 0",
     "OPEN sl/ab pump-a 5400 2700 500 30",
     "OPEN slab truck-1 5400 2700 500 30",
     "OPEN slab pump-a 0 2700 500 30",
@@ -375,4 +378,15 @@ test "neither a late report nor an earlier override undoes a cold joint" {
   state.wait_until(5400)
   expect state.send("site-kim", "OVERRIDE slab 2700") == "ERR stale"
   expect state.slab_has("state=cold deadline=5400 overrides=1")
+}
+
+test "the largest quantities and times don't overflow" {
+  var state = running("OPEN slab pump-a 604800 604800 100000 604800")
+  end = 253_402_300_799
+  state.wait_until(end)
+  state.does("pump-a", ["RESUME slab 2"])
+  state.does("truck-1", ["MIX one slab 100000 {end}", "DEPART one", "ARRIVE one"])
+  expect state.load_has("one", "do=discharge until={end + 604_800 - 60}")
+  state.does("pump-a", ["DONE one 100000 {end}"])
+  expect state.slab_has("deadline={end + 604_800} placed=100000")
 }

@@ -191,6 +191,22 @@ test "each client is pushed the lines that concern it, and only when they change
   })
 }
 
+test "when a pour is finished, everyone is told and its warning is lifted" {
+  with_server(() => {
+    begin_pour()
+    does("site-kim", ["STOP slab", "CANCEL two", "DONE one 300 0"])
+    _ = receive("truck-3")
+    does("site-kim", ["FINISH slab"])
+    expect receive("truck-3").lines() == [
+      "POUR slab pump=pump-a state=finished hold=2 deadline=40 overrides=0 loads=1 placed=300",
+      "WARN slab level=none",
+    ]
+
+    does("site-kim", ["CLOCK 100"])
+    expect receive("truck-3") == ""
+  })
+}
+
 test "SHOW gives one line about any pour or load, even one that has ended" {
   with_server(() => {
     begin_pour()

@@ -1,0 +1,56 @@
+// These tests break each rule in `State.rules` on purpose, which the commands never do.
+
+const terms = Terms {
+  pump: "pump-a",
+  mix_life: 5400,
+  bond_time: 2700,
+  rate: 500,
+  silence_limit: 30,
+}
+
+const emptied = Report { load: "one", total: 8000, at: 10 }
+
+// Load one is on the slab's pump, load two has been canceled, and the wall is finished.
+fn busy_site() -> State {
+  var state = State.new()
+  state.advance(10)
+  state.open_pour("wall", terms)
+  state.edit_pour("wall", pour => pour.finish())
+  state.open_pour("slab", terms)
+  state.book_load(Ticket { id: "one", pour: "slab", truck: "truck-1", litres: 8000, mixed_at: 0 })
+  state.book_load(Ticket { id: "two", pour: "slab", truck: "truck-2", litres: 8000, mixed_at: 0 })
+  state.edit_pour("slab", pour => {
+    pour.resume(1)
+    pour.depart("one")
+    pour.arrive("one")
+    pour.cancel("two")
+  })
+
+  state
+}
+
+fn is_allowed(make_edit: fn(edit State) fails Refusal) -> Bool {
+  before = busy_site()
+  var after = copy before, tx = saved_state.fake_tx("", Moment.epoch())
+  make_edit(edit after)
+  saved_state.run_rules(before, after, edit tx)
+  tx.broken_rule is none
+}
+
+test "a pour can't count litres without ending the load that they came from" {
+  expect is_allowed(state => state.release_load(emptied))
+  expect not is_allowed(state => state.edit_pour("slab", pour => { _ = pour.release(emptied) }))
+}
+
+test "a load that has ended can't be brought back" {
+  expect not is_allowed(state => state.loads.remove("two"))
+  expect not is_allowed(state => state.loads.put("two", LoadRow { pour: "slab" }))
+}
+
+test "a finished pour can't be changed" {
+  expect not is_allowed(state => state.pours.put("wall", Pour(terms, 10)))
+}
+
+test "time can't go back" {
+  expect not is_allowed(state => { state.now = 9 })
+}
