@@ -77,8 +77,18 @@ pub fn Pour.finish(edit self) {
 
 pub fn Pour.hear_pump(edit self) { @pump.hear() }
 pub fn Pour.stop(edit self) { @pump.stop() }
-pub fn Pour.resume(edit self, hold: Int) { @pump.resume(hold) }
-pub fn Pour.override(edit self, deadline: Int) { @pump.override(deadline) }
+
+pub fn Pour.resume(edit self, hold: Int) {
+  claim if hold != old @pump.hold or (old @pump).is_cold() { fails and @pump == old @pump }
+
+  @pump.resume(hold)
+}
+
+pub fn Pour.override(edit self, deadline: Int) {
+  claim if old @pump.deadline != deadline { fails and @pump == old @pump }
+
+  @pump.override(deadline)
+}
 
 // ## Loads
 
