@@ -16,3 +16,28 @@
 5. While a pump is stopped or silent, no truck is cleared to discharge into it.
 6. Everyone is warned before the cold joint deadline.
 7. Once that deadline has passed, the pour doesn't resume until the site overrides it.
+
+## Other rules
+- A load has to be emptied before the second in which it expires, so a tie is rejected. It's rejected
+  as soon as that's impossible, wherever it is.
+- A load that's discharging is judged by the pump's latest report, so one with less time to spare than
+  the gap between reports may be rejected partway.
+- A rejected or emptied load keeps the pump, and its truck can't book another, until the DONE.
+- A truck carries one load at a time, and a pump has one open pour.
+- A pour's first deadline runs from when its first truck is cleared, even if nothing is reported.
+- Concrete from a rejected load is counted, but doesn't move the deadline. Nor does a report that
+  comes after the deadline, whatever time it gives.
+- A DONE may be for less than the truck carried, but not for less than was already reported. A load
+  that placed nothing isn't among the pour's `loads`.
+- A pump that speaks again after a silence is still held, and shows as `stopped`.
+- A repeated STOP gives the hold a new number. A repeated OVERRIDE gets `ERR stale`, and a repeated
+  DEPART, ARRIVE or PUMPED gets `ERR ended` once its load has left.
+- Each override is logged with the name of who sent it.
+- The server's time follows the machine's date forward, and never back, even after a restart. So a
+  date that was wrongly set ahead leaves it ahead, and clients should take the time from `TIME`.
+- A client may have several connections at once, and they all count as that client.
+- While the disk is failing, commands get `ERR down` and no new truck is cleared, but holds and
+  warnings still go out. A connection that's waiting on a slow save gets them with its reply.
+- A wrong token, a line that isn't a command or one over 512 bytes closes the connection.
+- The quotas are 32 open pours, and 100,000 pours and a million loads for the life of the data folder.
+  A load is at most 100,000 litres, a rate 100,000 litres a minute, and a span of time a week.

@@ -1,2 +1,95 @@
 # Pour Truck Sequence Dispatcher
-A TCP server that sequences concrete trucks at pumps. SPEC.md says what it's for.
+A TCP server that brings concrete trucks to their pumps in order. It rejects loads that would expire,
+holds the trucks when a pump stops or goes silent, and warns everyone before a cold joint. It saves
+each change before it replies, so a restart forgets nothing.
+
+## Running it
+    stet build
+    export TOKENS=site-kim:kim-0123456789abcdef,pump-a:pump-0123456789abcdef,truck-1:truck-0123456789abcdef
+    tmp/main --listen 127.0.0.1:7000 --data data --clock test
+
+`TOKENS` gives each client a name and a token. The name begins with its role: `site-`, `pump-` or
+`truck-`. Use random tokens, and a private network or a tunnel, since nothing is encrypted.
+
+**Leave out `--clock test` on a real site.** That clock starts at 0, and moves only when the site
+sends `CLOCK`. With it, this bash session pours part of a load and then misses the deadline:
+
+    as() { exec 3<>/dev/tcp/127.0.0.1/7000; printf '%s\n' "HELLO $1-0123456789abcdef" "${@:2}" >&3; timeout 1 cat <&3; }
+    as kim   'OPEN slab pump-a 5400 2700 500 30'
+    as truck 'MIX 101 slab 8000 0' 'DEPART 101' 'ARRIVE 101'
+    as pump  'RESUME slab 1' 'PUMPED 101 500 0'    # LOAD 101 do=discharge until=30 …
+    as kim   'CLOCK 2100'                          # WARN slab level=urgent deadline=2700
+    as kim   'CLOCK 2700'                          # WARN slab level=cold deadline=2700
+    as pump  'RESUME slab 2'                       # ERR cold
+    as kim   'OVERRIDE slab 2700'
+    as pump  'RESUME slab 2'                       # LOAD 101 do=discharge until=2730 …
+
+## The protocol
+A request is a line of words, and gets one reply: `OK …`, or `ERR word` if it changed nothing
+(src/refusal.stet explains each word). After `ERR down` or no reply, it may or may not have been
+saved, so send it again. **Any command is safe to repeat,** on any connection.
+
+Times are whole seconds on the server's clock, since 1970. A name has up to 32 letters, digits, `-`,
+`_` and `.`, and a pour's or a load's is never used again.
+
+| From | Request | Meaning |
+|-|-|-|
+| anyone | `HELLO token` | The first line of a connection. |
+| | `TIME`, `SHOW POUR pour`, `SHOW LOAD load` | Asks for the time, or for one of the lines below. |
+| site | `OPEN pour pump mix-life bond-time rate silence` | Begins a pour, on hold. A mix is usable for `mix-life` seconds, and placed concrete can bond for `bond-time`. The pump moves at least `rate` litres a minute, and is held after `silence` seconds without a message. |
+| | `OVERRIDE pour deadline` | Accepts the cold joint at that deadline, and allows a new bond time. The pump then has to resume. |
+| | `FINISH pour` | Ends a pour that has no loads left. |
+| | `CLOCK time` | Moves a test clock forward. |
+| truck | `MIX load pour litres mixed-at` | Books a load, at the end of the pour's queue. |
+| | `DEPART load`, `ARRIVE load` | Moves it from mixing to travel, and from travel to waiting. |
+| truck, site | `CANCEL load` | Rejects it. |
+| pump | `RESUME pour hold` | Ends the hold with that number, which the POUR line gives. |
+| | `BEAT pour` | A sign of life, as are the pump's RESUME, PUMPED and DONE. |
+| | `PUMPED load total at` | The load's litres placed so far, and when the last went in. Send it often, since fresh concrete is what moves the deadline. |
+| pump, site | `DONE load total at` | The same, once the truck has pulled away. Only this frees the pump and counts the load. |
+| | `STOP pour` | Begins a new hold. |
+
+Nobody asks for clearance. The server pushes these lines at sign-in and whenever they change, ahead
+of the reply to the command that changed them. Each replaces the last one on its subject.
+
+    POUR slab pump=pump-a state=running hold=1 deadline=2700 overrides=0 loads=0 placed=0
+    WARN slab level=near deadline=2700
+    LOAD 101 do=discharge until=30 place=pump stage=discharging pour=slab truck=truck-1 litres=8000 placed=0 expires=5400
+
+- **POUR** goes to everyone. The `state` is `running`, `stopped`, `silent`, `cold` or `finished`.
+- **WARN** goes to everyone. The `level` is `interrupted` as soon as the pump is held, `near` with
+  half of the bond time left, `urgent` with a quarter, `cold` at the deadline, and `none` once the
+  danger is over. The last three also come in a gap between trucks.
+- **LOAD** goes to its truck, its pump and the site. `do` is `proceed`, `wait`, `hold`, `discharge` or
+  `leave`, and `place` is its place in line. The `stage` is `mixing`, `travel`, `waiting`,
+  `discharging`, `done`, or `rejected` with a `reason` of `expired`, `too_late` or `canceled`.
+
+**A clearance ends at `until`,** unless a later line extends it. A truck or a pump that has lost its
+connection has to stop by then.
+
+## What's proved
+These are about one pour's rules, in src/pour.stet, src/pump.stet and src/load.stet.
+- At every second of a clearance, the load hasn't expired and what's left of it can be emptied in
+  time at the site's rate. The pump isn't held or past its silence limit, and the cold joint deadline
+  hasn't come. An unfinished, unrejected load on the pump is cleared whenever all that is true.
+- Only the truck on the pump can be discharging, and it keeps the pump until it's released.
+- A pour's litres change only when that load is released, and by just its total.
+- A free, running pump goes to the earliest usable load if that has arrived, and never to another.
+- Only a resume with the current hold's number ends a hold. Once the deadline has passed, the pump
+  can't run until there's an override of that same deadline.
+- Once a pour has a deadline, it has a warning from halfway there, or sooner if the pump is held.
+
+## What's checked on every change
+Nothing is saved if a pump would have two open pours, a pour's litres wouldn't match its loads', an
+ended load or a finished pour would change, or time would go back.
+
+## What's only tested
+The rest: that each command reaches the right rule with the right time, who may send what, that a
+load can't be booked twice, how reports set the deadline, what counts as a sign of life, the text and
+delivery of the lines, and recovery from crashes and a failing disk. Random pours with repeated and
+late messages and reconnections are compared with a plain model, and test/run.py runs 320 trucks on
+real sockets.
+
+## The source
+A line goes through talk, protocol, changes and commands to state, which stores the pours. What
+comes back is worded in board, and chosen for each connection in feed.
