@@ -390,3 +390,59 @@ test "the largest quantities and times don't overflow" {
   state.does("pump-a", ["DONE one 100000 {end}"])
   expect state.slab_has("deadline={end + 604_800} placed=100000")
 }
+
+// ## Several pours
+
+const three_pours: List<Text> = ["arch", "slab", "wall"]
+
+// Each pour has a pump of its own, such as pump-arch. Load arch-1 is on that pump, with arch-2
+// waiting behind it, and a load's truck is named after it.
+fn three_running() -> State {
+  var state = State.new()
+  for pour in three_pours {
+    state.does("site-kim", ["OPEN {pour} pump-{pour} 5400 2700 500 30"])
+    state.does("pump-{pour}", ["RESUME {pour} 1"])
+    for id in ["{pour}-1", "{pour}-2"] {
+      state.does("truck-{id}", ["MIX {id} {pour} 8000 0", "DEPART {id}", "ARRIVE {id}"])
+    }
+  }
+
+  state
+}
+
+// A POUR line works out holds from the time that it's given, so it would look right even if the
+// saved pour had stood still. Replies and rejections come from the saved one.
+test "time passes in every open pour" {
+  var state = three_running()
+  pour = each(three_pours)
+  state.wait_until(30)
+  expect state.send("pump-{pour}", "RESUME {pour} 1") == "ERR stale"
+
+  state.wait_until(2700)
+  expect state.send("pump-{pour}", "RESUME {pour} 2") == "ERR cold"
+
+  state.wait_until(5400 - 960)
+  expect state.load_has("{pour}-1", "do=leave place=pump stage=rejected reason=too_late")
+  expect state.load_has("{pour}-2", "do=leave stage=rejected reason=too_late")
+}
+
+test "one pump's stop or silence doesn't hold another pour" {
+  var state = three_running()
+  state.wait_until(20)
+  state.does("pump-arch", ["STOP arch"])
+  state.does("pump-wall", ["BEAT wall"])
+  state.wait_until(30)
+  expect state.load_has("arch-1", "do=hold") and state.load_has("slab-1", "do=hold")
+  expect state.load_has("wall-1", "do=discharge until=50")
+}
+
+test "a load's ID and its truck can't be used again in another pour" {
+  var state = three_running()
+  expect state.send("truck-arch-2", "MIX new wall 8000 0") == "ERR busy"
+  expect state.send("truck-arch-2", "MIX arch-2 wall 8000 0") == "ERR conflict"
+
+  state.does("truck-arch-2", ["CANCEL arch-2"])
+  expect state.send("truck-arch-2", "MIX arch-2 wall 8000 0") == "ERR conflict"
+  state.does("truck-arch-2", ["MIX new wall 8000 0"])
+  expect state.load_has("new", "do=proceed place=2 pour=wall")
+}
