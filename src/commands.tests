@@ -446,3 +446,39 @@ test "a load's ID and its truck can't be used again in another pour" {
   state.does("truck-arch-2", ["MIX new wall 8000 0"])
   expect state.load_has("new", "do=proceed place=2 pour=wall")
 }
+
+// Each of these would be accepted from the right client, so only its sender can get it denied.
+test "each command is denied to everyone but those whom the protocol names" {
+  for (line, allowed) in [
+    ("OPEN roof pump-roof 5400 2700 500 30", "site-kim"),
+    ("FINISH empty", "site-kim"),
+    ("OVERRIDE slab 2700", "site-kim"),
+    ("CLOCK 2701", "site-kim"),
+    ("MIX new slab 8000 0", "truck-slab-1 truck-slab-2 truck-wall-1 truck-idle"),
+    ("DEPART slab-2", "truck-slab-2"),
+    ("ARRIVE slab-2", "truck-slab-2"),
+    ("CANCEL slab-2", "site-kim truck-slab-2"),
+    ("RESUME empty 1", "pump-empty"),
+    ("BEAT slab", "pump-slab"),
+    ("PUMPED slab-1 100 0", "pump-slab"),
+    ("DONE slab-1 100 0", "site-kim pump-slab"),
+    ("STOP slab", "site-kim pump-slab"),
+  ] {
+    var state = three_running()
+    state.does("site-kim", ["OPEN empty pump-empty 5400 2700 500 30", "CLOCK 2700"])
+    senders = "site-kim pump-slab pump-wall pump-empty pump-idle"
+      + " truck-slab-1 truck-slab-2 truck-wall-1 truck-idle"
+    for sender in senders.words() {
+      var trial = copy state
+      expect (trial.send(sender, line) == "ERR denied") == not allowed.words().has(sender)
+    }
+
+    state.does(allowed.words().last() else "", [line])
+  }
+}
+
+test "another pump's DONE doesn't clear a second truck" {
+  var state = three_running()
+  expect state.send("pump-wall", "{each("PUMPED", "DONE")} slab-1 8000 0") == "ERR denied"
+  expect state.load_has("slab-1", "do=discharge placed=0") and state.load_has("slab-2", "do=wait")
+}
