@@ -1,5 +1,6 @@
-// Plays random pours, with repeated, late and out-of-turn messages and with reconnections. What the
-// clients are told has to match a plain model, which uses none of the server's rules.
+// Plays two random pours that share their trucks, with repeated, late, out-of-turn and misdirected
+// messages and with reconnections. What the clients are told has to match a plain model, which uses
+// none of the server's rules.
 import sim
 import ./commands
 import ./protocol
@@ -9,7 +10,8 @@ const bond_time = 90
 const litres_per_second = 10
 const silence_limit = 30
 const truck_litres = 400
-const truck_count = 3
+const truck_count = 5
+const pour_names: List<Text> = ["slab", "wall"]
 
 // Loads are numbered, and the trucks take turns to carry them.
 type Message =
@@ -27,18 +29,19 @@ type Message =
 
 fn truck_of(load: Int) -> Text { "truck-{load % truck_count}" }
 
-fn Message.sender_and_line(self) -> (Text, Text) {
+fn Message.sender_and_line(self, pour: Str) -> (Text, Text) {
+  pump = "pump-{pour}"
   match self {
-    :mix(load, at) => (truck_of(load), "MIX {load} slab {truck_litres} {at}")
+    :mix(load, at) => (truck_of(load), "MIX {load} {pour} {truck_litres} {at}")
     :depart(load) => (truck_of(load), "DEPART {load}")
     :arrive(load) => (truck_of(load), "ARRIVE {load}")
     :cancel(load) => ("site-kim", "CANCEL {load}")
-    :pumped(load, total, at) => ("pump-a", "PUMPED {load} {total} {at}")
-    :done(load, total, at) => ("pump-a", "DONE {load} {total} {at}")
-    :beat => ("pump-a", "BEAT slab")
-    :stop => ("pump-a", "STOP slab")
-    :resume(hold) => ("pump-a", "RESUME slab {hold}")
-    :override(deadline) => ("site-kim", "OVERRIDE slab {deadline}")
+    :pumped(load, total, at) => (pump, "PUMPED {load} {total} {at}")
+    :done(load, total, at) => (pump, "DONE {load} {total} {at}")
+    :beat => (pump, "BEAT {pour}")
+    :stop => (pump, "STOP {pour}")
+    :resume(hold) => (pump, "RESUME {pour} {hold}")
+    :override(deadline) => ("site-kim", "OVERRIDE {pour} {deadline}")
     :clock(time) => ("site-kim", "CLOCK {time}")
   }
 }
@@ -55,7 +58,9 @@ type Trip {
   placed: Int = 0,
 }
 
+// One pour.
 type Model {
+  name: Text,
   now: Int = 0,
   trips: List<Trip> = [],
   on_pump: Int? = none,
@@ -71,10 +76,7 @@ fn Model.trip(edit self, load: Int) -> edit Trip? { @trips.first_where(trip => t
 
 fn Model.apply(edit self, message: Message) {
   match message {
-    :mix(load, at) => {
-      is_busy = @trips.any(trip => truck_of(trip.load) == truck_of(load) and not trip.is_gone)
-      if not is_busy and @trip(load) is none { @trips.push(Trip { load, mixed_at: at }) }
-    }
+    :mix(load, at) => @trips.push(Trip { load, mixed_at: at })
     :depart(load) => if edit @trip(load) is some(trip) { trip.has_departed = true }
     :arrive(load) => if edit @trip(load) is some(trip) { trip.has_arrived = trip.has_departed }
     :cancel(load) => if edit @trip(load) is some(trip) { trip.is_rejected = true }
@@ -132,15 +134,48 @@ fn Model.instruction(self, trip: Trip) -> Str {
   if trip.has_arrived { "wait" } else { "proceed" }
 }
 
+// The first second at which a truck that's discharging would be held or rejected, if nothing more
+// were heard.
+fn Model.until(self, trip: Trip) -> Int {
+  var later = copy self
+  while later.instruction(later.trip(trip.load) else panic("it's on the pump")) == "discharge" {
+    later.apply(:clock(later.now + 1))
+  }
+
+  later.now
+}
+
+fn Model.warning(self) -> Str {
+  age = @now - (@fresh_at else return "none")
+  if age >= bond_time { return "cold" }
+  if 4 * (age + 1) > 3 * bond_time { return "urgent" }
+  if 2 * age >= bond_time { return "near" }
+  if @is_held { "interrupted" } else { "none" }
+}
+
+// The pours have only the clock, the trucks and the loads' IDs in common.
+fn apply_to_site(edit models: List<Model>, pour: Str, message: Message) {
+  if message is :mix(load, _) {
+    trips = models.flat_map(model => model.trips)
+    is_busy = trips.any(trip => truck_of(trip.load) == truck_of(load) and not trip.is_gone)
+    if is_busy or trips.any(trip => trip.load == load) { return }
+  }
+
+  is_for_any_pour = message is :clock(_) | :depart(_) | :arrive(_) | :cancel(_)
+  for edit model in models {
+    if is_for_any_pour or model.name == pour { model.apply(message) }
+  }
+}
+
 // Mostly picks a message that makes sense now, so that pours get somewhere.
-fn Model.pick_message(self) -> Message {
+fn Model.pick_message(self, loads_booked: Int) -> Message {
   open_loads = @trips.filter(trip => not trip.is_gone).map(trip => trip.load)
   any_load = if open_loads.is_empty() { 0 } else { sim.one_of(open_loads) }
   pumping = if Sim.below(5) > 0 { @on_pump else any_load } else { any_load }
   total = 100 * Sim.below(5)
   lately = max(@now - Sim.below(20), 0)
-  match Sim.below(24) {
-    0..=2 => :mix(@trips.size + Sim.below(truck_count), max(@now - 30 * Sim.below(11), 0))
+  match Sim.below(22) {
+    0..=2 => :mix(loads_booked + Sim.below(truck_count), max(@now - 30 * Sim.below(11), 0))
     3..=5 => :depart(any_load)
     6..=8 => :arrive(any_load)
     9 => :cancel(any_load)
@@ -152,6 +187,14 @@ fn Model.pick_message(self) -> Message {
     19 => :override((@fresh_at else 0) + bond_time)
     else => :clock(@now + sim.one_of([1, 9, 10, 29, 30]))
   }
+}
+
+// Returns a pour and a message for it. Some were meant for the other pour, so that one pump speaks
+// of the other's load.
+fn pick_step(models: [Model]) -> (Text, Message) {
+  model = sim.one_of(models)
+  pour = if Sim.below(10) == 0 { sim.one_of(pour_names) } else { model.name }
+  (pour, model.pick_message(models.sum(each_model => each_model.trips.size)))
 }
 
 // ## The clients
@@ -172,22 +215,31 @@ fn Screen.shows(self, key: Str, field: Str) -> Bool {
 }
 
 fn Screen.check(self, name: Str, model: Model) {
-  placed = model.trips.filter(trip => trip.is_gone).sum(trip => trip.placed)
-  expect @shows("POUR slab", "placed={placed}") and @shows("POUR slab", "hold={model.hold}")
-  expect @shows("POUR slab", "state=running") == not model.is_held
-  expect @shows("POUR slab", "state=cold") == model.is_cold()
+  pour = "POUR {model.name}"
+  counted = model.trips.filter(trip => trip.is_gone and trip.placed > 0)
+  expect @shows(pour, "placed={counted.sum(trip => trip.placed)}")
+  expect @shows(pour, "loads={counted.size}") and @shows(pour, "hold={model.hold}")
+  expect @shows(pour, "state=running") == not model.is_held
+  expect @shows(pour, "state=cold") == model.is_cold()
+  if model.fresh_at is some(at) { expect @shows(pour, "deadline={at + bond_time}") }
 
-  is_warned = @lines.has("WARN slab") and not @shows("WARN slab", "level=none")
-  is_at_risk = model.fresh_at is some(at) and (model.is_held or 2 * (model.now - at) >= bond_time)
-  expect is_warned == is_at_risk
+  warning = "WARN {model.name}"
+  if model.warning() != "none" or @lines.has(warning) {
+    expect @shows(warning, "level={model.warning()}")
+  }
 
   for trip in model.trips {
     key = "LOAD {trip.load}"
-    is_due = not trip.is_gone and (not name.starts_with("truck") or name == truck_of(trip.load))
-    if is_due or @lines.has(key) { expect @shows(key, "do={model.instruction(trip)}") }
+    is_concerned = ["site-kim", "pump-{model.name}", truck_of(trip.load)].has(name)
+    if not is_concerned { expect not @lines.has(key) }
+    if (is_concerned and not trip.is_gone) or @lines.has(key) {
+      expect @shows(key, "do={model.instruction(trip)}")
+      if model.instruction(trip) == "discharge" { expect @shows(key, "until={model.until(trip)}") }
+    }
   }
 
-  expect @lines.count((key, _) => @shows(key, "do=discharge")) <= 1
+  expect @lines.count((key, _) => @shows(key, "do=discharge") and @shows(key, "pour={model.name}"))
+    <= 1
 }
 
 fn client_named(name: Str) -> Client { Client.named(name) else panic("it has no role") }
@@ -200,29 +252,35 @@ fn send(edit state: State, sender: Str, line: Str) {
   state = draft
 }
 
-test "what every client is told matches the model, whatever is repeated, late or reconnected" {
+// The parameter is only there to have this run many times, with other choices each time.
+test "what every client is told matches the model, whatever is repeated, late or reconnected" (
+  _run: u64,
+) {
   set_time_limit(120s)
-  simulate(() => {
-    var state = State.new(), model = Model {}, history = List<Message>()
-    terms = "{mix_life} {bond_time} {60 * litres_per_second} {silence_limit}"
-    send(edit state, "site-kim", "OPEN slab pump-a {terms}")
-    names = ["site-kim", "pump-a", "truck-0", "truck-1", "truck-2"]
-    var screens = names.map(name => Screen.connect(name))
+  var state = State.new(), history = List<(Text, Message)>()
+  var models = pour_names.map(name => Model { name })
+  terms = "{mix_life} {bond_time} {60 * litres_per_second} {silence_limit}"
+  for pour in pour_names {
+    send(edit state, "site-kim", "OPEN {pour} pump-{pour} {terms}")
+  }
 
-    for _ in 0..200 {
-      is_repeat = not history.is_empty() and Sim.below(4) == 0
-      message = if is_repeat { sim.one_of(history.last_items(12)) } else { model.pick_message() }
-      history.push(message)
-      (sender, line) = message.sender_and_line()
-      send(edit state, sender, line)
-      model.apply(message)
+  names: List<Text> = ["site-kim", "pump-slab", "pump-wall"] + List.filled_by(truck_count, truck_of)
+  var screens = names.map(name => Screen.connect(name))
 
-      for i, name in names {
-        if Sim.below(20) == 0 { screens[i] = Screen.connect(name) }
-        if i > 0 and Sim.below(2) == 0 { continue }  // All but the site are sometimes slow to read.
-        screens[i].refresh(state)
-        screens[i].check(name, model)
-      }
+  for _ in 0..400 {
+    is_repeat = not history.is_empty() and Sim.below(4) == 0
+    (pour, message) = if is_repeat { sim.one_of(history.last_items(24)) } else { pick_step(models) }
+
+    history.push((pour, message))
+    (sender, line) = message.sender_and_line(pour)
+    send(edit state, sender, line)
+    apply_to_site(edit models, pour, message)
+
+    for i, name in names {
+      if Sim.below(20) == 0 { screens[i] = Screen.connect(name) }
+      if i > 0 and Sim.below(2) == 0 { continue }  // All but the site are sometimes slow to read.
+      screens[i].refresh(state)
+      for model in models { screens[i].check(name, model) }
     }
-  })
+  }
 }

@@ -6,7 +6,7 @@ import server/scenarios {
 
 with scenarios
 
-const names: List<Text> = ["site-kim", "pump-a", "truck-1", "truck-2", "truck-3"]
+const names: List<Text> = ["site-kim", "pump-a", "pump-b", "truck-1", "truck-2", "truck-3"]
 
 fn token_of(name: Str) -> Text { "the-secret-token-of-{name}" }
 
@@ -183,11 +183,24 @@ test "each client is pushed the lines that concern it, and only when they change
     expect receive("site-kim") == "{one}\n{pour}\n{two}"
     expect receive("truck-1") == "{pour}\n{one}"
     expect receive("truck-2") == "{pour}\n{two}"
-    expect receive("truck-3") == pour
+    expect receive("truck-3") == pour and receive("pump-b") == pour
 
     expect send("pump-a", "DONE one 8000 0") == "OK"
     wait(3s)
     for name in names { expect receive(name) == "" }
+  })
+}
+
+test "a pump is warned about another pump's pour, but isn't sent its loads" {
+  with_server(() => {
+    begin_pour()
+    if each(false, true) { does("site-kim", ["OPEN wall pump-b 5400 40 500 10"]) }
+    _ = receive("pump-b")
+    does("pump-a", ["STOP slab"])
+    expect receive("pump-b").lines() == [
+      "POUR slab pump=pump-a state=stopped hold=2 deadline=40 overrides=0 loads=0 placed=0",
+      "WARN slab level=interrupted deadline=40",
+    ]
   })
 }
 
