@@ -82,7 +82,16 @@ test "only the site opens and finishes a pour" {
 test "a repeated OPEN doesn't change a pour's terms, or open it again" {
   var state = State.new()
   state.does("site-kim", [open_slab, open_slab, "FINISH slab", "FINISH slab", open_slab])
-  expect state.send("site-kim", "OPEN slab pump-a 9000 2700 500 86400") == "ERR conflict"
+  for terms in [
+    "pump-b 5400 2700 500 86400",
+    "pump-a 9000 2700 500 86400",
+    "pump-a 5400 2701 500 86400",
+    "pump-a 5400 2700 501 86400",
+    "pump-a 5400 2700 500 86401",
+  ] {
+    expect state.send("site-kim", "OPEN slab {terms}") == "ERR conflict"
+  }
+
   expect state.slab_has("state=finished")
 }
 
@@ -248,6 +257,7 @@ test "a stop holds the truck on the pump and those that follow" {
   state.does("truck-3", ["MIX three slab 8000 0"])
   state.does("pump-a", ["STOP slab"])
   expect state.load_has(each("one", "two", "three"), "do=hold")
+  expect state.load_has("two", "place=1") and state.load_has("three", "place=2")
 
   state.does("pump-a", ["DONE one 0 0"])
   expect state.load_has("two", "do=hold place=1") and state.slab_has("loads=0")
@@ -284,6 +294,24 @@ test "a load that's rejected on the pump keeps the pump until its truck has pull
 
   state.does("pump-a", ["DONE one 7500 0"])
   expect state.load_has("two", "do=discharge") and state.slab_has("loads=1 placed=7500")
+}
+
+// Otherwise a new pour could be opened on that pump, and clear a second truck.
+test "a pour can't be finished while a truck is on its pump, even an empty or a rejected one" {
+  var state = running()
+  state.deliver("truck-1", "one")
+  (sender, line) =
+    each(("pump-a", "BEAT slab"), ("pump-a", "PUMPED one 8000 0"), ("truck-1", "CANCEL one"))
+  state.does(sender, [line])
+  expect state.send("site-kim", "FINISH slab") == "ERR busy"
+  expect state.send("site-kim", "OPEN wall pump-a 5400 2700 500 30") == "ERR busy"
+}
+
+test "an emptied load can't be canceled" {
+  var state = running()
+  state.deliver("truck-1", "one")
+  state.does("pump-a", ["PUMPED one 8000 0"])
+  expect state.send("site-kim", "CANCEL one") == "ERR ended"
 }
 
 test "a clearance runs out when the rest of the load could no longer be emptied in time" {

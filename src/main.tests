@@ -268,6 +268,16 @@ test "when a pump goes silent, trucks are held and everyone is warned, even if t
   })
 }
 
+test "a client that only listens is still connected, and warned, hours later" {
+  with_server(() => {
+    begin_pour()
+    wait(3h)
+    _ = connect("site-kim/again")
+    does("site-kim/again", ["CLOCK 20"])
+    expect receive("truck-3").contains("WARN slab level=near")
+  })
+}
+
 // ## Races and failures
 
 fn shows(connection: Str, subject: Str, fields: Str) -> Bool {
@@ -345,6 +355,20 @@ test "a clearance that can't be saved isn't given" {
     set_disk_fault(:ok)
     does("pump-a", ["DONE one 8000 0"])
     expect receive("truck-2").contains("LOAD two do=discharge")
+  })
+}
+
+test "once a failing disk recovers, late loads are rejected again without any command" {
+  with_clock(:real, () => {
+    begin_pour()
+    now = time_on("truck-3")
+    does("truck-3", ["MIX three slab 8000 {now - (5400 - 960) + 20}"])
+    set_disk_fault(:full)
+    wait(5s)
+    set_disk_fault(:ok)
+    expect not receive("truck-3").contains("stage=rejected")
+    wait(20s)
+    expect receive("truck-3").contains("LOAD three do=leave stage=rejected reason=too_late")
   })
 }
 
