@@ -25,6 +25,9 @@
 - A rejected or emptied load keeps the pump, and its truck can't book another, until the DONE.
 - A truck carries one load at a time, and a pump has one open pour.
 - A pour's first deadline runs from when its first truck is cleared, even if nothing is reported.
+- Concrete that's reported during a hold moves the deadline, however little it is, since it did go
+  in. With a deadline of 2700, a bond time of 2700 and a STOP at 0, one more litre placed at 2600
+  moves it to 5300. The hold goes on.
 - Concrete from a rejected load is counted, but doesn't move the deadline. Nor does a report that
   comes after the deadline, whatever time it gives.
 - A DONE may be for less than the truck carried, but not for less than was already reported. A load

@@ -348,6 +348,16 @@ test "the deadline runs from the latest fresh concrete, and a repeated report do
   expect state.slab_has("deadline=3000")
 }
 
+test "concrete that's reported during a hold moves the deadline, and the hold goes on" {
+  var state = running()
+  state.deliver("truck-1", "one")
+  state.does("pump-a", ["STOP slab"])
+  state.wait_until(2600)
+  state.does("pump-a", ["{each("PUMPED", "DONE")} one 1 2600"])
+  expect state.slab_has("state=stopped hold=2 deadline=5300")
+  expect state.slab_warning() == "WARN slab level=interrupted deadline=5300"
+}
+
 test "warnings come at a stop, and with a half and a quarter of the bond time left" {
   var state = running()
   state.deliver("truck-1", "one")

@@ -207,6 +207,17 @@ pub fn Pour.record_progress(edit self, report: Report) {
       and report.total > was.placed
       and @pump.deadline == report.at + @terms.bond_time)
 
+  // It does so even during a hold, unless the load was rejected or the deadline had passed.
+  claim if succeeds and old @on_pump is some(was) and old @pump.deadline is some(before) {
+    is_in_time = was.stage is :discharging and @pump.now < before
+    @pump.deadline
+      == if report.total > was.placed and is_in_time {
+        max(before, report.at + @terms.bond_time)
+      } else {
+        before
+      }
+  }
+
   var load = @on_pump else fail Refusal.turn
   if load.ticket.id != report.load { fail Refusal.turn }
   if report.at > @pump.now { fail Refusal.future }
