@@ -67,6 +67,11 @@ of the reply to the command that changed them. Each replaces the last one on its
 **A clearance ends at `until`,** unless a later line extends it. A truck or a pump that has lost its
 connection has to stop by then.
 
+**Forget your old lines each time you sign in,** before you send `HELLO`. All that's current then
+comes ahead of its `OK`, but there's no last line for a load, a warning or a pour that ended while you
+were away. A pump that kept its old lines could show `do=discharge` for a load that has left, beside
+the next one's. `SHOW` tells you how a load or a pour ended.
+
 ## What's proved
 These are about one pour's rules, in src/pour.stet, src/pump.stet and src/load.stet.
 - At every second of a clearance, the load hasn't expired and what's left of it can be emptied in

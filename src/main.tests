@@ -252,6 +252,23 @@ test "a client that reconnects is told how things stand now" {
   })
 }
 
+// This is why README.md has a client forget its old lines.
+test "a pump that reconnects is sent all that's current, and nothing of a load that has left" {
+  with_server(() => {
+    begin_pour()
+    close("pump-a")
+    does("site-kim", ["DONE one 8000 0"])
+    expect connect("pump-a").lines() == [
+      "POUR slab pump=pump-a state=running hold=1 deadline=40 overrides=0 loads=1 placed=8000",
+      "LOAD two do=discharge until=10 place=pump stage=discharging pour=slab truck=truck-2"
+        + " litres=8000 placed=0 expires=5400",
+      "OK pump-a clock=test time=0",
+    ]
+
+    expect shows("pump-a", "LOAD one", "do=leave stage=done")
+  })
+}
+
 test "when a pump goes silent, trucks are held and everyone is warned, even if the disk is failing" {
   with_clock(:real, () => {
     begin_pour()
