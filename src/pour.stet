@@ -37,6 +37,19 @@ pub type Pour {
       and @litres_placed == old @litres_placed
   }
 
+  // **No copies.** Only booking adds a load, and only dispatch and release hand one back.
+  claim every pub method except [book, dispatch, release] {
+    every id: Name { @count_of(id) == (old self).count_of(id) }
+  }
+  claim every pub method except [book] {
+    every ticket: Ticket {
+      if @holds(ticket) { (old self).holds(ticket) }
+    }
+  }
+  claim every pub method {
+    if (old self).is_queue_unpoured() { @is_queue_unpoured() }
+  }
+
   // **Order.** Only dispatch puts a truck on the pump, and the rest leave the queue's order alone.
   claim every pub method except [dispatch] {
     if old @on_pump is none { @on_pump is none }
@@ -92,6 +105,19 @@ pub fn Pour.override(edit self, deadline: Int) {
 
 // ## Loads
 
+// How many of the loads in the queue and on the pump have this ID.
+pub spec fn Pour.count_of(self, id: Name) -> Int {
+  @queue.count(load => load.ticket.id == id) + if @on_pump?.ticket.id == id { 1 } else { 0 }
+}
+
+pub spec fn Pour.holds(self, ticket: Ticket) -> Bool {
+  @on_pump?.ticket == ticket or any load in @queue { load.ticket == ticket }
+}
+
+pub spec fn Pour.is_queue_unpoured(self) -> Bool {
+  every load in @queue { load.placed == 0 }
+}
+
 pub fn Pour.load(self, id: Name) -> Load? {
   if @on_pump is some(load) and load.ticket.id == id { return load }
   @queue.first_where(load => load.ticket.id == id)
@@ -99,6 +125,11 @@ pub fn Pour.load(self, id: Name) -> Load? {
 
 pub fn Pour.book(edit self, ticket: Ticket) {
   claim if succeeds { @queue == old @queue + [Load(ticket, @terms.mix_life)] }
+  claim if succeeds {
+    every id: Name {
+      @count_of(id) == (old self).count_of(id) + if id == ticket.id { 1 } else { 0 }
+    }
+  }
 
   if ticket.mixed_at > @pump.now { fail Refusal.future }
   @queue.push(Load(ticket, @terms.mix_life))
@@ -148,6 +179,16 @@ pub fn Pour.dispatch(edit self) -> List<Load> {
     @on_pump?.ticket == (old @on_pump)?.ticket and @queue == line
   }
 
+  // Each load either stays or is returned, and one that's returned has placed nothing.
+  claim every id: Name {
+    @count_of(id) + result.count(load => load.ticket.id == id) == (old self).count_of(id)
+  }
+
+  claim every load in result { (old self).holds(load.ticket) }
+  claim if (old self).is_queue_unpoured() {
+    every load in result { load.placed == 0 }
+  }
+
   rejected = @drop_rejected()
   @admit_next()
   rejected
@@ -155,6 +196,14 @@ pub fn Pour.dispatch(edit self) -> List<Load> {
 
 fn Pour.drop_rejected(edit self) -> List<Load> {
   claim @queue == usable_loads(old self)
+  claim every id: Name {
+    @count_of(id) + result.count(load => load.ticket.id == id) == (old self).count_of(id)
+  }
+
+  claim every load in result { (old self).holds(load.ticket) }
+  claim if (old self).is_queue_unpoured() {
+    every load in result { load.placed == 0 }
+  }
 
   now = @pump.now
   rate = @terms.rate
@@ -238,6 +287,7 @@ pub fn Pour.release(edit self, report: Report) -> Load {
       and result.placed == report.total
       and @on_pump is none
       and @litres_placed == old @litres_placed + report.total
+      and @loads_placed == old @loads_placed + if report.total > 0 { 1 } else { 0 }
   } else {
     @on_pump?.ticket == (old @on_pump)?.ticket and @litres_placed == old @litres_placed
   }
