@@ -131,6 +131,10 @@ pub fn Pour.book(edit self, ticket: Ticket) {
     }
   }
 
+  claim every other: Ticket {
+    if @holds(other) { other == ticket or (old self).holds(other) }
+  }
+
   if ticket.mixed_at > @pump.now { fail Refusal.future }
   @queue.push(Load(ticket, @terms.mix_life))
 }

@@ -1,4 +1,6 @@
 // The stored data, and the rules that every change to it has to follow.
+part validity
+
 import server/saved_state
 import server/store
 import ./load { Load, Ticket }
@@ -58,14 +60,22 @@ pub State is saved_state.Stored {
       pour => pour.litres_placed,
     )
     tx.guard_rule("a pour's litres are those of its loads, each counted once", litres_match)
+
+    if not tx.skips_proof {
+      proved require if before.is_consistent() { after.is_consistent() }
+    }
   }
 }
 
 // Lets time pass. A time that has already been reached changes nothing.
 pub fn State.advance(edit self, to: Time) {
+  claim if (old self).is_consistent() { @is_consistent() }
+
   if to <= @now { return }
   @now = to
   for name in @open_pour_names() {
+    invariant if (old self).is_consistent() { @is_consistent() }
+
     var pour = @pours.get(name) else panic("the index has just listed it")
     pour.advance(to)
     @settle(name, pour)
@@ -81,6 +91,8 @@ pub fn State.pour(self, name: Name) -> Pour { @pours.get(name) else fail Refusal
 pub fn State.open_pour_names(self) -> List<Name> { @pours.all_by(it => it.busy_pump).keys() }
 
 pub fn State.open_pour(edit self, name: Name, terms: Terms) {
+  claim if succeeds and (old self).is_consistent() { @is_consistent() }
+
   if @pours.get(name) is some(existing) {
     if existing.terms != terms { fail Refusal.conflict }
     return
@@ -100,7 +112,27 @@ pub fn State.edit_pour(edit self, name: Name, make_edit: fn(edit Pour) fails Ref
 
 // Every edit of a pour ends here, so that what follows from it is saved in the same change.
 fn State.settle(edit self, name: Name, take pour: Pour) {
-  for load in pour.dispatch() { @record_end(load) }
+  spec was_consistent = (old self).is_consistent_with(name, old pour)
+  claim if was_consistent { @is_consistent() }
+
+  rejected = pour.dispatch()
+  for at, load in rejected {
+    invariant @now == old @now and identical(@trucks, old @trucks) and identical(@pours, old @pours)
+    invariant if was_consistent { @is_consistent_apart_from(name) }
+    invariant if was_consistent { @has_right_totals(name, pour) }
+    invariant if was_consistent {
+      every id: Name {
+        pour.count_of(id) + rejected[at..].count(each => each.ticket.id == id)
+          == if @is_open_in(id, name) { 1 } else { 0 }
+      }
+    }
+
+    prove if was_consistent { load.ticket.pour == name and load.placed == 0 }
+    prove rejected[at..] == [load] + rejected[at + 1..]
+    prove if was_consistent { @is_open_in(load.ticket.id, name) }
+    @record_end(load)
+  }
+
   @pours.put(name, pour)
 }
 
@@ -121,6 +153,8 @@ pub fn State.is_open_load(self, id: Name) -> Bool {
 pub fn State.latest_load(self, truck: Name) -> Name? { @trucks.get(truck)?.latest_load }
 
 pub fn State.book_load(edit self, ticket: Ticket) {
+  claim if succeeds and (old self).is_consistent() { @is_consistent() }
+
   if @loads.has(ticket.id) {
     if @load(ticket.id).ticket != ticket { fail Refusal.conflict }
     return
@@ -130,7 +164,30 @@ pub fn State.book_load(edit self, ticket: Ticket) {
   if @loads.size() >= max_loads { fail Refusal.full }
   @loads.insert(ticket.id, LoadRow { pour: ticket.pour })
   @trucks.put(ticket.truck, TruckRow { latest_load: ticket.id })
-  @edit_pour(ticket.pour, pour => pour.book(ticket))
+
+  // The truck had no open load, and the new row adds nothing to any total.
+  spec was_consistent = (old self).is_consistent()
+  prove every name: Name {
+    @litres_in(name) == (old self).litres_in(name) and @loads_in(name) == (old self).loads_in(name)
+  }
+
+  prove if was_consistent {
+    every name: Name {
+      every other: Ticket {
+        if @pours.row(name) is some(pour) and pour.holds(other) {
+          (old self).is_open_in(other.id, name) and other.truck != ticket.truck
+        }
+      }
+    }
+  }
+
+  prove if was_consistent { @is_consistent_apart_from(ticket.pour) }
+  @edit_pour(ticket.pour, pour => {
+    pour.book(ticket)
+    prove if was_consistent { @has_each_load_once(ticket.pour, pour) }
+    prove if was_consistent { @has_own_loads(ticket.pour, pour) }
+    prove if was_consistent { @is_consistent_with(ticket.pour, pour) }
+  })
 }
 
 pub fn State.edit_pour_of_load(edit self, id: Name, make_edit: fn(edit Pour) fails Refusal) {
@@ -140,6 +197,8 @@ pub fn State.edit_pour_of_load(edit self, id: Name, make_edit: fn(edit Pour) fai
 }
 
 pub fn State.release_load(edit self, report: Report) {
+  claim if succeeds and (old self).is_consistent() { @is_consistent() }
+
   row = @loads.get(report.load) else fail Refusal.missing
   if row.ended is some(load) {
     if load.placed != report.total { fail Refusal.conflict }
@@ -152,5 +211,25 @@ pub fn State.release_load(edit self, report: Report) {
 }
 
 fn State.record_end(edit self, load: Load) {
+  spec name = load.ticket.pour
+  claim if (old self).is_open_in(load.ticket.id, name) {
+    @litres_in(name) == (old self).litres_in(name) + load.placed
+      and @loads_in(name) == (old self).loads_in(name) + min(load.placed, 1)
+  }
+
+  claim if (old self).is_open_in(load.ticket.id, name) {
+    every other: Name {
+      if other != name {
+        @litres_in(other) == (old self).litres_in(other)
+          and @loads_in(other) == (old self).loads_in(other)
+      }
+    }
+  }
+
+  claim if (old self).is_open_in(load.ticket.id, name)
+      and (old self).is_consistent_apart_from(name) {
+    @is_consistent_apart_from(name)
+  }
+
   @loads.put(load.ticket.id, LoadRow { pour: load.ticket.pour, ended: load })
 }

@@ -1,0 +1,73 @@
+// What's true of every State that the server saves. Nothing here runs: `State.rules` has it proved
+// of every change.
+part of state
+
+pub spec fn State.is_consistent(self) -> Bool {
+  @has_valid_ends() and every name: Name { @agrees_with(name, @pours.row(name)) }
+}
+
+// The same, partway through a change, when this pour is yet to be put back.
+spec fn State.is_consistent_with(self, name: Name, pour: Pour) -> Bool {
+  @is_consistent_apart_from(name) and @agrees_with(name, pour)
+}
+
+spec fn State.is_consistent_apart_from(self, name: Name) -> Bool {
+  @has_valid_ends() and every other: Name {
+    if other != name { @agrees_with(other, @pours.row(other)) }
+  }
+}
+
+// Whether the rows of the loads and the trucks agree with this pour, or with there being none.
+spec fn State.agrees_with(self, name: Name, found: Pour?) -> Bool {
+  match found {
+    some(pour) => @has_each_load_once(name, pour)
+      and @has_own_loads(name, pour)
+      and @has_right_totals(name, pour)
+      and pour.is_queue_unpoured()
+    none => @litres_in(name) == 0
+      and @loads_in(name) == 0
+      and every id: Name { not @is_open_in(id, name) }
+  }
+}
+
+// A load is in its pour exactly once until it ends, and is never in any other, or there again.
+spec fn State.has_each_load_once(self, name: Name, pour: Pour) -> Bool {
+  every id: Name {
+    pour.count_of(id) == if @is_open_in(id, name) { 1 } else { 0 }
+  }
+}
+
+spec fn State.is_open_in(self, id: Name, name: Name) -> Bool {
+  @loads.row(id) is some(row) and row.pour == name and row.ended is none
+}
+
+// Each load was booked for this pour, and is its truck's latest.
+spec fn State.has_own_loads(self, name: Name, pour: Pour) -> Bool {
+  every ticket: Ticket {
+    if pour.holds(ticket) {
+      ticket.pour == name and @trucks.row(ticket.truck)?.latest_load == ticket.id
+    }
+  }
+}
+
+// A pour's totals are those of its ended loads. Each ID has one row, so none is counted twice.
+spec fn State.has_right_totals(self, name: Name, pour: Pour) -> Bool {
+  pour.litres_placed == @litres_in(name) and pour.loads_placed == @loads_in(name)
+}
+
+spec fn State.litres_in(self, name: Name) -> Int { @loads.sum(row => row.litres_in(name)) }
+spec fn State.loads_in(self, name: Name) -> Int { @loads.sum(row => min(row.litres_in(name), 1)) }
+
+spec fn LoadRow.litres_in(self, name: Name) -> Int {
+  if @pour == name and @ended is some(load) { load.placed } else { 0 }
+}
+
+spec fn State.has_valid_ends(self) -> Bool {
+  every id: Name {
+    if @loads.row(id) is some(row) and row.ended is some(load) {
+      load.ticket.id == id and load.ticket.pour == row.pour
+    }
+  }
+}
+
+pub proof fn new_state_is_valid() { claim State.new().is_consistent() }
