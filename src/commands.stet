@@ -8,6 +8,8 @@ import ./state { State }
 import ./units { Name }
 
 pub fn run(edit state: State, client: Client, command: Command) {
+  claim if succeeds and (old state).is_valid() { state.is_valid() }
+
   if not may_send(state, client, command) { fail Refusal.denied }
   match command {
     :open(name, terms) => state.open_pour(name, terms)

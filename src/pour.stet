@@ -72,6 +72,9 @@ pub type Pour {
   claim every load in @queue { load.expires == load.ticket.mixed_at + @terms.mix_life }
   claim if @on_pump is some(load) { load.expires == load.ticket.mixed_at + @terms.mix_life }
   claim @pump.bond_time == @terms.bond_time and @pump.silence_limit == @terms.silence_limit
+  claim every pub method { @terms == old @terms }
+  claim every pub method except [advance] { @pump.now == old @pump.now }
+  claim every pub method except [finish] { @is_finished == old @is_finished }
 
 pub Pour is Bytes
 

@@ -62,19 +62,29 @@ pub State is saved_state.Stored {
     tx.guard_rule("a pour's litres are those of its loads, each counted once", litres_match)
 
     if not tx.skips_proof {
-      proved require if before.is_consistent() { after.is_consistent() }
+      proved require if before.is_valid() { after.is_valid() }
     }
   }
 }
 
 // Lets time pass. A time that has already been reached changes nothing.
 pub fn State.advance(edit self, to: Time) {
-  claim if (old self).is_consistent() { @is_consistent() }
+  claim if (old self).is_valid() { @is_valid() }
 
   if to <= @now { return }
   @now = to
-  for name in @open_pour_names() {
-    invariant if (old self).is_consistent() { @is_consistent() }
+  names = @open_pour_names()
+  for done, name in names {
+    invariant @now == to
+    invariant if (old self).is_valid() { @is_consistent() }
+    invariant every other: Name { @open_row(other)?.terms == (old self).open_row(other)?.terms }
+    invariant if (old self).is_valid() {
+      every other: Name {
+        if @open_row(other) is some(pour) {
+          pour.pump.now == to or (pour.pump.now < to and names[done..].has(other))
+        }
+      }
+    }
 
     var pour = @pours.get(name) else panic("the index has just listed it")
     pour.advance(to)
@@ -88,10 +98,14 @@ pub fn State.has_pour(self, name: Name) -> Bool { @pours.has(name) }
 
 pub fn State.pour(self, name: Name) -> Pour { @pours.get(name) else fail Refusal.missing }
 
-pub fn State.open_pour_names(self) -> List<Name> { @pours.all_by(it => it.busy_pump).keys() }
+pub fn State.open_pour_names(self) -> List<Name> {
+  claim every name: Name { result.has(name) == (@open_row(name) is not none) }
+
+  @pours.all_by(it => it.busy_pump).keys()
+}
 
 pub fn State.open_pour(edit self, name: Name, terms: Terms) {
-  claim if succeeds and (old self).is_consistent() { @is_consistent() }
+  claim if succeeds and (old self).is_valid() { @is_valid() }
 
   if @pours.get(name) is some(existing) {
     if existing.terms != terms { fail Refusal.conflict }
@@ -114,6 +128,12 @@ pub fn State.edit_pour(edit self, name: Name, make_edit: fn(edit Pour) fails Ref
 fn State.settle(edit self, name: Name, take pour: Pour) {
   spec was_consistent = (old self).is_consistent_with(name, old pour)
   claim if was_consistent { @is_consistent() }
+  claim if (old self).is_valid() and (old self).may_take(name, old pour) { @is_valid() }
+  claim @now == old @now and @pours.differs_only_at(old @pours, name)
+  claim @pours.row(name) is some(saved)
+    and saved.terms == (old pour).terms
+    and saved.is_finished == (old pour).is_finished
+    and saved.pump.now == (old pour).pump.now
 
   rejected = pour.dispatch()
   for at, load in rejected {
@@ -153,7 +173,7 @@ pub fn State.is_open_load(self, id: Name) -> Bool {
 pub fn State.latest_load(self, truck: Name) -> Name? { @trucks.get(truck)?.latest_load }
 
 pub fn State.book_load(edit self, ticket: Ticket) {
-  claim if succeeds and (old self).is_consistent() { @is_consistent() }
+  claim if succeeds and (old self).is_valid() { @is_valid() }
 
   if @loads.has(ticket.id) {
     if @load(ticket.id).ticket != ticket { fail Refusal.conflict }
@@ -197,7 +217,7 @@ pub fn State.edit_pour_of_load(edit self, id: Name, make_edit: fn(edit Pour) fai
 }
 
 pub fn State.release_load(edit self, report: Report) {
-  claim if succeeds and (old self).is_consistent() { @is_consistent() }
+  claim if succeeds and (old self).is_valid() { @is_valid() }
 
   row = @loads.get(report.load) else fail Refusal.missing
   if row.ended is some(load) {

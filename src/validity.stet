@@ -2,7 +2,45 @@
 // of every change.
 part of state
 
-pub spec fn State.is_consistent(self) -> Bool {
+pub spec fn State.is_valid(self) -> Bool {
+  @is_consistent() and @has_one_pour_per_pump() and @is_up_to_date()
+}
+
+pub proof fn new_state_is_valid() { claim State.new().is_valid() }
+
+// Whether this edited pour can replace the open one of that name, with no other row changed.
+spec fn State.may_take(self, name: Name, pour: Pour) -> Bool {
+  @open_row(name) is some(was)
+    and pour.terms == was.terms
+    and pour.pump.now == was.pump.now
+    and @agrees_with(name, pour)
+}
+
+// A pour has room for one truck on its pump, so this is what keeps a second truck off it.
+spec fn State.has_one_pour_per_pump(self) -> Bool {
+  every name: Name {
+    every other: Name {
+      if @open_row(name) is some(pour) and @open_row(other) is some(other_pour) {
+        name == other or pour.terms.pump != other_pour.terms.pump
+      }
+    }
+  }
+}
+
+// Time doesn't stand still in any open pour.
+spec fn State.is_up_to_date(self) -> Bool {
+  every name: Name {
+    if @open_row(name) is some(pour) { pour.pump.now == @now }
+  }
+}
+
+spec fn State.open_row(self, name: Name) -> Pour? {
+  if @pours.row(name) is some(pour) and not pour.is_finished { pour } else { none }
+}
+
+// ## Each load is booked and counted once
+
+spec fn State.is_consistent(self) -> Bool {
   @has_valid_ends() and every name: Name { @agrees_with(name, @pours.row(name)) }
 }
 
@@ -69,5 +107,3 @@ spec fn State.has_valid_ends(self) -> Bool {
     }
   }
 }
-
-pub proof fn new_state_is_valid() { claim State.new().is_consistent() }
