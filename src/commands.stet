@@ -8,7 +8,7 @@ import ./state { State }
 import ./units { Name }
 
 pub fn run(edit state: State, client: Client, command: Command) {
-  claim if succeeds and (old state).is_valid() { state.is_valid() }
+  claim if succeeds and (old state).is_valid() { state.is_valid() and state.follows(old state) }
 
   if not may_send(state, client, command) { fail Refusal.denied }
   match command {

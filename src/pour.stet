@@ -84,7 +84,11 @@ pub fn Pour.new(terms: Terms, now: Time) -> Pour {
 
 pub fn Pour.advance(edit self, to: Time) { @pump.advance(to) }
 
+pub spec fn Pour.has_loads(self) -> Bool { @on_pump is not none or @queue.size > 0 }
+
 pub fn Pour.finish(edit self) {
+  claim succeeds == not (old self).has_loads()
+
   if @on_pump is not none or not @queue.is_empty() { fail Refusal.busy }
   @is_finished = true
 }

@@ -62,21 +62,21 @@ pub State is saved_state.Stored {
     tx.guard_rule("a pour's litres are those of its loads, each counted once", litres_match)
 
     if not tx.skips_proof {
-      proved require if before.is_valid() { after.is_valid() }
+      proved require if before.is_valid() { after.is_valid() and after.follows(before) }
     }
   }
 }
 
 // Lets time pass. A time that has already been reached changes nothing.
 pub fn State.advance(edit self, to: Time) {
-  claim if (old self).is_valid() { @is_valid() }
+  claim if (old self).is_valid() { @is_valid() and @follows(old self) }
 
   if to <= @now { return }
   @now = to
   names = @open_pour_names()
   for done, name in names {
     invariant @now == to
-    invariant if (old self).is_valid() { @is_consistent() }
+    invariant if (old self).is_valid() { @is_consistent() and @follows(old self) }
     invariant every other: Name { @open_row(other)?.terms == (old self).open_row(other)?.terms }
     invariant if (old self).is_valid() {
       every other: Name {
@@ -105,7 +105,7 @@ pub fn State.open_pour_names(self) -> List<Name> {
 }
 
 pub fn State.open_pour(edit self, name: Name, terms: Terms) {
-  claim if succeeds and (old self).is_valid() { @is_valid() }
+  claim if succeeds and (old self).is_valid() { @is_valid() and @follows(old self) }
 
   if @pours.get(name) is some(existing) {
     if existing.terms != terms { fail Refusal.conflict }
@@ -127,8 +127,11 @@ pub fn State.edit_pour(edit self, name: Name, make_edit: fn(edit Pour) fails Ref
 // Every edit of a pour ends here, so that what follows from it is saved in the same change.
 fn State.settle(edit self, name: Name, take pour: Pour) {
   spec was_consistent = (old self).is_consistent_with(name, old pour)
-  claim if was_consistent { @is_consistent() }
-  claim if (old self).is_valid() and (old self).may_take(name, old pour) { @is_valid() }
+  claim if was_consistent { @is_consistent() and @keeps_loads_of(old self) }
+  claim if (old self).is_valid() and (old self).may_take(name, old pour) {
+    @is_valid() and @follows(old self)
+  }
+
   claim @now == old @now and @pours.differs_only_at(old @pours, name)
   claim @pours.row(name) is some(saved)
     and saved.terms == (old pour).terms
@@ -138,7 +141,10 @@ fn State.settle(edit self, name: Name, take pour: Pour) {
   rejected = pour.dispatch()
   for at, load in rejected {
     invariant @now == old @now and identical(@trucks, old @trucks) and identical(@pours, old @pours)
-    invariant if was_consistent { @is_consistent_apart_from(name) }
+    invariant if was_consistent {
+      @is_consistent_apart_from(name) and @keeps_loads_of(old self)
+    }
+
     invariant if was_consistent { @has_right_totals(name, pour) }
     invariant if was_consistent {
       every id: Name {
@@ -173,7 +179,10 @@ pub fn State.is_open_load(self, id: Name) -> Bool {
 pub fn State.latest_load(self, truck: Name) -> Name? { @trucks.get(truck)?.latest_load }
 
 pub fn State.book_load(edit self, ticket: Ticket) {
-  claim if succeeds and (old self).is_valid() { @is_valid() }
+  // An ID is booked by the first ticket that has it, and never again.
+  claim if (old self).has_load(ticket.id) { identical(self, old self) }
+  claim if succeeds { @has_load(ticket.id) }
+  claim if succeeds and (old self).is_valid() { @is_valid() and @follows(old self) }
 
   if @loads.has(ticket.id) {
     if @load(ticket.id).ticket != ticket { fail Refusal.conflict }
@@ -217,7 +226,13 @@ pub fn State.edit_pour_of_load(edit self, id: Name, make_edit: fn(edit Pour) fai
 }
 
 pub fn State.release_load(edit self, report: Report) {
-  claim if succeeds and (old self).is_valid() { @is_valid() }
+  // The first DONE that's accepted ends the load with its total, and a repeat changes nothing.
+  claim if not (old self).is_open_load(report.load) { identical(self, old self) }
+  claim if succeeds and (old self).is_valid() {
+    @loads.row(report.load)?.ended?.placed == report.total
+  }
+
+  claim if succeeds and (old self).is_valid() { @is_valid() and @follows(old self) }
 
   row = @loads.get(report.load) else fail Refusal.missing
   if row.ended is some(load) {

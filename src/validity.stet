@@ -62,6 +62,7 @@ spec fn State.agrees_with(self, name: Name, found: Pour?) -> Bool {
       and @has_own_loads(name, pour)
       and @has_right_totals(name, pour)
       and pour.is_queue_unpoured()
+      and not (pour.is_finished and pour.has_loads())
     none => @litres_in(name) == 0
       and @loads_in(name) == 0
       and every id: Name { not @is_open_in(id, name) }
@@ -104,6 +105,31 @@ spec fn State.has_valid_ends(self) -> Bool {
   every id: Name {
     if @loads.row(id) is some(row) and row.ended is some(load) {
       load.ticket.id == id and load.ticket.pour == row.pour
+    }
+  }
+}
+
+// ## What no change undoes
+
+// Time doesn't go back, and no pour or load is forgotten, so its name can't be used again.
+pub spec fn State.follows(self, before: State) -> Bool {
+  @now >= before.now and @keeps_loads_of(before) and @keeps_pours_of(before)
+}
+
+spec fn State.keeps_loads_of(self, before: State) -> Bool {
+  every id: Name {
+    if before.loads.row(id) is some(was) {
+      @loads.row(id) is some(row) and row.pour == was.pour and (was.ended is none or row == was)
+    }
+  }
+}
+
+spec fn State.keeps_pours_of(self, before: State) -> Bool {
+  every name: Name {
+    if before.pours.row(name) is some(was) {
+      @pours.row(name) is some(pour)
+        and pour.terms == was.terms
+        and (not was.is_finished or pour == was)
     }
   }
 }
