@@ -182,6 +182,7 @@ pub fn State.book_load(edit self, ticket: Ticket) {
   // An ID is booked by the first ticket that has it, and never again.
   claim if (old self).has_load(ticket.id) { identical(self, old self) }
   claim if succeeds { @has_load(ticket.id) }
+  claim if (old self).is_valid() and (old self).has_room_for(ticket) { succeeds }
   claim if succeeds and (old self).is_valid() { @is_valid() and @follows(old self) }
 
   if @loads.has(ticket.id) {
@@ -232,6 +233,7 @@ pub fn State.release_load(edit self, report: Report) {
     @loads.row(report.load)?.ended?.placed == report.total
   }
 
+  claim if (old self).is_valid() and (old self).expects(report) { succeeds }
   claim if succeeds and (old self).is_valid() { @is_valid() and @follows(old self) }
 
   row = @loads.get(report.load) else fail Refusal.missing

@@ -133,3 +133,24 @@ spec fn State.keeps_pours_of(self, before: State) -> Bool {
     }
   }
 }
+
+// ## What has to be accepted
+// A server that refused everything would keep all the rules above.
+
+// A new load that has been mixed, on a free truck, for an open pour and within the quota.
+spec fn State.has_room_for(self, ticket: Ticket) -> Bool {
+  not @has_load(ticket.id)
+    and ticket.mixed_at <= @now
+    and not (@latest_load(ticket.truck) is some(id) and @is_open_load(id))
+    and @open_row(ticket.pour) is not none
+    and @loads.size() < max_loads
+}
+
+// A possible last report about a load that's on a pump.
+spec fn State.expects(self, report: Report) -> Bool {
+  report.at <= @now and any name: Name {
+    @pours.row(name)?.on_pump is some(load)
+      and load.ticket.id == report.load
+      and load.placed <= report.total <= load.ticket.litres
+  }
+}
