@@ -7,7 +7,23 @@ import ./refusal { Refusal }
 import ./state { State }
 import ./units { Name }
 
+// Who may send each command, as README.md's table has it.
+spec fn is_entitled(state: State, client: Client, command: Command) -> Bool {
+  is_site = client.role is :site
+  match command {
+    :open(_, _) | :override(_, _) | :finish(_) | :set_clock(_) => is_site
+    :mix(_, _, _, _) => client.role is :truck
+    :depart(load) | :arrive(load) => state.is_carried_by(load, client.name)
+    :cancel(load) => is_site or state.is_carried_by(load, client.name)
+    :resume(pour, _) | :beat(pour) => state.pour_row(pour)?.terms.pump == client.name
+    :pumped(report) => state.pump_for(report.load) == client.name
+    :done(report) => is_site or state.pump_for(report.load) == client.name
+    :stop(pour) => is_site or state.pour_row(pour)?.terms.pump == client.name
+  }
+}
+
 pub fn run(edit state: State, client: Client, command: Command) {
+  claim if (old state).is_valid() and not is_entitled(old state, client, command) { fails }
   claim if succeeds and (old state).is_valid() { state.is_valid() and state.follows(old state) }
 
   if not may_send(state, client, command) { fail Refusal.denied }
@@ -48,6 +64,8 @@ pub fn run(edit state: State, client: Client, command: Command) {
 }
 
 fn may_send(state: State, client: Client, command: Command) -> Bool {
+  claim if state.is_valid() { (succeeds and result) == is_entitled(state, client, command) }
+
   match command {
     :open(_, _) | :finish(_) | :override(_, _) | :set_clock(_) => client.role is :site
     :beat(pour) | :resume(pour, _) => is_pump_of(state, pour, client)

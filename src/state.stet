@@ -167,6 +167,17 @@ fn State.settle(edit self, name: Name, take pour: Pour) {
 pub fn State.has_load(self, id: Name) -> Bool { @loads.has(id) }
 
 pub fn State.load(self, id: Name) -> Load {
+  claim if @is_valid() {
+    if @loads.row(id) is some(row) {
+      succeeds
+        and result.ticket.id == id
+        and result.ticket.pour == row.pour
+        and @has_ticket(result.ticket)
+    } else {
+      fails
+    }
+  }
+
   row = @loads.get(id) else fail Refusal.missing
   row.ended else @pour(row.pour).load(id) else panic("a load that hasn't ended is in its pour")
 }

@@ -38,6 +38,26 @@ spec fn State.open_row(self, name: Name) -> Pour? {
   if @pours.row(name) is some(pour) and not pour.is_finished { pour } else { none }
 }
 
+// ## Terms for other modules' claims
+
+pub spec fn State.pour_row(self, name: Name) -> Pour? { @pours.row(name) }
+
+// The pump of the pour that a load was booked for.
+pub spec fn State.pump_for(self, id: Name) -> Name? {
+  @pours.row((try @loads.row(id)).pour)?.terms.pump
+}
+
+pub spec fn State.is_carried_by(self, id: Name, truck: Name) -> Bool {
+  any ticket: Ticket {
+    ticket.id == id and ticket.truck == truck and @has_ticket(ticket)
+  }
+}
+
+spec fn State.has_ticket(self, ticket: Ticket) -> Bool {
+  @loads.row(ticket.id) is some(row)
+    and (row.ended?.ticket == ticket or (@pours.row(row.pour) is some(pour) and pour.holds(ticket)))
+}
+
 // ## Each load is booked and counted once
 
 spec fn State.is_consistent(self) -> Bool {
