@@ -26,6 +26,35 @@ pub fn run(edit state: State, client: Client, command: Command) {
   claim if (old state).is_valid() and not is_entitled(old state, client, command) { fails }
   claim if succeeds and (old state).is_valid() { state.is_valid() and state.follows(old state) }
 
+  // **One truck.** A truck keeps the pump until that pump or the site says DONE of its load.
+  claim if succeeds and (old state).is_valid() {
+    every name: Name {
+      if (old state).pour_row(name) is some(was) and state.pour_row(name) is some(pour) {
+        pour.keeps_truck_of(was)
+          or (command is :done(report)
+            and was.on_pump?.ticket.id == report.load
+            and (client.role is :site or client.name == was.terms.pump))
+      }
+    }
+  }
+
+  // **Holds.** It takes that pump's RESUME of that hold, and the site's OVERRIDE of that deadline.
+  claim if succeeds and (old state).is_valid() {
+    every name: Name {
+      if (old state).pour_row(name) is some(was) and state.pour_row(name) is some(pour) {
+        (pour.keeps_hold_of(was)
+            or (command == :resume(name, was.pump.hold) and client.name == was.terms.pump))
+          and (pour.keeps_cold_joint_of(was)
+            or (command is :override(named, deadline)
+              and named == name
+              and was.pump.deadline == deadline
+              and client.role is :site))
+      }
+    }
+  }
+
+  claim if succeeds and command is :stop(name) { state.pour_row(name)?.pump.flow == :stopped }
+
   if not may_send(state, client, command) { fail Refusal.denied }
   match command {
     :open(name, terms) => state.open_pour(name, terms)

@@ -82,6 +82,23 @@ pub fn Pour.new(terms: Terms, now: Time) -> Pour {
   Pour { terms, pump: Pump(terms.bond_time, terms.silence_limit, now) }
 }
 
+// The three things that only a DONE, a RESUME and an OVERRIDE can end.
+pub spec fn Pour.keeps_truck_of(self, was: Pour) -> Bool {
+  if was.on_pump is some(load) { @on_pump?.ticket == load.ticket }
+}
+
+pub spec fn Pour.keeps_hold_of(self, was: Pour) -> Bool {
+  if was.pump.flow is not :running { @pump.flow is not :running }
+}
+
+pub spec fn Pour.keeps_cold_joint_of(self, was: Pour) -> Bool {
+  if was.pump.is_cold() { @pump.is_cold() }
+}
+
+pub spec fn Pour.ends_nothing_of(self, was: Pour) -> Bool {
+  @keeps_truck_of(was) and @keeps_hold_of(was) and @keeps_cold_joint_of(was)
+}
+
 pub fn Pour.advance(edit self, to: Time) { @pump.advance(to) }
 
 pub spec fn Pour.has_loads(self) -> Bool { @on_pump is not none or @queue.size > 0 }

@@ -69,13 +69,14 @@ pub State is saved_state.Stored {
 
 // Lets time pass. A time that has already been reached changes nothing.
 pub fn State.advance(edit self, to: Time) {
+  claim @now == max(old @now, to) and @ends_nothing_of(old self)
   claim if (old self).is_valid() { @is_valid() and @follows(old self) }
 
   if to <= @now { return }
   @now = to
   names = @open_pour_names()
   for done, name in names {
-    invariant @now == to
+    invariant @now == to and @ends_nothing_of(old self)
     invariant if (old self).is_valid() { @is_consistent() and @follows(old self) }
     invariant every other: Name { @open_row(other)?.terms == (old self).open_row(other)?.terms }
     invariant if (old self).is_valid() {
@@ -137,6 +138,7 @@ fn State.settle(edit self, name: Name, take pour: Pour) {
     and saved.terms == (old pour).terms
     and saved.is_finished == (old pour).is_finished
     and saved.pump.now == (old pour).pump.now
+    and saved.ends_nothing_of(old pour)
 
   rejected = pour.dispatch()
   for at, load in rejected {
@@ -192,7 +194,7 @@ pub fn State.latest_load(self, truck: Name) -> Name? { @trucks.get(truck)?.lates
 pub fn State.book_load(edit self, ticket: Ticket) {
   // An ID is booked by the first ticket that has it, and never again.
   claim if (old self).has_load(ticket.id) { identical(self, old self) }
-  claim if succeeds { @has_load(ticket.id) }
+  claim if succeeds { @has_load(ticket.id) and @ends_nothing_of(old self) }
   claim if (old self).is_valid() and (old self).has_room_for(ticket) { succeeds }
   claim if succeeds and (old self).is_valid() { @is_valid() and @follows(old self) }
 

@@ -154,6 +154,15 @@ spec fn State.keeps_pours_of(self, before: State) -> Bool {
   }
 }
 
+// No pump has been freed, and no hold or cold joint has ended.
+pub spec fn State.ends_nothing_of(self, before: State) -> Bool {
+  every name: Name {
+    if before.pours.row(name) is some(was) {
+      @pours.row(name) is some(pour) and pour.ends_nothing_of(was)
+    }
+  }
+}
+
 // ## What has to be accepted
 // A server that refused everything would keep all the rules above.
 
