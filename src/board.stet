@@ -1,11 +1,14 @@
 // The lines that tell a client how things stand. Each takes the present time, so that it's right
 // even if the latest seconds haven't been saved.
+import ./clearance { is_cleared, is_one_line, is_safe_line, says_discharge }
 import ./load { Load, Stage }
 import ./pour { Pour }
 import ./state { State }
 import ./units { Name, Time }
 
 pub fn pour_line(name: Name, pour: Pour, now: Time) -> Text {
+  claim is_one_line(result) and not says_discharge(result)
+
   pump = pour.pump.as_of(now)
   state = if pour.is_finished {
     "finished"
@@ -22,21 +25,37 @@ pub fn pour_line(name: Name, pour: Pour, now: Time) -> Text {
 
 // Returns none if there's nothing to warn of.
 pub fn warning_line(name: Name, pour: Pour, now: Time) -> Text? {
+  claim if result is some(line) { is_one_line(line) and not says_discharge(line) }
+
   if pour.is_finished { return none }
   pump = pour.pump.as_of(now)
   "WARN {name} level={(try pump.warning()).name} deadline={try pump.deadline}\n"
 }
 
 pub fn load_line(state: State, id: Name, now: Time) -> Text {
+  claim if succeeds { is_one_line(result) and is_safe_line(result, state, now) }
+
+  // A load that can safely discharge is told to.
+  claim if state.is_valid() and is_cleared(state, id, now, now + 1) {
+    succeeds and result.starts_with("LOAD {id} do=discharge until=")
+  }
+
   load = state.load(id)
   ticket = load.ticket
-  "LOAD {id} {instruction(state.pour(ticket.pour), load, now)} stage={stage_text(load.stage)}"
+  "LOAD {ticket.id} {instruction(state.pour(ticket.pour), load, now)} stage={stage_text(load.stage)}"
     + " pour={ticket.pour} truck={ticket.truck} litres={ticket.litres} placed={load.placed}"
     + " expires={load.expires}\n"
 }
 
 // What the load's truck is to do, and its place in line if it has one.
 fn instruction(pour: Pour, load: Load, now: Time) -> Text {
+  claim not result.has('\n')
+  claim if pour.on_pump == load and pour.cleared_until(now) is some(until) {
+    result == "do=discharge until={until} place=pump"
+  } else {
+    not says_discharge(result)
+  }
+
   if pour.on_pump == load {
     if pour.cleared_until(now) is some(until) { return "do=discharge until={until} place=pump" }
     return if load.has_ended() { "do=leave place=pump" } else { "do=hold place=pump" }

@@ -252,7 +252,7 @@ fn Pour.admit_next(edit self) {
 }
 
 // Whether no harm can come of the truck on the pump discharging during the second `time`.
-spec fn is_safe_to_discharge(pour: Pour, time: Int) -> Bool {
+pub spec fn is_safe_to_discharge(pour: Pour, time: Int) -> Bool {
   pour.on_pump is some(load)
     and load.stage is :discharging
     and time < load.ticket.mixed_at + pour.terms.mix_life
