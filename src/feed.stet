@@ -1,6 +1,7 @@
 // Works out which lines a connection still has to be sent. It compares how things stand with what
 // was last sent, so a slow client skips ahead, and a new connection is told everything.
 import ./board
+import ./clearance { is_one_line, is_safe_line, is_safe_text, is_whole_lines }
 import ./client { Client }
 import ./state { State }
 import ./units { Name, Time }
@@ -16,16 +17,29 @@ pub fn Feed.ask_about(edit self, subject: Subject) { @sent[subject] = "" }
 
 // Returns the lines that have changed, and takes them as sent.
 pub fn Feed.catch_up(edit self, state: State, now: Time) -> Text {
+  claim is_whole_lines(result) and is_safe_text(result, state, now)
+
   current =
     Map.of(subjects(state, @client, now), subject => (subject, line_about(state, subject, now)))
 
   // What has ended gets one last line, ahead of whatever takes its place.
   var output = ""
   for subject, _ in @sent {
-    if not current.has(subject) { output.add(line_about(state, subject, now)) }
+    invariant is_whole_lines(output) and is_safe_text(output, state, now)
+
+    if not current.has(subject) {
+      line = line_about(state, subject, now)
+      proof clearance.one_line_is_safe(line, state, now)
+      proof clearance.safe_texts_join(output, line, state, now)
+      output.add(line)
+    }
   }
 
   for subject, line in current {
+    invariant is_whole_lines(output) and is_safe_text(output, state, now)
+
+    proof clearance.one_line_is_safe(line, state, now)
+    proof clearance.safe_texts_join(output, line, state, now)
     if @sent.get(subject) != line { output.add(line) }
   }
 
@@ -52,6 +66,8 @@ fn subjects(state: State, client: Client, now: Time) -> List<Subject> {
 }
 
 fn line_about(state: State, subject: Subject, now: Time) -> Text {
+  claim is_one_line(result) and is_safe_line(result, state, now)
+
   {
     match subject {
       :pour(name) => board.pour_line(name, state.pour(name), now)

@@ -5,14 +5,16 @@ import net
 import server/auth_throttle
 import server/config
 import server/listener
+import server/saved_state
 import ./changes
+import ./clearance { is_safe_text, says_discharge }
 import ./client { Client }
 import ./feed { Feed }
 import ./news
 import ./protocol
 import ./refusal { Refusal }
 import ./site_clock
-import ./state { database }
+import ./state { State, database }
 
 const max_line_size = 512
 
@@ -27,16 +29,24 @@ pub fn handle_connection(
   tokens: config.Tokens,
   clock: site_clock.Kind,
 ) {
-  client = sign_in(edit connection, tokens) else return connection.send("ERR token\n")
+  // A clearance has no way out but send_news.
+  claim never uses network.io except [
+    send_news,
+    send_refusal,
+    listener.Connection.read_line,
+    listener.Connection.read_line_or,
+    auth_throttle.verify_token_text,
+  ]
+
+  client = sign_in(edit connection, tokens) else return send_refusal(edit connection, :token)
   connection.idle_timeout = forever  // A client may only listen. TCP keepalive drops a dead one.
   var feed = Feed(client)
   var reply: Text = "OK {client.name} clock={clock.name} time={site_clock.now(clock)}\n"
   loop {
-    // The news goes first, so a client that has its reply has also seen what its command did.
-    edition = news.edition()
-    output = feed.catch_up(database.state(), site_clock.now(clock)) + reply
-    if not output.is_empty() { connection.send(output) }
+    invariant not says_discharge(reply)
 
+    edition = news.edition()
+    send_news(edit connection, edit feed, clock, reply)
     connection.mark_idle()  // A shutdown doesn't wait for a connection that is between requests.
     reply = ""
     line = connection.read_line_or(max_line_size, news.key, () => news.edition() != edition)
@@ -45,7 +55,7 @@ pub fn handle_connection(
     reply = respond(edit feed, clock, client, line) catch e {
       match e {
         // The client may be speaking another protocol, so its later lines mustn't run as commands.
-        Refusal(:unknown) => return connection.send("ERR unknown\n")
+        Refusal(:unknown) => return send_refusal(edit connection, :unknown)
         Refusal(reason) => "ERR {reason.name}\n"
         error.Error(failure) => {
           Log.line("can't save a change: {failure}")
@@ -54,6 +64,37 @@ pub fn handle_connection(
       }
     }
   }
+}
+
+// The news goes first, so a client that has its reply has also seen what its command did.
+fn send_news(
+  edit connection: listener.Connection,
+  edit feed: Feed,
+  clock: site_clock.Kind,
+  reply: Str,
+) {
+  proved require not says_discharge(reply)
+
+  // Each clearance is safe by the saved state and the time, as they were read for this very send.
+  claim listener.Connection.send.calls.size <= 1
+  claim before listener.Connection.send(_, text) {
+    any saved_state.Database<State>.state(_) returned saved {
+      last site_clock.now(clock) returned now and is_safe_text(text, saved, now)
+    }
+  }
+
+  saved = database.state()
+  now = site_clock.now(clock)
+  lines = feed.catch_up(saved, now)
+  proof clearance.safe_texts_join(lines, reply, saved, now)
+  output = lines + reply
+  if not output.is_empty() { connection.send(output) }
+}
+
+fn send_refusal(edit connection: listener.Connection, reason: Refusal) {
+  claim before listener.Connection.send(_, text) { not says_discharge(text) }
+
+  connection.send("ERR {reason.name}\n")
 }
 
 fn sign_in(edit connection: listener.Connection, tokens: config.Tokens) -> Client? {
