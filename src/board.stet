@@ -23,9 +23,23 @@ pub fn pour_line(name: Name, pour: Pour, now: Time) -> Text {
     + " overrides={pump.overrides} loads={pour.loads_placed} placed={pour.litres_placed}\n"
 }
 
+// Whether the pump is held or silent, or half of the bond time has gone, in a pour with a deadline.
+pub spec fn needs_warning(pour: Pour, now: Time) -> Bool {
+  not pour.is_finished
+    and pour.pump.deadline is some(deadline)
+    and (pour.pump.flow is not :running
+      or now - pour.pump.last_heard >= pour.terms.silence_limit
+      or 2 * (deadline - now) <= pour.terms.bond_time)
+}
+
 // Returns none if there's nothing to warn of.
 pub fn warning_line(name: Name, pour: Pour, now: Time) -> Text? {
   claim if result is some(line) { is_one_line(line) and not says_discharge(line) }
+  claim if needs_warning(pour, now) {
+    result is some(line)
+      and line.starts_with("WARN {name} level=")
+      and not line.starts_with("WARN {name} level=none")
+  }
 
   if pour.is_finished { return none }
   pump = pour.pump.as_of(now)

@@ -14,6 +14,9 @@ pub fn submit(clock: site_clock.Kind, client: Client, command: Command) {
   if command is :set_clock(_) and clock is :real { fail Refusal.denied }
   now = site_clock.now(clock)
   database.change(rules.no_caller(), (state, tx) => {
+    // No command is judged by a time before it arrived.
+    claim before commands.run(judged, _, _) { judged.now >= now }
+
     if command is :stop(_) { tx.allow_when_full() }
     state.advance(now)
     commands.run(edit state, client, command)

@@ -19,6 +19,14 @@ pub fn Feed.ask_about(edit self, subject: Subject) { @sent[subject] = "" }
 pub fn Feed.catch_up(edit self, state: State, now: Time) -> Text {
   claim is_whole_lines(result) and is_safe_text(result, state, now)
 
+  // Whoever the client is, it gets each pour's warning, unless that's what it was last sent.
+  claim every name: Name {
+    if state.pour_row(name) is some(pour) and board.needs_warning(pour, now) {
+      board.warning_line(name, pour, now) is some(line)
+        and ((old @sent).get(:warning(name)) == line or has_part(result, line))
+    }
+  }
+
   current =
     Map.of(subjects(state, @client, now), subject => (subject, line_about(state, subject, now)))
 
@@ -37,9 +45,13 @@ pub fn Feed.catch_up(edit self, state: State, now: Time) -> Text {
 
   for subject, line in current {
     invariant is_whole_lines(output) and is_safe_text(output, state, now)
+    invariant every key, text in current {
+      _rest.has(key) or @sent.get(key) == text or has_part(output, text)
+    }
 
     proof clearance.one_line_is_safe(line, state, now)
     proof clearance.safe_texts_join(output, line, state, now)
+    proof adding_keeps_parts(output, line)
     if @sent.get(subject) != line { output.add(line) }
   }
 
@@ -50,6 +62,12 @@ pub fn Feed.catch_up(edit self, state: State, now: Time) -> Text {
 // Everyone hears of every open pour and its warnings. The site also hears of every load, a pump of
 // its own pour's, and a truck of its latest.
 fn subjects(state: State, client: Client, now: Time) -> List<Subject> {
+  claim every name: Name {
+    if state.pour_row(name) is some(pour) and board.needs_warning(pour, now) {
+      result.has(:warning(name))
+    }
+  }
+
   var found = List<Subject>()
   for name in state.open_pour_names() {
     pour = state.pour(name) catch _ { panic("the pour has just been listed") }
@@ -67,6 +85,11 @@ fn subjects(state: State, client: Client, now: Time) -> List<Subject> {
 
 fn line_about(state: State, subject: Subject, now: Time) -> Text {
   claim is_one_line(result) and is_safe_line(result, state, now)
+  claim if subject is :warning(name)
+      and state.pour_row(name) is some(pour)
+      and board.needs_warning(pour, now) {
+    board.warning_line(name, pour, now) == result
+  }
 
   {
     match subject {
@@ -78,4 +101,19 @@ fn line_about(state: State, subject: Subject, now: Time) -> Text {
   } catch _ {
     panic("pours and loads are never removed")
   }
+}
+
+// This is `contains`, which is quicker to prove things of when the prover doesn't look inside it.
+spec fn has_part(text: [u8], part: [u8]) -> Bool {
+  opaque
+  text.contains(part)
+}
+
+proof fn adding_keeps_parts(text: [u8], line: [u8]) {
+  claim has_part(text + line, line)
+  claim every earlier: Text {
+    if has_part(text, earlier) { has_part(text + line, earlier) }
+  }
+
+  prove appears_at(text + line, line, text.size)
 }
