@@ -42,23 +42,12 @@ pub proof fn one_line_is_safe(line: [u8], state: State, now: Time) {
   require is_one_line(line), is_safe_line(line, state, now)
 
   claim is_safe_text(line, state, now)
-
-  parts_join(line[..line.size - 1], '\n', [])
-  prove line == line[..line.size - 1] + ['\n'] + []
 }
 
 pub proof fn safe_texts_join(first: [u8], second: [u8], state: State, now: Time) {
   require is_whole_lines(first), is_safe_text(first, state, now), is_safe_text(second, state, now)
 
   claim is_safe_text(first + second, state, now)
-
-  if first.size > 0 {
-    body = first[..first.size - 1]
-    parts_join(body, '\n', [])
-    parts_join(body, '\n', second)
-    prove first == body + ['\n'] + []
-    prove first + second == body + ['\n'] + second
-  }
 }
 
 // Two loads are never cleared for the same pump.

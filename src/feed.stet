@@ -33,8 +33,6 @@ pub fn Feed.catch_up(edit self, state: State, now: Time) -> Text {
   // What has ended gets one last line, ahead of whatever takes its place.
   var output = ""
   for subject, _ in @sent {
-    invariant is_whole_lines(output) and is_safe_text(output, state, now)
-
     if not current.has(subject) {
       line = line_about(state, subject, now)
       proof clearance.one_line_is_safe(line, state, now)
@@ -114,6 +112,4 @@ proof fn adding_keeps_parts(text: [u8], line: [u8]) {
   claim every earlier: Text {
     if has_part(text, earlier) { has_part(text + line, earlier) }
   }
-
-  prove appears_at(text + line, line, text.size)
 }

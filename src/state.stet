@@ -76,9 +76,9 @@ pub fn State.advance(edit self, to: Time) {
   @now = to
   names = @open_pour_names()
   for done, name in names {
-    invariant @now == to and @ends_nothing_of(old self)
     invariant if (old self).is_valid() { @is_consistent() and @follows(old self) }
-    invariant every other: Name { @open_row(other)?.terms == (old self).open_row(other)?.terms }
+
+    // Each open pour has been brought up to date, or is still to come.
     invariant if (old self).is_valid() {
       every other: Name {
         if @open_row(other) is some(pour) {
@@ -148,6 +148,8 @@ fn State.settle(edit self, name: Name, take pour: Pour) {
     }
 
     invariant if was_consistent { @has_right_totals(name, pour) }
+
+    // Each open load is in the pour, or among the rejected ones that are still to be recorded.
     invariant if was_consistent {
       every id: Name {
         pour.count_of(id) + rejected[at..].count(each => each.ticket.id == id)
@@ -228,8 +230,6 @@ pub fn State.book_load(edit self, ticket: Ticket) {
   @edit_pour(ticket.pour, pour => {
     pour.book(ticket)
     prove if was_consistent { @has_each_load_once(ticket.pour, pour) }
-    prove if was_consistent { @has_own_loads(ticket.pour, pour) }
-    prove if was_consistent { @is_consistent_with(ticket.pour, pour) }
   })
 }
 

@@ -43,6 +43,7 @@ pub fn handle_connection(
   var feed = Feed(client)
   var reply: Text = "OK {client.name} clock={clock.name} time={site_clock.now(clock)}\n"
   loop {
+    // A reply is never a clearance, so only the feed's lines can be.
     invariant not says_discharge(reply)
 
     edition = news.edition()
