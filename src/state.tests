@@ -1,4 +1,5 @@
-// These tests break each rule in `State.rules` on purpose, which the commands never do.
+// These tests edit the tables directly, to break each rule in `State.rules` on purpose, which the
+// commands never do, and to fill a quota.
 
 const terms = Terms {
   pump: "pump-a",
@@ -53,4 +54,15 @@ test "a finished pour can't be changed" {
 
 test "time can't go back" {
   expect not is_allowed(state => { state.now = 9 })
+}
+
+test "the millionth load is booked and can be repeated, and the next is refused" {
+  set_time_limit(120s)
+  var state = busy_site()
+  for i in state.loads.size()..999_999 { state.loads.insert("old-{i}", LoadRow { pour: "wall" }) }
+
+  last = Ticket { id: "last", pour: "slab", truck: "truck-3", litres: 8000, mixed_at: 0 }
+  state.book_load(last)
+  state.book_load(last)
+  expect state.book_load(Ticket { ..last, id: "extra", truck: "truck-4" }) fails :full
 }
