@@ -106,6 +106,7 @@ pub fn State.open_pour_names(self) -> List<Name> {
 }
 
 pub fn State.open_pour(edit self, name: Name, terms: Terms) {
+  claim if succeeds { @pours.row(name)?.terms == terms }
   claim if succeeds and (old self).is_valid() { @is_valid() and @follows(old self) }
 
   if @pours.get(name) is some(existing) {
