@@ -67,6 +67,9 @@ pub type Pour {
     if (old @pump).is_cold() { @pump.is_cold() }
   }
   claim if @on_pump is not none { @pump.deadline is not none }
+  claim every pub method except [record_progress, release, override] {
+    if old @pump.deadline is not none { @pump.deadline == old @pump.deadline }
+  }
 
   // The loads and the pump go by the site's terms.
   claim every load in @queue { load.expires == load.ticket.mixed_at + @terms.mix_life }
@@ -277,6 +280,15 @@ pub fn Pour.cleared_until(self, now: Time) -> Int? {
   if now < until { until } else { none }
 }
 
+// More concrete moves the deadline even during a hold, unless its load was rejected or the deadline
+// had passed.
+spec fn deadline_after(pour: Pour, report: Report) -> Int? {
+  load = try pour.on_pump
+  before = try pour.pump.deadline
+  is_fresh = report.total > load.placed and load.stage is :discharging and pour.pump.now < before
+  if is_fresh { max(before, report.at + pour.terms.bond_time) } else { before }
+}
+
 pub fn Pour.record_progress(edit self, report: Report) {
   // Only a report of more concrete moves the deadline, to one bond time after that went in.
   claim @pump.deadline == old @pump.deadline
@@ -284,16 +296,7 @@ pub fn Pour.record_progress(edit self, report: Report) {
       and report.total > was.placed
       and @pump.deadline == report.at + @terms.bond_time)
 
-  // It does so even during a hold, unless the load was rejected or the deadline had passed.
-  claim if succeeds and old @on_pump is some(was) and old @pump.deadline is some(before) {
-    is_in_time = was.stage is :discharging and @pump.now < before
-    @pump.deadline
-      == if report.total > was.placed and is_in_time {
-        max(before, report.at + @terms.bond_time)
-      } else {
-        before
-      }
-  }
+  claim if succeeds { @pump.deadline == deadline_after(old self, report) }
 
   var load = @on_pump else fail Refusal.turn
   if load.ticket.id != report.load { fail Refusal.turn }
@@ -319,6 +322,8 @@ pub fn Pour.release(edit self, report: Report) -> Load {
   } else {
     @on_pump?.ticket == (old @on_pump)?.ticket and @litres_placed == old @litres_placed
   }
+
+  claim if succeeds { @pump.deadline == deadline_after(old self, report) }
 
   @record_progress(report)
   var load = @on_pump else panic("its progress has just been recorded")
