@@ -84,6 +84,13 @@ fn send_news(
     }
   }
 
+  // The feed takes its lines as sent, so none may be left out.
+  claim if succeeds {
+    last Feed.catch_up returned lines
+      and (lines.is_empty()
+        or any listener.Connection.send(_, text) returned _ { text.starts_with(lines) })
+  }
+
   saved = database.state()
   now = site_clock.now(clock)
   lines = feed.catch_up(saved, now)
@@ -126,6 +133,8 @@ fn respond(edit feed: Feed, clock: site_clock.Kind, client: Client, line: [u8]) 
 }
 
 pub fn send_goodbye(socket: net.Conn, reason: listener.EndReason) {
+  claim before Net.write(_, text) { not says_discharge(text) }
+
   match reason {
     :full => _ = Net.write(socket, "BYE full\n")
     :too_long => _ = Net.write(socket, "BYE too_long\n")
