@@ -73,28 +73,63 @@ were away. A pump that kept its old lines could show `do=discharge` for a load t
 the next one's. `SHOW` tells you how a load or a pour ended.
 
 ## What's proved
-These are about one pour's rules, in src/pour.stet, src/pump.stet and src/load.stet.
-- At every second of a clearance, the load hasn't expired and what's left of it can be emptied in
-  time at the site's rate. The pump isn't held or past its silence limit, and the cold joint deadline
-  hasn't come. An unfinished, unrejected load on the pump is cleared whenever all that is true.
-- Only the truck on the pump can be discharging, and it keeps the pump until it's released.
-- A pour's litres change only when that load is released, and by just its total.
+**Of what's sent** (src/clearance.stet, board.stet, feed.stet and talk.stet):
+- Every `do=discharge` is for the load on a pump, and is safe at every second from the clock's
+  reading for that send to its `until`. The load hasn't expired, and what's left of it can be emptied
+  in time at the site's rate. The pump isn't held or past its silence limit, and the cold joint
+  deadline hasn't come. When all that is true of an unfinished, unrejected load on the pump, its line
+  says `do=discharge`.
+- No two loads are cleared for one pump at once.
+- Once a pour has a deadline, it has a warning from halfway there, or sooner if the pump is held or
+  silent. Each batch of lines for any client includes it, unless they were last sent the same.
+
+**Of every change that's saved** (src/validity.stet):
+- A load's ID is booked once, and never forgotten. Until the load ends, it's in its pour exactly once
+  and in no other, and its truck has no other load. Once it has left the pour, it never changes.
+- A pour's `placed` and `loads` are the totals of the loads that have left it, each counted once.
+- A pump has one open pour. A pour's terms never change, and a finished one has no loads and never
+  changes at all.
+- Time never goes back, and moves on in every open pour.
+
+**Of every command** (src/commands.stet, changes.stet and state.stet):
+- It's refused unless its sender is one that the table above names, and for a pump or a truck, unless
+  the pour or the load is their own. It's judged by a time no earlier than the clock's reading for it.
+- A truck keeps the pump until that pump or the site says DONE of its load. That ends the load with
+  the total given, and a repeat of a DONE or a MIX doesn't book or count anything.
+- A STOP holds the pump, and only that pump's RESUME with the current hold's number ends a hold. Once
+  the deadline has passed, the pump can't run until the site overrides that same deadline.
+- A valid MIX or DONE passes the rules for booking or counting it.
+
+**Of one pour** (src/pour.stet, pump.stet and load.stet):
 - A free, running pump goes to the earliest usable load if that has arrived, and never to another.
-- Only a resume with the current hold's number ends a hold. Once the deadline has passed, the pump
-  can't run until there's an override of that same deadline.
-- Once a pour has a deadline, it has a warning from halfway there, or sooner if the pump is held.
+- Apart from an override, the deadline moves only for a report of more concrete, from a load that's
+  still discharging, that comes before the deadline. It then becomes one bond time after that concrete
+  went in, if that's later, even during a hold.
+
+**Where the proofs stop.** They begin at a parsed command, a signed-in client and the clock's reading,
+and end at the bytes that are handed to the connection. They take the clients' word for times and
+litres, and assume that the store works as documented, and that the data folder was written by this
+program. They don't rule out a panic, or say that a line is sent promptly or arrives. A clearance is
+safe by what was saved when it was sent, so a later STOP takes a new line.
 
 ## What's checked on every change
-Nothing is saved if a pump would have two open pours, a pour's litres wouldn't match its loads', an
-ended load or a finished pour would change, or time would go back.
+As well as being proved, these are checked as the server runs. Nothing is saved if a pump would have
+two open pours, a pour's litres wouldn't match its loads', an ended load or a finished pour would
+change, or time would go back.
 
 ## What's only tested
-The rest: that each command reaches the right rule with the right time, who may send what, that a
-load can't be booked twice, how reports set the deadline, what counts as a sign of life, the text and
-delivery of the lines, and recovery from crashes and a failing disk. Random pours with repeated and
-late messages and reconnections are compared with a plain model, and test/run.py runs 320 trucks on
-real sockets.
+- Parsing, sign-in and the clock, and that a command's times and litres reach the rules unchanged.
+- That the other valid commands are accepted, that the next truck is considered after every change,
+  and what counts as a sign of life.
+- That lines are pushed when they change, who gets the POUR and LOAD lines, the warnings' levels and
+  the rest of the lines' text.
+- Races, and recovery from crashes and a failing disk.
+
+Two random pours at once, with repeated, late and misdirected messages and reconnections, are compared
+with a plain model, and test/run.py runs 320 trucks on real sockets. Nothing tests the quota of
+100,000 pours, or that a STOP still gets through when memory is short.
 
 ## The source
 A line goes through talk, protocol, changes and commands to state, which stores the pours. What
-comes back is worded in board, and chosen for each connection in feed.
+comes back is worded in board, and chosen for each connection in feed. validity and clearance hold
+the terms that the claims use, and never run.
