@@ -42,6 +42,7 @@ pub fn Feed.catch_up(edit self, state: State, now: Time) -> Text {
   }
 
   for subject, line in current {
+    // Each line is safe by itself, and ends before the next begins.
     invariant is_whole_lines(output) and is_safe_text(output, state, now)
     invariant every key, text in current {
       _rest.has(key) or @sent.get(key) == text or has_part(output, text)
