@@ -407,3 +407,18 @@ test "a deadline that passes while the server is down needs an override, which i
     expect send("pump-a/again", "RESUME slab 2").contains("LOAD one do=discharge")
   })
 }
+
+test "a load that expires during an outage isn't cleared, even if the date was once set back" {
+  with_clock(:real, () => {
+    _ = connect("site-kim/first")
+    move_clock(-3h)
+    begin_pour()
+    power_loss()
+    wait(2h)
+    start([])
+    expect not connect("truck-1/again").contains("do=discharge")
+
+    _ = connect("pump-a/again")
+    expect reply_to("pump-a/again", "RESUME slab 2") == "ERR cold"
+  })
+}
