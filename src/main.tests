@@ -159,6 +159,66 @@ test "time carries on from where it was if the date is set back during a restart
   })
 }
 
+type DateChange = Int where -600 <= it <= 600  // In minutes.
+type OutageLength = Int where 0 <= it <= 180   // In minutes.
+type Shutdown = orderly | crash | power_cut
+data Upset { date_change: DateChange, shutdown: Shutdown, outage: OutageLength }
+type Upsets = List<Upset> where 1 <= it.size <= 4
+
+// The date is set while the server is up, since otherwise it couldn't know how long it was down.
+fn Upset.happen(self) {
+  move_clock(1m * @date_change)
+  wait(2s)
+  match @shutdown {
+    :orderly => send_sigterm()
+    :crash => kill()
+    :power_cut => power_loss()
+  }
+
+  wait(1m * @outage, jumps: 1)
+  start([])
+}
+
+test "during a pour, every second counts, whatever happens to the date and the server" (
+  upsets: Upsets,
+) {
+  set_time_limit(120s)
+  with_clock(:real, () => {
+    _ = connect("site-kim")
+    does("site-kim", ["OPEN slab pump-a 5400 2700 500 30"])
+    began = time_on("site-kim")
+    since = checkpoint()
+    var date_error = 0, furthest_ahead = 0
+    for i, upset in upsets {
+      upset.happen()
+      date_error += 60 * upset.date_change
+      furthest_ahead = max(furthest_ahead, date_error)
+
+      _ = connect("truck-1/{i}")
+      counted_ms = 1_000 * (time_on("truck-1/{i}") - began - furthest_ahead)
+      passed_ms = checkpoint().at - since.at - 1_000 * date_error  // A checkpoint goes by the date.
+      expect (counted_ms - passed_ms).abs() <= 1_000
+    }
+  })
+}
+
+test "between pours, time never goes back, whatever happens to the date and the server" (
+  upsets: Upsets,
+) {
+  set_time_limit(120s)
+  with_clock(:real, () => {
+    _ = connect("site-kim")
+    var latest = time_on("site-kim")
+    for i, upset in upsets {
+      upset.happen()
+      _ = connect("truck-1/{i}")
+      time = time_on("truck-1/{i}")
+      expect time >= latest
+      latest = time
+    }
+  })
+}
+
 // Connects everyone, and leaves load one discharging, with load two waiting behind it. The surface
 // lasts for 40 seconds, and the pump has to speak every 10.
 fn begin_pour() {
