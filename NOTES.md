@@ -36,8 +36,11 @@
 - A repeated STOP gives the hold a new number. A repeated OVERRIDE gets `ERR stale`, and a repeated
   DEPART, ARRIVE or PUMPED gets `ERR ended` once its load has left.
 - Each override is logged with the name of who sent it.
-- The server's time follows the machine's date forward, and never back, even after a restart. So a
-  date that was wrongly set ahead leaves it ahead, and clients should take the time from `TIME`.
+- The server's time follows the machine's date forward, and never back. So a date that was wrongly
+  set ahead leaves it ahead, and clients should take the time from `TIME`.
+- If a pour is open, an outage counts for as long as the machine's date says that it lasted, even if
+  the server's time was ahead. So put a slow date right while the server is running, or between pours.
+  If the date goes back during an outage, the time carries on from the last that was saved.
 - A client may have several connections at once, and they all count as that client.
 - While the disk is failing, commands get `ERR down` and no new truck is cleared, but holds and
   warnings still go out. A connection that's waiting on a slow save gets them with its reply.

@@ -52,12 +52,17 @@ fn save_each_second(clock: site_clock.Kind) {
 }
 
 fn tick(clock: site_clock.Kind) {
-  now = site_clock.now(clock)
+  reading = site_clock.read(clock)
   saved = database.state()
-  if now <= saved.now or saved.open_pour_names().is_empty() { return }
+  if reading.now <= saved.now { return }
+
+  // Between pours there's nothing to save, as long as a restart could get the time from the date.
+  follows_date = reading.lead == 0 and saved.clock_lead == 0
+  if follows_date and saved.open_pour_names().is_empty() { return }
   database.change(rules.no_caller(), (state, tx) => {
     tx.allow_when_full()
-    state.advance(now)
+    state.advance(reading.now)
+    state.clock_lead = reading.lead
   })
 
   news.announce()

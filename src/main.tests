@@ -219,6 +219,21 @@ test "between pours, time never goes back, whatever happens to the date and the 
   })
 }
 
+test "between pours, a slow date can be put right while the server is down" {
+  with_clock(:real, () => {
+    _ = connect("site-kim")
+    began = time_on("site-kim")
+    move_clock(-3h)
+    wait(10s)
+    kill()
+    move_clock(3h)
+    start([])
+
+    _ = connect("truck-1")
+    expect 10 <= time_on("truck-1") - began <= 11
+  })
+}
+
 // Connects everyone, and leaves load one discharging, with load two waiting behind it. The surface
 // lasts for 40 seconds, and the pump has to speak every 10.
 fn begin_pour() {

@@ -1,5 +1,5 @@
 // The time that loads expire by, and that deadlines pass by. It never goes back.
-import ./state { database }
+import ./state { State, database }
 import ./units { Time }
 
 // A test clock stands still until the site moves it with CLOCK.
@@ -12,22 +12,36 @@ default Timekeeper = Ratchet {}
 // of the steady clock, since concrete doesn't stop ageing while the date catches up.
 type Ratchet { last: (Moment, MonotonicTime)? = none }
 
-fn Ratchet.read(edit self, date: Moment, steady: MonotonicTime) -> Moment {
-  (time, read_at) = @last else (date, steady)
+fn Ratchet.read(edit self, date: Moment, steady: MonotonicTime, start: Moment) -> Moment {
+  (time, read_at) = @last else (start, steady)
   next = max(date, time + (steady - read_at))
   @last = (next, steady)
   next
 }
 
-pub fn now(kind: Kind) -> Time {
-  saved = database.state().now
+// `lead` is how many seconds the time is ahead of the machine's date.
+pub data Reading { now: Time, lead: Int }
+
+pub fn read(kind: Kind) -> Reading {
+  saved = database.state()
   match kind {
-    :test => saved
+    :test => Reading { now: saved.now, lead: saved.clock_lead }
     :real => {
-      // The saved time is later than the date if that was set back while the server was down.
-      date = max(Clock.now(), Moment.from_seconds(saved))
-      seconds = Timekeeper.read(date, Clock.monotonic()).seconds()
-      Time.of(seconds) else panic("the machine's date is after the year 9999")
+      date = Clock.now()
+      time = Timekeeper.read(date, Clock.monotonic(), time_at_start(saved, date))
+      Reading {
+        now: Time.of(time.seconds()) else panic("the machine's date is after the year 9999"),
+        lead: (time - date + 500ms).seconds(),
+      }
     }
   }
+}
+
+pub fn now(kind: Kind) -> Time { read(kind).now }
+
+// During a pour the clock keeps its lead, so that the time that the server was down counts in full.
+// Between pours it lets the date catch up.
+fn time_at_start(saved: State, date: Moment) -> Moment {
+  lead = if saved.open_pour_names().is_empty() { 0 } else { saved.clock_lead }
+  max(date + Duration.from_seconds(lead), Moment.from_seconds(saved.now))
 }
