@@ -497,3 +497,14 @@ test "a load that expires during an outage isn't cleared, even if the date was o
     expect reply_to("pump-a/again", "RESUME slab 2") == "ERR cold"
   })
 }
+
+test "a reply isn't held back while the commands behind it are saved" {
+  with_clock(:real, () => {
+    begin_pour()
+    set_disk_fault(:slow(1s))
+    _ = write_bytes("pump-a", "STOP slab\n" + "BEAT slab\n".repeat(20), 1ms)
+    wait(4s)
+    lines = receive("pump-a")
+    expect lines.contains("WARN slab level=interrupted") and lines.lines().has("OK")
+  })
+}
