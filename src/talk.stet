@@ -96,7 +96,9 @@ fn send_news(
   lines = feed.catch_up(saved, now)
   proof clearance.safe_texts_join(lines, reply, saved, now)
   output = lines + reply
-  if not output.is_empty() { connection.send(output) }
+  if output.is_empty() { return }
+  connection.send(output)
+  connection.flush()  // Otherwise it would wait for the commands that have already arrived.
 }
 
 fn send_refusal(edit connection: listener.Connection, reason: Refusal) {
