@@ -508,3 +508,13 @@ test "a reply isn't held back while the commands behind it are saved" {
     expect lines.contains("WARN slab level=interrupted") and lines.lines().has("OK")
   })
 }
+
+test "a pump whose STOP is slow to save is still warned before the deadline" {
+  with_clock(:real, () => {
+    begin_pour()
+    set_disk_fault(:slow(60s))
+    _ = write_bytes("pump-a", "STOP slab\n", 1ms)
+    wait(35s)
+    expect receive("pump-a").contains("WARN slab level=urgent")
+  })
+}
