@@ -518,3 +518,36 @@ test "a pump whose STOP is slow to save is still warned before the deadline" {
     expect receive("pump-a").contains("WARN slab level=urgent")
   })
 }
+
+// Returns the levels of the warnings that have been pushed to a connection.
+fn receive_levels(connection: Str) -> List<Text> {
+  receive(connection)
+    .words()
+    .filter_map(word => word.strip_prefix("level=").map(level => "{level}"))
+}
+
+test "whatever a client sends, and however slow the disk is, it gets each warning in time" {
+  set_time_limit(120s)
+  with_clock(:real, () => {
+    begin_pour()
+    does("site-kim", ["STOP slab"])
+    (sender, line) = each(
+      ("pump-a", "BEAT slab"),
+      ("pump-a", "RESUME slab 1"),
+      ("site-kim", "CANCEL two"),
+      ("truck-1", "ARRIVE one"),
+      ("truck-3", "MIX three slab 8000 0"),
+      ("truck-3", "SHOW POUR slab"),
+    )
+    _ = receive(sender)
+    set_disk_fault(:slow(each(900ms, 15s, 60s)))
+    _ = write_bytes(sender, "{line}\n".repeat(each(1, 50)), 1ms)
+
+    // These are due 20, 30 and 40 seconds into the pour.
+    wait(10s)
+    for level in ["near", "urgent", "cold"] {
+      wait(10s)
+      expect receive_levels(sender) == [level]
+    }
+  })
+}
