@@ -43,7 +43,7 @@
   If the date goes back during an outage, the time carries on from the last that was saved.
 - A client may have several connections at once, and they all count as that client.
 - While the disk is failing, commands get `ERR down` and no new truck is cleared, but holds and
-  warnings still go out. A connection that's waiting on a slow save gets them with its reply.
+  warnings still go out.
 - A wrong token, a line that isn't a command or one over 512 bytes closes the connection.
 - The quotas are 32 open pours, and 100,000 pours and a million loads for the life of the data folder.
   A load is at most 100,000 litres, a rate 100,000 litres a minute, and a span of time a week.

@@ -551,3 +551,16 @@ test "whatever a client sends, and however slow the disk is, it gets each warnin
     }
   })
 }
+
+test "a STOP that's slow to save is kept, even if its sender has gone" {
+  with_clock(:real, () => {
+    begin_pour()
+    does("pump-a", ["STOP slab"])  // This is hold 2, and a silence adds no other.
+    set_disk_fault(:slow(60s))
+    wait(2s)  // The next STOP has to queue behind the saving of the time.
+    _ = write_bytes("site-kim", "STOP slab\n", 1ms)
+    close("site-kim")
+    wait(3m)
+    expect shows("pump-a", "POUR slab", "hold=3")
+  })
+}

@@ -2,6 +2,7 @@
 // only what's on disk.
 import error
 import net
+import tasks
 import server/auth_throttle
 import server/config
 import server/listener
@@ -11,7 +12,7 @@ import ./clearance { is_safe_text, says_discharge }
 import ./client { Client }
 import ./feed { Feed }
 import ./news
-import ./protocol
+import ./protocol { Command }
 import ./refusal { Refusal }
 import ./site_clock
 import ./state { State, database }
@@ -53,16 +54,10 @@ pub fn handle_connection(
     line = connection.read_line_or(max_line_size, news.key, () => news.edition() != edition)
       else continue
 
-    reply = respond(edit feed, clock, client, line) catch e {
-      match e {
-        // The client may be speaking another protocol, so its later lines mustn't run as commands.
-        Refusal(:unknown) => return send_refusal(edit connection, :unknown)
-        Refusal(reason) => "ERR {reason.name}\n"
-        error.Error(failure) => {
-          Log.line("can't save a change: {failure}")
-          "ERR down\n"
-        }
-      }
+    reply = respond(edit connection, edit feed, clock, client, line) catch Refusal(reason) {
+      // The client may be speaking another protocol, so its later lines mustn't run as commands.
+      if reason is :unknown { return send_refusal(edit connection, :unknown) }
+      "ERR {reason.name}\n"
     }
   }
 }
@@ -117,7 +112,13 @@ fn sign_in(edit connection: listener.Connection, tokens: config.Tokens) -> Clien
 }
 
 // A SHOW is answered through the feed, so that an older line can never follow a newer one.
-fn respond(edit feed: Feed, clock: site_clock.Kind, client: Client, line: [u8]) -> Text {
+fn respond(
+  edit connection: listener.Connection,
+  edit feed: Feed,
+  clock: site_clock.Kind,
+  client: Client,
+  line: [u8],
+) -> Text {
   match protocol.parse(line) {
     :time => return "OK time={site_clock.now(clock)}\n"
     :show_pour(name) => {
@@ -128,10 +129,58 @@ fn respond(edit feed: Feed, clock: site_clock.Kind, client: Client, line: [u8]) 
       if not database.state().has_load(id) { fail Refusal.missing }
       feed.ask_about(:load(id))
     }
-    :command(command) => changes.submit(clock, client, command)
+    :command(command) => {
+      (ending, outcome) = tasks.race(
+        () => push_until_canceled(edit connection, edit feed, clock),
+        () => save(clock, client, command),
+      )
+      if ending is some(reason) { fail reason }
+      match outcome {
+        :saved => {}
+        :refused(reason) => fail reason
+        :down => return "ERR down\n"
+      }
+    }
   }
 
   "OK\n"
+}
+
+type Outcome = saved | refused(Refusal) | down
+
+fn save(clock: site_clock.Kind, client: Client, command: Command) -> Outcome {
+  changes.submit(clock, client, command) catch e {
+    match e {
+      Refusal(reason) => return :refused(reason)
+      error.Error(failure) => {
+        Log.line("can't save a change: {failure}")
+        return :down
+      }
+    }
+  }
+
+  :saved
+}
+
+// Keeps a client up to date while its command is being saved, so that a slow disk can't delay a
+// warning. If the connection ends meanwhile, this returns why.
+fn push_until_canceled(
+  edit connection: listener.Connection,
+  edit feed: Feed,
+  clock: site_clock.Kind,
+) -> listener.EndReason? {
+  while tasks.sleep(1s) is :woke {
+    // The save may end during a send, which mustn't be cut off partway through a line.
+    tasks.uncanceled(
+      options.write_timeout,
+      () => send_news(edit connection, edit feed, clock, ""),
+    ) catch reason {
+      _ = tasks.sleep(forever)  // To return now would cancel the save, which may be of a STOP.
+      return reason
+    }
+  }
+
+  none
 }
 
 pub fn send_goodbye(socket: net.Conn, reason: listener.EndReason) {
