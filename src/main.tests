@@ -564,3 +564,19 @@ test "a STOP that's slow to save is kept, even if its sender has gone" {
     expect shows("pump-a", "POUR slab", "hold=3")
   })
 }
+
+test "a RESUME that answers a silence doesn't end a STOP that was still being saved" {
+  with_clock(:real, () => {
+    begin_pour()
+    wait(5s)
+    set_disk_fault(:slow(5s))
+    _ = write_bytes("site-kim", "STOP slab\n", 1ms)
+    wait(3.5s)
+    line = receive("pump-a").lines().first_where(line => line.contains("state=silent")) else ""
+    hold = line.words().filter_map(word => word.strip_prefix("hold=")).first() else "none"
+
+    set_disk_fault(:ok)
+    expect reply_to("pump-a", "RESUME slab {hold}") == "ERR stale"
+    expect shows("pump-a", "LOAD one", "do=hold")
+  })
+}
