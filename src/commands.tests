@@ -137,6 +137,38 @@ test "a late RESUME can't end a newer hold" {
   expect state.slab_has("state=stopped hold=3")
 }
 
+type PourTime = Int where 0 <= it <= 3000
+type PumpMessage = beat | pumped | done | stop | resume
+
+// A line goes by the saved state and the present time, while earlier commands may still be on their
+// way to the disk. So the two times here come in either order.
+test "no number that a POUR line has given can end a STOP that's saved after it" (
+  shown_at: PourTime,
+  sent_at: PourTime,
+  messages: List<PumpMessage>,
+) {
+  var state = running(each(open_slab, open_watchful_slab))
+  state.deliver("truck-1", "one")
+  line = board.pour_line("slab", state.pour("slab"), shown_at)
+  hold = line.words().filter_map(word => word.strip_prefix("hold=")).first()
+    else panic("a POUR line has a hold")
+
+  state.wait_until(sent_at)
+  for message in messages {
+    _ = state.send("pump-a", match message {
+      :beat => "BEAT slab"
+      :pumped => "PUMPED one 500 {sent_at}"
+      :done => "DONE one 8000 {sent_at}"
+      :stop => "STOP slab"
+      :resume => "RESUME slab {state.pour("slab").pump.hold}"
+    })
+  }
+
+  state.does("site-kim", ["STOP slab"])
+  expect state.send("pump-a", "RESUME slab {hold}")
+    == if sent_at < 2700 { "ERR stale" } else { "ERR cold" }
+}
+
 test "a finished pour can't be resumed" {
   var state = running()
   state.does("site-kim", ["FINISH slab"])
