@@ -32,6 +32,9 @@
   comes after the deadline, whatever time it gives.
 - A DONE may be for less than the truck carried, but not for less than was already reported. A load
   that placed nothing isn't among the pour's `loads`.
+- A hold for a silence or a cold joint shows at once, but gets its number only when it's saved,
+  usually within a second. Until then the POUR line has the old number, and a RESUME of that is
+  refused. If a slow save shows that the pump spoke in time after all, the hold is withdrawn.
 - A pump that speaks again after a silence is still held, and shows as `stopped`.
 - A repeated STOP gives the hold a new number. A repeated OVERRIDE gets `ERR stale`, and a repeated
   DEPART, ARRIVE or PUMPED gets `ERR ended` once its load has left.

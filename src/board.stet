@@ -18,8 +18,10 @@ pub fn pour_line(name: Name, pour: Pour, now: Time) -> Text {
     pump.flow.name
   }
 
+  // Only a saved number is given out, since a STOP that's still being saved may take the next one.
+  hold = pour.pump.hold
   deadline: Text = if pump.deadline is some(time) { "{time}" } else { "none" }
-  "POUR {name} pump={pour.terms.pump} state={state} hold={pump.hold} deadline={deadline}"
+  "POUR {name} pump={pour.terms.pump} state={state} hold={hold} deadline={deadline}"
     + " overrides={pump.overrides} loads={pour.loads_placed} placed={pour.litres_placed}\n"
 }
 

@@ -38,9 +38,11 @@ fn announce_each_second() {
   while tasks.sleep(1s) is :woke { news.announce() }
 }
 
+// The first save is at once, for whatever fell due while the server was down.
 fn save_each_second(clock: site_clock.Kind) {
-  var was_failing = false
-  while tasks.sleep(1s) is :woke {
+  var was_failing = false, pause = 0s
+  while tasks.sleep(pause) is :woke {
+    pause = 1s
     tick(clock) catch e {
       if not was_failing and not tasks.is_canceled() { Log.line("can't save the time: {e}") }
       was_failing = true

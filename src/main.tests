@@ -576,7 +576,9 @@ test "a RESUME that answers a silence doesn't end a STOP that was still being sa
     hold = line.words().filter_map(word => word.strip_prefix("hold=")).first() else "none"
 
     set_disk_fault(:ok)
-    expect reply_to("pump-a", "RESUME slab {hold}") == "ERR stale"
+    at_once = send("pump-a", "RESUME slab {hold}")
+    wait(10s)  // The reply has to wait for the slow saves.
+    expect "{at_once}\n{receive("pump-a")}".lines().has("ERR stale")
     expect shows("pump-a", "LOAD one", "do=hold")
   })
 }
