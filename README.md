@@ -102,6 +102,8 @@ the next one's. `SHOW` tells you how a load or a pour ended.
 
 **Of one pour** (src/pour.stet, pump.stet and load.stet):
 - A free, running pump goes to the earliest usable load if that has arrived, and never to another.
+- Each stop, silence or cold joint that interrupts a running pump gets a higher hold number.
+- The first deadline is one bond time after the first truck gets the pump.
 - Apart from an override, the deadline moves only for a report of more concrete, from a load that's
   still discharging, that comes before the deadline. It then becomes one bond time after that concrete
   went in, if that's later, even during a hold.

@@ -210,6 +210,11 @@ pub fn Pour.dispatch(edit self) -> List<Load> {
     @on_pump?.ticket == (old @on_pump)?.ticket and @queue == line
   }
 
+  // The first deadline is one bond time after the first truck gets the pump.
+  claim if old @pump.deadline is none and @pump.deadline is some(deadline) {
+    @on_pump is not none and deadline == @pump.now + @terms.bond_time
+  }
+
   // Each load either stays or is returned, and one that's returned has placed nothing.
   claim every id: Name {
     @count_of(id) + result.count(load => load.ticket.id == id) == (old self).count_of(id)

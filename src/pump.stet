@@ -29,6 +29,11 @@ pub type Pump {
   claim every pub method except [resume] {
     if @flow is :running { old @flow is :running }
   }
+  // Each interruption has a new number, so an earlier RESUME can't end it.
+  claim every pub method {
+    @hold >= old @hold
+      and (if old @flow is :running and @flow is not :running { @hold > old @hold })
+  }
   // The pump never runs past the deadline, and only an override brings it back from there.
   claim if @flow is :running and @deadline is some(deadline) { @now < deadline }
   claim every pub method except [override] {
