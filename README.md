@@ -128,8 +128,8 @@ change, or time would go back.
 - Races, and recovery from crashes and a failing disk.
 
 Two random pours at once, with repeated, late and misdirected messages and reconnections, are compared
-with a plain model, and test/run.py runs 320 trucks on real sockets. Nothing tests the quota of
-100,000 pours, or that a STOP still gets through when memory is short.
+with a plain model, and test/run.py runs 320 trucks on real sockets. Nothing tests that a STOP still
+gets through when memory is short.
 
 ## The source
 A line goes through talk, protocol, changes and commands to state, which stores the pours. What

@@ -87,6 +87,15 @@ test "a line that isn't a command closes the connection, and the lines after it 
   })
 }
 
+test "a line that isn't UTF-8 closes the connection" {
+  with_server(() => {
+    _ = connect("site-kim")
+    reply = write_bytes("site-kim", concat(["SHOW POUR ", [u8(255)], "\nTIME\n"]), 1s)
+    expect reply.bytes() == "ERR unknown\n"
+    expect reply.is_closed()
+  })
+}
+
 test "a repeated HELLO leaves the connection open, and a line that's too long closes it" {
   with_server(() => {
     _ = connect("truck-1")

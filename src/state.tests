@@ -66,3 +66,13 @@ test "the millionth load is booked and can be repeated, and the next is refused"
   state.book_load(last)
   expect state.book_load(Ticket { ..last, id: "extra", truck: "truck-4" }) fails :full
 }
+
+test "the 100,000th pour is opened and can be repeated, and the next is refused" {
+  set_time_limit(120s)
+  var state = busy_site()
+  finished = state.pour("wall")
+  for i in state.pours.size()..99_999 { state.pours.insert("old-{i}", finished) }
+
+  for _ in 0..2 { state.open_pour("last", Terms { ..terms, pump: "pump-b" }) }
+  expect state.open_pour("extra", Terms { ..terms, pump: "pump-c" }) fails :full
+}
