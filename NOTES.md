@@ -6,6 +6,27 @@
 - **Does a hold stop trucks from leaving the plant?** Here it only keeps them off the pump and tells
   them to hold. Loads that are mixed, depart or arrive during a hold are still recorded, since
   they're ageing either way.
+- **Should a STOP hold the trucks before it's saved?** It doesn't. On a failing disk it gets
+  `ERR down`, and on a slow one it waits, and meanwhile the truck on the pump stays cleared for up to
+  the silence limit. The alternative is a hold in memory, which a restart would forget.
+- **What if the machine's date goes back while the server is down,** as on a computer with no clock
+  battery? The outage isn't counted, so a load that expired during it can be cleared until the date is
+  put right. The alternative is to reject every open load at such a start.
+- **May a pump end a STOP that the site sent?** It may, as it ends any hold. The alternative is that
+  the site has to lift its own.
+- **What happens when a pump has to be replaced?** The site can only finish the pour and open another,
+  which has no deadline until its first truck is cleared. So the old surface gets no warning, and
+  needs no override. The alternative is a command that gives a pour another pump.
+- **Should a trickle during a hold move the deadline?** One litre does, by a whole bond time (see
+  below), though it may not cover the surface. The alternative is to count only a running pump's.
+- **Should a slow report reject a load that's discharging?** It can (see below), and the rejection is
+  final. The alternative is to hold the truck until the pump's next report.
+- **Should the site and the pump be told of a load that's rejected as it's booked?** It never joins
+  the queue, so only its truck is told.
+- **Should `SHOW LOAD` keep another truck's load up to date?** It gives one line, so a `do=discharge`
+  in it isn't withdrawn by a later STOP. The load's own truck, its pump and the site are always told.
+- **Should each truck have a quota of its own?** One that books and cancels in a loop could use up the
+  million loads in about a quarter of an hour, after which nobody can book.
 
 ## Rules that must always hold
 1. A load that has expired, or would expire before it could be emptied, is never cleared to
@@ -45,8 +66,8 @@
   the server's time was ahead. So put a slow date right while the server is running, or between pours.
   If the date goes back during an outage, the time carries on from the last that was saved.
 - A client may have several connections at once, and they all count as that client.
-- While the disk is failing, commands get `ERR down` and no new truck is cleared, but holds and
-  warnings still go out.
+- While the disk is failing, commands get `ERR down`, even a STOP, and no new truck is cleared.
+  Warnings, and holds for a silence or a cold joint, still go out.
 - A wrong token, a line that isn't a command or one over 512 bytes closes the connection.
 - The quotas are 32 open pours, and 100,000 pours and a million loads for the life of the data folder.
   A load is at most 100,000 litres, a rate 100,000 litres a minute, and a span of time a week.

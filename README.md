@@ -35,7 +35,7 @@ Times are whole seconds on the server's clock, since 1970. A name has up to 32 l
 | From | Request | Meaning |
 |-|-|-|
 | anyone | `HELLO token` | The first line of a connection. |
-| | `TIME`, `SHOW POUR pour`, `SHOW LOAD load` | Asks for the time, or for one of the lines below. |
+| | `TIME`, `SHOW POUR pour`, `SHOW LOAD load` | Asks for the time, or for one of the lines below, once. |
 | site | `OPEN pour pump mix-life bond-time rate silence` | Begins a pour, on hold. A mix is usable for `mix-life` seconds, and placed concrete can bond for `bond-time`. The pump moves at least `rate` litres a minute, and is held after `silence` seconds without a message. |
 | | `OVERRIDE pour deadline` | Accepts the cold joint at that deadline, and allows a new bond time. The pump then has to resume. |
 | | `FINISH pour` | Ends a pour that has no loads left. |
@@ -62,7 +62,8 @@ of the reply to the command that changed them. Each replaces the last one on its
   danger is over. The last three also come in a gap between trucks.
 - **LOAD** goes to its truck, its pump and the site. `do` is `proceed`, `wait`, `hold`, `discharge` or
   `leave`, and `place` is its place in line. The `stage` is `mixing`, `travel`, `waiting`,
-  `discharging`, `done`, or `rejected` with a `reason` of `expired`, `too_late` or `canceled`.
+  `discharging`, `done`, or `rejected` with a `reason` of `expired`, `too_late` or `canceled`. Only
+  its truck hears of a load that's rejected as it's booked.
 
 **A clearance ends at `until`,** unless a later line extends it. A truck or a pump that has lost its
 connection has to stop by then.
@@ -112,7 +113,8 @@ the next one's. `SHOW` tells you how a load or a pour ended.
 and end at the bytes that are handed to the connection. They take the clients' word for times and
 litres, and assume that the store works as documented, and that the data folder was written by this
 program. They don't rule out a panic, or say that a line is sent promptly or arrives. A clearance is
-safe by what was saved when it was sent, so a later STOP takes a new line.
+safe by what was saved when it was sent, so a STOP does nothing until it's saved, and then takes a
+new line.
 
 ## What's checked on every change
 As well as being proved, these are checked as the server runs. Nothing is saved if a pump would have
@@ -120,11 +122,12 @@ two open pours, a pour's litres wouldn't match its loads', an ended load or a fi
 change, or time would go back.
 
 ## What's only tested
-- Parsing, sign-in and the clock, and that a command's times and litres reach the rules unchanged.
+- Parsing, sign-in and the clock, including how it counts an outage, and that a command's times and
+  litres reach the rules unchanged.
 - That the other valid commands are accepted, that the next truck is considered after every change,
-  and what counts as a sign of life.
-- That lines are pushed when they change, who gets the POUR and LOAD lines, the warnings' levels and
-  the rest of the lines' text.
+  what counts as a sign of life, and when a load on the pump is rejected.
+- That lines are pushed when they change, even during a slow save, who gets the POUR and LOAD lines,
+  the warnings' levels and the rest of the lines' text, such as the hold's number.
 - Races, and recovery from crashes and a failing disk.
 
 Two random pours at once, with repeated, late and misdirected messages and reconnections, are compared
