@@ -1,7 +1,7 @@
 // These tests run the real main on a simulated network, disk and clock.
 import server/scenarios {
-  checkpoint, close, kill, move_clock, power_loss, send_sigterm, set_disk_fault, start, wait,
-  write_bytes,
+  checkpoint, close, kill, move_clock, power_loss, send_sigterm, set_disk_fault, start, stored_rows,
+  wait, write_bytes,
 }
 
 with scenarios
@@ -589,5 +589,46 @@ test "a RESUME that answers a silence doesn't end a STOP that was still being sa
     wait(10s)  // The reply has to wait for the slow saves.
     expect "{at_once}\n{receive("pump-a")}".lines().has("ERR stale")
     expect shows("pump-a", "LOAD one", "do=hold")
+  })
+}
+
+// ## A date that goes back during an outage
+
+// Leaves load 101 discharging. A mix lasts 90 minutes and the surface 45, and the pump has to speak
+// every 5.
+fn begin_long_pour() {
+  for name in ["site-kim", "pump-a", "truck-1"] { _ = connect(name) }
+  does("site-kim", ["OPEN slab pump-a 5400 2700 500 300"])
+  does("truck-1", ["MIX 101 slab 8000 {time_on("truck-1")}", "DEPART 101", "ARRIVE 101"])
+  expect send("pump-a", "RESUME slab 1").contains("LOAD 101 do=discharge")
+}
+
+// Starts the server. If it refuses, returns how many seconds earlier it says that the date is.
+fn try_to_start() -> Int? {
+  since = checkpoint()
+  start([])
+  if since.exit_codes().is_empty() { return none }
+  expect since.exit_codes() == [1] and since.output() == ""
+  (before, _) = since.log_lines().join("\n").cut_text(" seconds earlier")
+  before.words().last()?.to_int() else panic("it doesn't say how much earlier the date is")
+}
+
+test "the server won't start during a pour until a date that has gone back is put right" {
+  with_clock(:real, () => {
+    begin_long_pour()
+    power_loss()
+    saved = (stored_rows("pours"), stored_rows("loads"))
+    wait(2h)
+    move_clock(-3h)
+    for _ in 0..2 {
+      expect try_to_start() is some(seconds) and 3_598 <= seconds <= 3_600
+      expect (stored_rows("pours"), stored_rows("loads")) == saved
+    }
+
+    move_clock(3h)
+    expect try_to_start() is none
+    _ = connect("truck-1/again")
+    expect shows("truck-1/again", "POUR slab", "state=cold")
+    expect shows("truck-1/again", "LOAD 101", "do=leave place=pump stage=rejected reason=expired")
   })
 }
