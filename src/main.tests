@@ -174,16 +174,19 @@ type Shutdown = orderly | crash | power_cut
 data Upset { date_change: DateChange, shutdown: Shutdown, outage: OutageLength }
 type Upsets = List<Upset> where 1 <= it.size <= 4
 
-// The date is set while the server is up, since otherwise it couldn't know how long it was down.
-fn Upset.happen(self) {
-  move_clock(1m * @date_change)
-  wait(2s)
-  match @shutdown {
+fn Shutdown.happen(self) {
+  match self {
     :orderly => send_sigterm()
     :crash => kill()
     :power_cut => power_loss()
   }
+}
 
+// The date is set while the server is up, since otherwise it couldn't know how long it was down.
+fn Upset.happen(self) {
+  move_clock(1m * @date_change)
+  wait(2s)
+  @shutdown.happen()
   wait(1m * @outage, jumps: 1)
   start([])
 }
@@ -630,5 +633,117 @@ test "the server won't start during a pour until a date that has gone back is pu
     _ = connect("truck-1/again")
     expect shows("truck-1/again", "POUR slab", "state=cold")
     expect shows("truck-1/again", "LOAD 101", "do=leave place=pump stage=rejected reason=expired")
+  })
+}
+
+// Sets the machine's date to this long after what it was at the checkpoint.
+fn set_date(then: scenarios.Checkpoint, offset: Duration) {
+  move_clock(Duration.from_ms(then.at - checkpoint().at) + offset)
+}
+
+// How the date after an outage compares with the date as it began, in seconds. The last save may
+// have been up to two seconds before that, so the limit itself has a test of its own.
+type FarBack = Int where 8 <= it <= 36_000
+type BarelyBack = Int where 0 <= it <= 5
+type Onward = Int where 0 <= it <= 36_000
+type DateOnReturn = far_back(FarBack) | barely_back(BarelyBack) | onward(Onward)
+
+type LastSave = of_the_time | of_a_command
+
+data Outage {
+  date_change: DateChange,  // This comes just before the last save.
+  last_save: LastSave,
+  shutdown: Shutdown,
+  date_on_return: DateOnReturn,
+}
+
+type Outages = List<Outage> where 1 <= it.size <= 3
+
+test "during a pour, the server counts an outage by the date, or won't start if that went back" (
+  outages: Outages,
+) {
+  set_time_limit(120s)
+  with_clock(:real, () => {
+    begin_long_pour()
+    var pump: Text = "pump-a"
+    for i, outage in outages {
+      move_clock(1m * outage.date_change)
+      match outage.last_save {
+        :of_the_time => wait(2s)
+        :of_a_command => does(pump, ["BEAT slab"])
+      }
+
+      time_before = time_on(pump)
+      went_down = checkpoint()
+      outage.shutdown.happen()
+      seconds_down: Int = match outage.date_on_return {
+        :far_back(seconds) => {
+          set_date(went_down, -1s * seconds)
+          expect try_to_start() is some(earlier) and seconds - 2 <= earlier <= seconds
+          set_date(went_down, 1m)
+          60
+        }
+        :barely_back(seconds) => {
+          set_date(went_down, -1s * seconds)
+          0
+        }
+        :onward(seconds) => {
+          set_date(went_down, 1s * seconds)
+          seconds
+        }
+      }
+
+      expect try_to_start() is none
+      pump = "pump-a/{i}"
+      _ = connect(pump)
+      expect (time_on(pump) - time_before - seconds_down).abs() <= 1
+    }
+  })
+}
+
+test "the date may be 5 seconds earlier than it was at the last save, and no more" {
+  with_clock(:real, () => {
+    begin_long_pour()
+    wait(each(0ms, 250ms, 500ms, 750ms))
+    last_save = checkpoint()
+    does("pump-a", ["BEAT slab"])
+    kill()
+    set_date(last_save, -5.2s)
+    expect try_to_start() == 6
+    set_date(last_save, -4.8s)
+    expect try_to_start() is none
+  })
+}
+
+test "the server starts if the date has gone back only a little, or between pours" {
+  with_clock(:real, () => {
+    begin_long_pour()
+    before = time_on("pump-a")
+    kill()
+    move_clock(-2s)
+    expect try_to_start() is none
+    for name in ["pump-a/again", "site-kim/again"] { _ = connect(name) }
+    expect time_on("pump-a/again") >= before
+
+    does("pump-a/again", ["DONE 101 0 {before}"])
+    does("site-kim/again", ["FINISH slab"])
+    kill()
+    move_clock(-3h)
+    expect try_to_start() is none
+  })
+}
+
+test "a test clock starts whatever the date is, and its time isn't taken for a date" {
+  with_server(() => {
+    begin_long_pour()
+    does("site-kim", ["CLOCK 4000000000"])
+    kill()
+    move_clock(-3h)
+    expect try_to_start() is none
+
+    kill()
+    move_clock(3h)
+    start(["--listen", "127.0.0.1:8090", "--clock", "real"])
+    expect connect("truck-1/again").contains("clock=real time=4000000000")
   })
 }
