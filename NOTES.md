@@ -9,9 +9,6 @@
 - **Should a STOP hold the trucks before it's saved?** It doesn't. On a failing disk it gets
   `ERR down`, and on a slow one it waits, and meanwhile the truck on the pump stays cleared for up to
   the silence limit. The alternative is a hold in memory, which a restart would forget.
-- **What if the machine's date goes back while the server is down,** as on a computer with no clock
-  battery? The outage isn't counted, so a load that expired during it can be cleared until the date is
-  put right. The alternative is to reject every open load at such a start.
 - **May a pump end a STOP that the site sent?** It may, as it ends any hold. The alternative is that
   the site has to lift its own.
 - **What happens when a pump has to be replaced?** The site can only finish the pour and open another,
@@ -37,6 +34,7 @@
 5. While a pump is stopped or silent, no truck is cleared to discharge into it.
 6. Everyone is warned before the cold joint deadline.
 7. Once that deadline has passed, the pour doesn't resume until the site overrides it.
+8. A server whose date has visibly gone back during a pour's outage clears nobody.
 
 ## Other rules
 - A load has to be emptied before the second in which it expires, so a tie is rejected. It's rejected
@@ -64,7 +62,10 @@
   set ahead leaves it ahead, and clients should take the time from `TIME`.
 - If a pour is open, an outage counts for as long as the machine's date says that it lasted, even if
   the server's time was ahead. So put a slow date right while the server is running, or between pours.
-  If the date goes back during an outage, the time carries on from the last that was saved.
+  If the date has gone back by 5 seconds or less, or between pours, the time carries on from the last
+  that was saved.
+- Data from before the date was saved is taken to have been saved at its own time, less any lead that
+  the clock had over the date.
 - A client may have several connections at once, and they all count as that client.
 - While the disk is failing, commands get `ERR down`, even a STOP, and no new truck is cleared.
   Warnings, and holds for a silence or a cold joint, still go out.

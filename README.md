@@ -24,6 +24,23 @@ sends `CLOCK`. With it, this bash session pours part of a load and then misses t
     as kim   'OVERRIDE slab 2700'
     as pump  'RESUME slab 2'                       # LOAD 101 do=discharge until=2730 …
 
+### If the date goes back
+An outage is measured by the machine's date. So on the real clock, with a pour open, **the server
+won't start if the date is more than 5 seconds earlier than it was at the last save.** It says how many
+seconds earlier and exits with code 1, leaving the pours, the loads and the saved time as they were.
+Put the date right, and start it again.
+
+**A slow date that isn't earlier goes unnoticed.** If the date is an hour slow after a two-hour outage,
+only one hour is counted, and an expired load could be cleared. So check the date after a power failure.
+
+If it was the old date that was wrong, start by that one:
+1. Set the date forward by the seconds in the message, plus the time that the server has been down.
+   Round up, since this is how much the loads and the surface will have aged.
+2. Start the server.
+3. Put the date right while it's running. Its time carries on, ahead of the date.
+
+Don't use `--clock test` to get past this, since that doesn't count the outage at all.
+
 ## The protocol
 A request is a line of words, and gets one reply: `OK …`, or `ERR word` if it changed nothing
 (src/refusal.stet explains each word). After `ERR down` or no reply, it may or may not have been
@@ -122,8 +139,8 @@ two open pours, a pour's litres wouldn't match its loads', an ended load or a fi
 change, or time would go back.
 
 ## What's only tested
-- Parsing, sign-in and the clock, including how it counts an outage, and that a command's times and
-  litres reach the rules unchanged.
+- Parsing, sign-in, and that a command's times and litres reach the rules unchanged.
+- The clock, including how it counts an outage, and the refusal to start when the date has gone back.
 - That the other valid commands are accepted, that the next truck is considered after every change,
   what counts as a sign of life, and when a load on the pump is rejected.
 - That lines are pushed when they change, even during a slow save, who gets the POUR and LOAD lines,

@@ -12,13 +12,13 @@ import ./state { database }
 // Returns once the command's effects are on disk.
 pub fn submit(clock: site_clock.Kind, client: Client, command: Command) {
   if command is :set_clock(_) and clock is :real { fail Refusal.denied }
-  now = site_clock.now(clock)
+  reading = site_clock.read(clock)
   database.change(rules.no_caller(), (state, tx) => {
     // No command is judged by a time before it arrived.
-    claim before commands.run(judged, _, _) { judged.now >= now }
+    claim before commands.run(judged, _, _) { judged.now >= reading.now }
 
     if command is :stop(_) { tx.allow_when_full() }
-    state.advance(now)
+    reading.record_in(edit state)
     commands.run(edit state, client, command)
     if command is :override(pour, deadline) {
       tx.log_after_commit("{client.name} accepted a cold joint in {pour}, due at {deadline}")
@@ -63,8 +63,7 @@ fn tick(clock: site_clock.Kind) {
   if follows_date and saved.open_pour_names().is_empty() { return }
   database.change(rules.no_caller(), (state, tx) => {
     tx.allow_when_full()
-    state.advance(reading.now)
-    state.clock_lead = reading.lead
+    reading.record_in(edit state)
   })
 
   news.announce()

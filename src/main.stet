@@ -31,6 +31,14 @@ fn read_tokens() -> config.Tokens {
   tokens
 }
 
+fn check_date() {
+  seconds = site_clock.setback_during_pour(database.state(), Clock.now()) else return
+  fail config.exit_error(
+    1,
+    "the date is {seconds} seconds earlier than at the last save, and a pour is open. See README.md",
+  )
+}
+
 fn serve(address: net.Address, tokens: config.Tokens, clock: site_clock.Kind) {
   has_listened = listener.serve(
     address.host,
@@ -52,6 +60,7 @@ fn main() {
   tokens = read_tokens()
   folder: Path = options.data?.path() else "data"
   with saved_state.Store = database.open_in(folder) {
+    if options.clock is :real { check_date() }
     database.upkeep().run(() => serve(options.listen, tokens, options.clock))
   }
 }

@@ -151,14 +151,14 @@ test "the real clock can't be set, and keeps its pace when the machine's date is
   })
 }
 
-test "time carries on from where it was if the date is set back during a restart" {
+test "time carries on from where it was if the date is set back a little during a restart" {
   with_clock(:real, () => {
     _ = connect("site-kim")
     began = time_on("site-kim")
     expect reply_to("site-kim", "OPEN slab pump-a 5400 2700 500 30") == "OK"
     wait(20s)
     kill()
-    move_clock(-1h)
+    move_clock(-5s)
     start([])
     wait(10s)
 
@@ -698,6 +698,29 @@ test "during a pour, the server counts an outage by the date, or won't start if 
       _ = connect(pump)
       expect (time_on(pump) - time_before - seconds_down).abs() <= 1
     }
+  })
+}
+
+// This is what README.md says to do.
+test "if it was the old date that was wrong, the server starts by that one, and keeps its pace" {
+  with_clock(:real, () => {
+    move_clock(24h)
+    begin_long_pour()
+    before = time_on("pump-a")
+    power_loss()
+    wait(10m)
+    move_clock(-24h)
+    setback = try_to_start() else panic("it started")
+
+    move_clock(1s * setback + 10m)
+    expect try_to_start() is none
+    move_clock(-1s * setback - 10m)
+    wait(2s)
+    kill()
+    wait(1m)
+    expect try_to_start() is none
+    _ = connect("pump-a/again")
+    expect (time_on("pump-a/again") - before - 662).abs() <= 1
   })
 }
 

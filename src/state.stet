@@ -30,6 +30,7 @@ PourIndexes is store.Indexes<Name, Pour> {
 pub type State {
   pub readonly now: Time = 0,
   pub clock_lead: Int = 0,  // How many seconds the clock was last ahead of the machine's date.
+  pub last_date: Moment? = none,  // The machine's date at the last save. Old data has none.
   pours: store.Table<Name, Pour, store.InMemory, PourIndexes> = store.Table(max_rows: max_pours),
   loads: store.Table<Name, LoadRow> = store.Table(max_rows: max_loads),
   trucks: store.Table<Name, TruckRow> = store.Table(),
