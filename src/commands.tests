@@ -380,14 +380,38 @@ test "the deadline runs from the latest fresh concrete, and a repeated report do
   expect state.slab_has("deadline=3000")
 }
 
-test "concrete that's reported during a hold moves the deadline, and the hold goes on" {
-  var state = running()
-  state.deliver("truck-1", "one")
-  state.does("pump-a", ["STOP slab"])
+// The pump has to speak every 5 minutes. Load 101 is discharging at time 0, so the deadline is
+// 2700.
+fn discharging() -> State {
+  var state = running("OPEN slab pump-a 5400 2700 500 300")
+  state.deliver("truck-1", "101")
+  state
+}
+
+test "a trickle during a hold is counted, but doesn't put off the cold joint" {
+  var state = discharging()
+  state.wait_until(200)
+  state.does("pump-a", ["PUMPED 101 2000 200", "STOP slab"])
+  expect state.slab_has("deadline=2900")
+
   state.wait_until(2600)
-  state.does("pump-a", ["{each("PUMPED", "DONE")} one 1 2600"])
-  expect state.slab_has("state=stopped hold=2 deadline=5300")
-  expect state.slab_warning() == "WARN slab level=interrupted deadline=5300"
+  (sender, verb) = each(("pump-a", "PUMPED"), ("pump-a", "DONE"), ("site-kim", "DONE"))
+  state.does(sender, ["{verb} 101 2200 2600"])
+  expect state.load_has("101", "placed=2200") and state.slab_has("state=stopped hold=2")
+  expect state.slab_warning() == "WARN slab level=urgent deadline=2900"
+
+  state.wait_until(2900)
+  expect state.send("pump-a", "RESUME slab 2") == "ERR cold"
+}
+
+test "after a silence, only concrete from up to when the limit ran out moves the deadline" {
+  var state = discharging()
+  state.wait_until(1000)
+  state.does("pump-a", ["PUMPED 101 2000 300"])
+  expect state.slab_has("deadline=3000")
+
+  state.does("pump-a", ["STOP slab", "PUMPED 101 2050 301", "DONE 101 2100 1000"])
+  expect state.slab_has("state=stopped hold=3 deadline=3000 overrides=0 loads=1 placed=2100")
 }
 
 test "warnings come at a stop, and with a half and a quarter of the bond time left" {
