@@ -414,6 +414,41 @@ test "after a silence, only concrete from up to when the limit ran out moves the
   expect state.slab_has("state=stopped hold=3 deadline=3000 overrides=0 loads=1 placed=2100")
 }
 
+type Interruption = pump_stop | site_stop | silence
+type Pause = Int where 0 <= it <= 600
+type Lateness = Int where 0 <= it <= 900
+
+// What may be said during a hold, after a pause. A report is of one more litre, placed `ago`.
+type Remark = beat | stop | site_stop | pumped(ago: Lateness) | done(ago: Lateness)
+
+test "whatever is said during a hold, the surface is cold one bond time after the pump last ran" (
+  interruption: Interruption,
+  remarks: List<(Pause, Remark)>,
+) {
+  var state = discharging()
+  state.wait_until(200)
+  match interruption {
+    :pump_stop => state.does("pump-a", ["STOP slab"])
+    :site_stop => state.does("site-kim", ["STOP slab"])
+    :silence => state.wait_until(300)
+  }
+
+  stopped_at = state.now
+  for i, (pause, remark) in remarks {
+    state.wait_until(state.now + pause)
+    _ = match remark {
+      :beat => state.send("pump-a", "BEAT slab")
+      :stop => state.send("pump-a", "STOP slab")
+      :site_stop => state.send("site-kim", "STOP slab")
+      :pumped(ago) => state.send("pump-a", "PUMPED 101 {i + 1} {max(state.now - ago, 0)}")
+      :done(ago) => state.send("site-kim", "DONE 101 {i + 1} {max(state.now - ago, 0)}")
+    }
+  }
+
+  state.wait_until(max(state.now, stopped_at + 2700))
+  expect state.slab_has("state=cold")
+}
+
 test "warnings come at a stop, and with a half and a quarter of the bond time left" {
   var state = running()
   state.deliver("truck-1", "one")

@@ -66,6 +66,7 @@ type Model {
   on_pump: Int? = none,
   is_held: Bool = true,
   hold: Int = 1,
+  ran_until: Int = 0,
   heard_at: Int = 0,
   fresh_at: Int? = none,
 }
@@ -96,6 +97,7 @@ fn Model.apply(edit self, message: Message) {
 }
 
 fn Model.begin_hold(edit self) {
+  if not @is_held { @ran_until = min(@now, @heard_at + silence_limit) }
   @is_held = true
   @hold += 1
 }
@@ -105,7 +107,8 @@ fn Model.report(edit self, load: Int, total: Int, at: Int, is_last: Bool) {
   is_cold = @is_cold()
   edit trip = @trips.first_where(trip => trip.load == load) else panic("it's on the pump")
   if is_last and total < trip.placed { return }
-  is_fresh = total > trip.placed and not trip.is_rejected and not is_cold
+  is_trickle = @is_held and at > @ran_until
+  is_fresh = total > trip.placed and not trip.is_rejected and not is_cold and not is_trickle
   trip.placed = max(trip.placed, total)
   trip.is_gone = is_last
   if is_fresh and @fresh_at is some(before) { @fresh_at = max(before, at) }
