@@ -14,8 +14,6 @@
 - **What happens when a pump has to be replaced?** The site can only finish the pour and open another,
   which has no deadline until its first truck is cleared. So the old surface gets no warning, and
   needs no override. The alternative is a command that gives a pour another pump.
-- **Should a trickle during a hold move the deadline?** One litre does, by a whole bond time (see
-  below), though it may not cover the surface. The alternative is to count only a running pump's.
 - **Should a slow report reject a load that's discharging?** It can (see below), and the rejection is
   final. The alternative is to hold the truck until the pump's next report.
 - **Should the site and the pump be told of a load that's rejected as it's booked?** It never joins
@@ -35,6 +33,8 @@
 6. Everyone is warned before the cold joint deadline.
 7. Once that deadline has passed, the pour doesn't resume until the site overrides it.
 8. A server whose date has visibly gone back during a pour's outage clears nobody.
+9. Concrete that goes in after the pump stopped running never postpones the deadline while that pump
+   is held.
 
 ## Other rules
 - A load has to be emptied before the second in which it expires, so a tie is rejected. It's rejected
@@ -44,9 +44,8 @@
 - A rejected or emptied load keeps the pump, and its truck can't book another, until the DONE.
 - A truck carries one load at a time, and a pump has one open pour.
 - A pour's first deadline runs from when its first truck is cleared, even if nothing is reported.
-- Concrete that's reported during a hold moves the deadline, however little it is, since it did go
-  in. With a deadline of 2700, a bond time of 2700 and a STOP at 0, one more litre placed at 2600
-  moves it to 5300. The hold goes on.
+- In a hold from data that was saved without the second when the pump stopped, no report moves the
+  deadline.
 - Concrete from a rejected load is counted, but doesn't move the deadline. Nor does a report that
   comes after the deadline, whatever time it gives.
 - A DONE may be for less than the truck carried, but not for less than was already reported. A load

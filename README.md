@@ -82,6 +82,10 @@ of the reply to the command that changed them. Each replaces the last one on its
   `discharging`, `done`, or `rejected` with a `reason` of `expired`, `too_late` or `canceled`. Only
   its truck hears of a load that's rejected as it's booked.
 
+**A trickle during a hold doesn't move the deadline,** though its litres are counted. While a pump is
+held, a report only moves it if `at` is no later than the second when the pump stopped running. For a
+silence, that's when the limit ran out, and a further STOP doesn't change it.
+
 **A clearance ends at `until`,** unless a later line extends it. A truck or a pump that has lost its
 connection has to stop by then.
 
@@ -124,7 +128,10 @@ the next one's. `SHOW` tells you how a load or a pour ended.
 - The first deadline is one bond time after the first truck gets the pump.
 - Apart from an override, the deadline moves only for a report of more concrete, from a load that's
   still discharging, that comes before the deadline. It then becomes one bond time after that concrete
-  went in, if that's later, even during a hold.
+  went in, if that's later.
+- While the pump is held, that's so only of concrete from no later than the second when it stopped
+  running. That's the second of the STOP, the silence limit or the deadline that interrupted it, and
+  nothing during the hold changes it.
 
 **Where the proofs stop.** They begin at a parsed command, a signed-in client and the clock's reading,
 and end at the bytes that are handed to the connection. They take the clients' word for times and

@@ -414,6 +414,22 @@ test "after a silence, only concrete from up to when the limit ran out moves the
   expect state.slab_has("state=stopped hold=3 deadline=3000 overrides=0 loads=1 placed=2100")
 }
 
+test "a late report from before a STOP moves the deadline, and so does any once the pump resumes" {
+  var state = discharging()
+  state.wait_until(200)
+  state.does("pump-a", ["STOP slab"])
+  state.wait_until(1000)
+  state.does("pump-a", ["PUMPED 101 2000 200"])
+  expect state.slab_has("state=stopped deadline=2900")
+
+  state.does("pump-a", ["RESUME slab 2", "PUMPED 101 2100 1000"])
+  expect state.slab_has("deadline=3700")
+
+  state.wait_until(1100)
+  state.does("pump-a", ["STOP slab", "PUMPED 101 2200 1100"])
+  expect state.slab_has("deadline=3800")
+}
+
 type Interruption = pump_stop | site_stop | silence
 type Pause = Int where 0 <= it <= 600
 type Lateness = Int where 0 <= it <= 900

@@ -71,6 +71,18 @@ pub type Pour {
     if old @pump.deadline is not none { @pump.deadline == old @pump.deadline }
   }
 
+  // **No trickle.** Short of an override, nothing during a hold puts the deadline more than one
+  // bond time after the pump stopped running.
+  claim every pub method except [override] {
+    if old @pump.flow is not :running {
+      @pump.stopped_at == old @pump.stopped_at
+        and (@pump.deadline == old @pump.deadline
+          or (@pump.stopped_at is some(time)
+            and @pump.deadline is some(deadline)
+            and deadline <= time + @terms.bond_time))
+    }
+  }
+
   // The loads and the pump go by the site's terms.
   claim every load in @queue { load.expires == load.ticket.mixed_at + @terms.mix_life }
   claim if @on_pump is some(load) { load.expires == load.ticket.mixed_at + @terms.mix_life }
@@ -285,13 +297,14 @@ pub fn Pour.cleared_until(self, now: Time) -> Int? {
   if now < until { until } else { none }
 }
 
-// More concrete moves the deadline even during a hold, unless its load was rejected or the deadline
-// had passed.
+// More concrete moves the deadline, unless its load was rejected, the deadline had passed, or the
+// pump is held and had stopped running by the time that it went in.
 spec fn deadline_after(pour: Pour, report: Report) -> Int? {
   load = try pour.on_pump
   before = try pour.pump.deadline
   is_fresh = report.total > load.placed and load.stage is :discharging and pour.pump.now < before
-  if is_fresh { max(before, report.at + pour.terms.bond_time) } else { before }
+  was_running = pour.pump.flow is :running or report.at <= (pour.pump.stopped_at else -1)
+  if is_fresh and was_running { max(before, report.at + pour.terms.bond_time) } else { before }
 }
 
 pub fn Pour.record_progress(edit self, report: Report) {

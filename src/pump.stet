@@ -23,6 +23,8 @@ pub type Pump {
   // When the surface will be too stiff to bond. There's none until the first truck is cleared.
   pub readonly deadline: Deadline? = none,
   pub readonly overrides: Int = 0,
+  // The second when the pump last stopped running. A hold from old data has none.
+  pub readonly stopped_at: Time? = none,
 }
   // A pump that has gone silent doesn't count as running.
   claim if @flow is :running { @now < @last_heard + @silence_limit }
@@ -33,6 +35,10 @@ pub type Pump {
   claim every pub method {
     @hold >= old @hold
       and (if old @flow is :running and @flow is not :running { @hold > old @hold })
+  }
+  // Nothing that happens during a hold changes when it began.
+  claim every pub method {
+    if old @flow is not :running { @stopped_at == old @stopped_at }
   }
   // The pump never runs past the deadline, and only an override brings it back from there.
   claim if @flow is :running and @deadline is some(deadline) { @now < deadline }
@@ -61,10 +67,14 @@ pub fn Pump.as_of(self, time: Time) -> Pump {
 
 pub fn Pump.advance(edit self, to: Time) {
   claim @now == max(old @now, to)
+  claim if old @flow is :running and @flow is not :running {
+    @stopped_at == min(@last_heard + @silence_limit, @deadline else to)
+  }
 
   if to <= @now { return }
   if @flow is :running and to >= @runs_until() {
     @flow = if to >= @last_heard + @silence_limit { :silent } else { :stopped }
+    @stopped_at = @runs_until()
     @hold += 1
   }
 
@@ -80,7 +90,9 @@ pub fn Pump.hear(edit self) {
 // Each stop begins a new hold, even during another, since it may be for a new fault.
 pub fn Pump.stop(edit self) {
   claim @flow is :stopped and @hold > old @hold
+  claim if old @flow is :running { @stopped_at == @now }
 
+  if @flow is :running { @stopped_at = @now }
   @flow = :stopped
   @hold += 1
 }
@@ -112,6 +124,8 @@ pub fn Pump.start_deadline(edit self) {
 pub fn Pump.record_fresh_concrete(edit self, placed_at: Time) {
   require placed_at <= @now
 
+  // A stroke during a hold keeps the line clear, but it doesn't cover the surface.
+  if @flow is not :running and not (@stopped_at is some(time) and placed_at <= time) { return }
   if @deadline is some(deadline) and not @is_cold() {
     @deadline = max(deadline, placed_at + @bond_time)
   }

@@ -1,0 +1,30 @@
+import bytes
+
+// A Pump as it was saved before it had `stopped_at`.
+data OldPump {
+  bond_time: Seconds = 2700,
+  silence_limit: Seconds = 300,
+  now: Time = 200,
+  last_heard: Time = 100,
+  flow: Flow,
+  hold: Int = 2,
+  deadline: Deadline? = 2700,
+  overrides: Int = 0,
+}
+
+OldPump is Bytes
+
+fn from_old_data(flow: Flow) -> Pump {
+  bytes.try_decode<Pump>(bytes.encode(OldPump { flow })) else panic("old data has to open")
+}
+
+test "in a hold from old data, no report moves the deadline until the pump resumes" {
+  var pump = from_old_data(each(:stopped, :silent))
+  if each(false, true) { pump.stop() }
+  pump.record_fresh_concrete(each(1, 100, 200))
+  expect pump.deadline == 2700
+
+  pump.resume(pump.hold)
+  pump.record_fresh_concrete(200)
+  expect pump.deadline == 2900
+}
