@@ -536,6 +536,45 @@ test "the largest quantities and times don't overflow" {
   expect state.slab_has("deadline={end + 604_800} placed=100000")
 }
 
+// ## The site's STOP
+
+test "the pump can't undo the site's STOP, and still has to resume once the site releases it" {
+  var state = discharging()
+  state.does("site-kim", ["STOP slab"])
+  expect state.send("pump-a", "RESUME slab 1") == "ERR stale"
+  expect state.send("pump-a", "RESUME slab 2") == "ERR halted"
+  expect state.send("pump-a", "RELEASE slab 2") == "ERR denied"
+  expect state.slab_has("state=halted hold=2") and state.load_has("101", "do=hold")
+  expect state.slab_warning() == "WARN slab level=interrupted deadline=2700"
+
+  state.does(each("site-kim", "site-lee"), ["RELEASE slab 2"])
+  expect state.slab_has("state=stopped hold=2") and state.load_has("101", "do=hold")
+  state.does("pump-a", ["RESUME slab 2"])
+  expect state.load_has("101", "do=discharge until=300")
+
+  before = state.pour("slab")
+  state.does("site-kim", ["RELEASE slab 2"])
+  expect state.pour("slab") == before
+}
+
+test "neither the pump's STOP nor an override lifts a halt" {
+  var state = discharging()
+  state.does("site-kim", ["STOP slab"])
+  state.does("pump-a", ["STOP slab"])
+  expect state.slab_has("state=halted hold=3")
+  expect state.send("site-kim", "RELEASE slab 2") == "ERR stale"
+
+  state.wait_until(2700)
+  expect state.slab_has("state=cold") and state.send("pump-a", "RESUME slab 3") == "ERR cold"
+  state.does("site-kim", ["OVERRIDE slab 2700"])
+  expect state.slab_has("state=halted hold=3 deadline=5400")
+  expect state.send("pump-a", "RESUME slab 3") == "ERR halted"
+
+  state.does("site-kim", ["RELEASE slab 3"])
+  state.does("pump-a", ["RESUME slab 3"])
+  expect state.load_has("101", "do=discharge until=3000")
+}
+
 // ## Several pours
 
 const three_pours: List<Text> = ["arch", "slab", "wall"]
