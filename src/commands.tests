@@ -575,6 +575,65 @@ test "neither the pump's STOP nor an override lifts a halt" {
   expect state.load_has("101", "do=discharge until=3000")
 }
 
+type Move =
+  | resume
+  | pump_stop
+  | site_stop
+  | release(age: HoldAge)
+  | beat
+  | report
+  | next_truck
+  | override
+  | wait(Pause)
+  | go_cold
+
+type HoldAge = Int where 0 <= it <= 2  // How many holds ago a number was the current one.
+
+// Anyone may try a RELEASE, and any number. Only the site's, of the current hold, should count.
+test "after the site's STOP, nobody is cleared until it releases and the pump then resumes" (
+  moves: List<Move>,
+) {
+  var state = discharging(), loads: List<Name> = ["101"]
+  var needs_release = false, needs_resume = false
+  for move in moves {
+    pump = state.pour("slab").pump
+    match move {
+      :resume => {
+        _ = state.send("pump-a", "RESUME slab {pump.hold}")
+        if not needs_release { needs_resume = false }
+      }
+      :pump_stop => state.does("pump-a", ["STOP slab"])
+      :site_stop => {
+        state.does("site-kim", ["STOP slab"])
+        needs_release = true
+        needs_resume = true
+      }
+      :release(age) => {
+        for sender in ["pump-a", "truck-1", "site-kim"] {
+          _ = state.send(sender, "RELEASE slab {pump.hold - age}")
+        }
+
+        if age == 0 { needs_release = false }
+      }
+      :beat => state.does("pump-a", ["BEAT slab"])
+      :report => _ = state.send("pump-a", "PUMPED {loads.last() else ""} 100 {state.now}")
+      :next_truck => {
+        _ = state.send("pump-a", "DONE {loads.last() else ""} 8000 {state.now}")
+        id: Name = "load-{loads.size}"
+        state.deliver("truck-{id}", id)
+        loads.push(id)
+      }
+      :override => _ = state.send("site-kim", "OVERRIDE slab {pump.deadline else 0}")
+      :wait(pause) => state.wait_until(state.now + pause)
+      :go_cold => state.wait_until(state.now + 2700)
+    }
+
+    if needs_resume {
+      expect not loads.any(id => state.load_has(id, "do=discharge"))
+    }
+  }
+}
+
 // ## Several pours
 
 const three_pours: List<Text> = ["arch", "slab", "wall"]
