@@ -9,8 +9,6 @@
 - **Should a STOP hold the trucks before it's saved?** It doesn't. On a failing disk it gets
   `ERR down`, and on a slow one it waits, and meanwhile the truck on the pump stays cleared for up to
   the silence limit. The alternative is a hold in memory, which a restart would forget.
-- **May a pump end a STOP that the site sent?** It may, as it ends any hold. The alternative is that
-  the site has to lift its own.
 - **What happens when a pump has to be replaced?** The site can only finish the pour and open another,
   which has no deadline until its first truck is cleared. So the old surface gets no warning, and
   needs no override. The alternative is a command that gives a pour another pump.
@@ -35,6 +33,8 @@
 8. A server whose date has visibly gone back during a pour's outage clears nobody.
 9. Concrete that goes in after the pump stopped running never postpones the deadline while that pump
    is held.
+10. After the site's STOP, no truck is cleared until the site has released it and the pump has then
+    resumed.
 
 ## Other rules
 - A load has to be emptied before the second in which it expires, so a tie is rejected. It's rejected
@@ -54,8 +54,13 @@
   usually within a second. Until then the POUR line has the old number, and a RESUME of that is
   refused. If a slow save shows that the pump spoke in time after all, the hold is withdrawn.
 - A pump that speaks again after a silence is still held, and shows as `stopped`.
-- A repeated STOP gives the hold a new number. A repeated OVERRIDE gets `ERR stale`, and a repeated
-  DEPART, ARRIVE or PUMPED gets `ERR ended` once its load has left.
+- A hold in data from before there were halts isn't one, whoever began it.
+- A RELEASE from a pump or a truck gets `ERR denied`, even if its pour is missing or finished.
+- A halt can be lifted while the pour shows `cold`, and a halted pour with no loads can be finished.
+- A repeated STOP gives the hold a new number, and the site's halts the pour again, even after a
+  RELEASE.
+- A repeated OVERRIDE gets `ERR stale`, and a repeated DEPART, ARRIVE or PUMPED gets `ERR ended` once
+  its load has left.
 - Each override is logged with the name of who sent it.
 - The server's time follows the machine's date forward, and never back. So a date that was wrongly
   set ahead leaves it ahead, and clients should take the time from `TIME`.

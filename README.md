@@ -55,16 +55,17 @@ Times are whole seconds on the server's clock, since 1970. A name has up to 32 l
 | | `TIME`, `SHOW POUR pour`, `SHOW LOAD load` | Asks for the time, or for one of the lines below, once. |
 | site | `OPEN pour pump mix-life bond-time rate silence` | Begins a pour, on hold. A mix is usable for `mix-life` seconds, and placed concrete can bond for `bond-time`. The pump moves at least `rate` litres a minute, and is held after `silence` seconds without a message. |
 | | `OVERRIDE pour deadline` | Accepts the cold joint at that deadline, and allows a new bond time. The pump then has to resume. |
+| | `RELEASE pour hold` | Lifts the site's halt, given the current hold's number. The pump then has to resume. |
 | | `FINISH pour` | Ends a pour that has no loads left. |
 | | `CLOCK time` | Moves a test clock forward. |
 | truck | `MIX load pour litres mixed-at` | Books a load, at the end of the pour's queue. |
 | | `DEPART load`, `ARRIVE load` | Moves it from mixing to travel, and from travel to waiting. |
 | truck, site | `CANCEL load` | Rejects it. |
-| pump | `RESUME pour hold` | Ends the hold with that number, which the POUR line gives. |
+| pump | `RESUME pour hold` | Ends the hold with that number, which the POUR line gives, unless the pour is cold or halted. |
 | | `BEAT pour` | A sign of life, as are the pump's RESUME, PUMPED and DONE. |
 | | `PUMPED load total at` | The load's litres placed so far, and when the last went in. Send it often, since fresh concrete is what moves the deadline. |
 | pump, site | `DONE load total at` | The same, once the truck has pulled away. Only this frees the pump and counts the load. |
-| | `STOP pour` | Begins a new hold. |
+| | `STOP pour` | Begins a new hold. The site's also halts the pour, and nothing but a RELEASE lifts that. |
 
 Nobody asks for clearance. The server pushes these lines at sign-in and whenever they change, ahead
 of the reply to the command that changed them. Each replaces the last one on its subject.
@@ -73,7 +74,8 @@ of the reply to the command that changed them. Each replaces the last one on its
     WARN slab level=near deadline=2700
     LOAD 101 do=discharge until=30 place=pump stage=discharging pour=slab truck=truck-1 litres=8000 placed=0 expires=5400
 
-- **POUR** goes to everyone. The `state` is `running`, `stopped`, `silent`, `cold` or `finished`.
+- **POUR** goes to everyone. The `state` is `running`, `stopped`, `silent`, `halted`, `cold` or
+  `finished`. A halted pour shows as `cold` once its deadline has passed.
 - **WARN** goes to everyone. The `level` is `interrupted` as soon as the pump is held, `near` with
   half of the bond time left, `urgent` with a quarter, `cold` at the deadline, and `none` once the
   danger is over. The last three also come in a gap between trucks.
@@ -120,6 +122,8 @@ the next one's. `SHOW` tells you how a load or a pour ended.
   the total given, and a repeat of a DONE or a MIX doesn't book or count anything.
 - A STOP holds the pump, and only that pump's RESUME with the current hold's number ends a hold. Once
   the deadline has passed, the pump can't run until the site overrides that same deadline.
+- The site's STOP halts the pour. Only a site client's RELEASE with the current hold's number lifts a
+  halt, and the pump is then still held.
 - A valid MIX or DONE passes the rules for booking or counting it.
 
 **Of one pour** (src/pour.stet, pump.stet and load.stet):

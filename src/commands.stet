@@ -11,7 +11,7 @@ import ./units { Name }
 spec fn is_entitled(state: State, client: Client, command: Command) -> Bool {
   is_site = client.role is :site
   match command {
-    :open(_, _) | :override(_, _) | :finish(_) | :set_clock(_) => is_site
+    :open(_, _) | :release(_, _) | :override(_, _) | :finish(_) | :set_clock(_) => is_site
     :mix(_, _, _, _) => client.role is :truck
     :depart(load) | :arrive(load) => state.is_carried_by(load, client.name)
     :cancel(load) => is_site or state.is_carried_by(load, client.name)
@@ -53,7 +53,20 @@ pub fn run(edit state: State, client: Client, command: Command) {
     }
   }
 
-  claim if succeeds and command is :stop(name) { state.pour_row(name)?.pump.flow == :stopped }
+  // **Halts.** It takes the site's RELEASE of that hold, which by the claim above clears nobody.
+  claim if succeeds and (old state).is_valid() {
+    every name: Name {
+      if (old state).pour_row(name) is some(was) and state.pour_row(name) is some(pour) {
+        pour.keeps_halt_of(was)
+          or (command == :release(name, was.pump.hold) and client.role is :site)
+      }
+    }
+  }
+
+  claim if succeeds and command is :stop(name) {
+    is_halt = client.role is :site or (old state).pour_row(name)?.pump.flow == :halted
+    state.pour_row(name)?.pump.flow == if is_halt { :halted } else { :stopped }
+  }
 
   if not may_send(state, client, command) { fail Refusal.denied }
   match command {
@@ -62,7 +75,9 @@ pub fn run(edit state: State, client: Client, command: Command) {
       state.edit_pour(name, pour => pour.finish())
     }
     :beat(name) => state.edit_pour(name, pour => pour.hear_pump())
+    :stop(name) if client.role is :site => state.edit_pour(name, pour => pour.halt())
     :stop(name) => state.edit_pour(name, pour => pour.stop())
+    :release(name, hold) => state.edit_pour(name, pour => pour.lift_halt(hold))
     :resume(name, hold) => state.edit_pour(name, pour => pour.resume(hold))
     :mix(id, pour, litres, mixed_at) => {
       if litres == 0 { fail Refusal.bad }
@@ -96,7 +111,8 @@ fn may_send(state: State, client: Client, command: Command) -> Bool {
   claim if state.is_valid() { (succeeds and result) == is_entitled(state, client, command) }
 
   match command {
-    :open(_, _) | :finish(_) | :override(_, _) | :set_clock(_) => client.role is :site
+    :open(_, _) | :finish(_) | :release(_, _) | :override(_, _) | :set_clock(_) =>
+      client.role is :site
     :beat(pour) | :resume(pour, _) => is_pump_of(state, pour, client)
     :mix(_, _, _, _) => client.role is :truck
     :depart(load) | :arrive(load) => is_truck_of(state, load, client)

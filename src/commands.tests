@@ -62,6 +62,8 @@ test "a malformed command is refused" {
     "OPEN slab boom 5400 2700 500 30",
     "CLOCK 253402300800",
     "DONE one 100001 0",
+    "RELEASE slab",
+    "RELEASE slab two",
     "OPEN sl/ab pump-a 5400 2700 500 30",
     "OPEN slab truck-1 5400 2700 500 30",
     "OPEN slab pump-a 0 2700 500 30",
@@ -132,9 +134,10 @@ test "a silent pump is held, and stays held until it resumes" {
 test "a late RESUME can't end a newer hold" {
   var state = running()
   state.does("pump-a", ["STOP slab"])
-  state.does("site-kim", ["STOP slab"])
+  (sender, held) = each(("site-kim", "halted"), ("pump-a", "stopped"))
+  state.does(sender, ["STOP slab"])
   expect state.send("pump-a", "RESUME slab {each(1, 2, 4)}") == "ERR stale"
-  expect state.slab_has("state=stopped hold=3")
+  expect state.slab_has("state={held} hold=3")
 }
 
 type PourTime = Int where 0 <= it <= 3000
@@ -167,6 +170,7 @@ test "no number that a POUR line has given can end a STOP that's saved after it"
   state.does("site-kim", ["STOP slab"])
   expect state.send("pump-a", "RESUME slab {hold}")
     == if sent_at < 2700 { "ERR stale" } else { "ERR cold" }
+  expect state.send("site-kim", "RELEASE slab {hold}") == "ERR stale"
 }
 
 test "a finished pour can't be resumed" {
@@ -575,6 +579,34 @@ test "neither the pump's STOP nor an override lifts a halt" {
   expect state.load_has("101", "do=discharge until=3000")
 }
 
+test "a RELEASE with no halt to lift changes nothing, whatever holds the pump" {
+  var state = discharging()
+  (sender, line) =
+    each(("pump-a", "STOP slab"), ("site-kim", "CLOCK 300"), ("site-kim", "CLOCK 2700"))
+  state.does(sender, [line])
+  before = state.pour("slab")
+  state.does("site-kim", ["RELEASE slab 2"])
+  expect state.send("site-kim", "RELEASE slab {each(1, 3)}") == "ERR stale"
+  expect state.pour("slab") == before
+}
+
+test "a halt can be lifted while the pour is cold, which still takes an override" {
+  var state = discharging()
+  state.does("site-kim", ["STOP slab", "CLOCK 2700", "RELEASE slab 2"])
+  expect state.send("pump-a", "RESUME slab 2") == "ERR cold"
+  state.does("site-kim", ["OVERRIDE slab 2700"])
+  expect state.slab_has("state=stopped hold=2")
+}
+
+test "a RELEASE of a missing or a finished pour gets what a STOP does" {
+  var state = running()
+  state.does("site-kim", ["STOP slab", "FINISH slab"])
+  expect state.slab_has("state=finished")
+  for (pour, refusal) in [("wall", "missing"), ("slab", "ended")] {
+    expect state.send("site-kim", each("STOP {pour}", "RELEASE {pour} 2")) == "ERR {refusal}"
+  }
+}
+
 type Move =
   | resume
   | pump_stop
@@ -701,6 +733,7 @@ test "each command is denied to everyone but those whom the protocol names" {
     ("DEPART slab-2", "truck-slab-2"),
     ("ARRIVE slab-2", "truck-slab-2"),
     ("CANCEL slab-2", "site-kim truck-slab-2"),
+    ("RELEASE empty 1", "site-kim"),
     ("RESUME empty 1", "pump-empty"),
     ("BEAT slab", "pump-slab"),
     ("PUMPED slab-1 100 0", "pump-slab"),

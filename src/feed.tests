@@ -23,6 +23,8 @@ type Message =
   | done(load: Int, total: Int, at: Int)
   | beat
   | stop
+  | site_stop
+  | release(hold: Int)
   | resume(hold: Int)
   | override(deadline: Int)
   | clock(time: Int)
@@ -40,6 +42,8 @@ fn Message.sender_and_line(self, pour: Str) -> (Text, Text) {
     :done(load, total, at) => (pump, "DONE {load} {total} {at}")
     :beat => (pump, "BEAT {pour}")
     :stop => (pump, "STOP {pour}")
+    :site_stop => ("site-kim", "STOP {pour}")
+    :release(hold) => ("site-kim", "RELEASE {pour} {hold}")
     :resume(hold) => (pump, "RESUME {pour} {hold}")
     :override(deadline) => ("site-kim", "OVERRIDE {pour} {deadline}")
     :clock(time) => ("site-kim", "CLOCK {time}")
@@ -65,6 +69,7 @@ type Model {
   trips: List<Trip> = [],
   on_pump: Int? = none,
   is_held: Bool = true,
+  is_halted: Bool = false,
   hold: Int = 1,
   ran_until: Int = 0,
   heard_at: Int = 0,
@@ -85,7 +90,12 @@ fn Model.apply(edit self, message: Message) {
     :done(load, total, at) => @report(load, total, at, is_last: true)
     :beat => @heard_at = @now
     :stop => @begin_hold()
-    :resume(hold) => if hold == @hold and not @is_cold() {
+    :site_stop => {
+      @begin_hold()
+      @is_halted = true
+    }
+    :release(hold) => if hold == @hold { @is_halted = false }
+    :resume(hold) => if hold == @hold and not @is_cold() and not @is_halted {
       @is_held = false
       @heard_at = @now
     }
@@ -177,7 +187,7 @@ fn Model.pick_message(self, loads_booked: Int) -> Message {
   pumping = if Sim.below(5) > 0 { @on_pump else any_load } else { any_load }
   total = 100 * Sim.below(5)
   lately = max(@now - Sim.below(20), 0)
-  match Sim.below(22) {
+  match Sim.below(25) {
     0..=2 => :mix(loads_booked + Sim.below(truck_count), max(@now - 30 * Sim.below(11), 0))
     3..=5 => :depart(any_load)
     6..=8 => :arrive(any_load)
@@ -188,6 +198,8 @@ fn Model.pick_message(self, loads_booked: Int) -> Message {
     15 => :stop
     16..=18 => :resume(@hold)
     19 => :override((@fresh_at else 0) + bond_time)
+    20 => if Sim.below(2) == 0 { :site_stop } else { :resume(@hold) }
+    21..=22 => :release(@hold)
     else => :clock(@now + sim.one_of([1, 9, 10, 29, 30]))
   }
 }
@@ -224,6 +236,7 @@ fn Screen.check(self, name: Str, model: Model) {
   expect @shows(pour, "loads={counted.size}") and @shows(pour, "hold={model.hold}")
   expect @shows(pour, "state=running") == not model.is_held
   expect @shows(pour, "state=cold") == model.is_cold()
+  expect @shows(pour, "state=halted") == (model.is_halted and not model.is_cold())
   if model.fresh_at is some(at) { expect @shows(pour, "deadline={at + bond_time}") }
 
   warning = "WARN {model.name}"

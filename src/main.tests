@@ -430,6 +430,44 @@ test "when a RESUME races with the site's STOP, the pour ends up held" {
   })
 }
 
+test "when a RELEASE races with another STOP from the site, the pour ends up halted" {
+  with_server(() => {
+    begin_pour()
+    _ = connect("site-kim/again")
+    does("site-kim", ["STOP slab"])
+    _ = simulate(
+      only: [],
+      () => tasks.all(
+        () => reply_to("site-kim", "RELEASE slab 2"),
+        () => reply_to("pump-a", "RESUME slab 2"),
+        () => reply_to("site-kim/again", "STOP slab"),
+      ),
+    )
+    expect reply_to("pump-a", "RESUME slab 3") == "ERR halted"
+    expect shows("site-kim", "LOAD one", "do=hold")
+  })
+}
+
+test "a halt outlasts a restart, and everyone is told of it and of its release" {
+  with_server(() => {
+    begin_pour()
+    does("site-kim", ["STOP slab"])
+    for name in ["pump-a", "truck-3"] { expect receive(name).contains("state=halted hold=2") }
+
+    each(Shutdown.all).happen()
+    start([])
+    for name in ["site-kim/again", "pump-a/again", "truck-1/again"] {
+      expect connect(name).contains("state=halted hold=2")
+    }
+
+    expect send("pump-a/again", "RESUME slab 2") == "ERR halted"
+    does("site-kim/again", ["RELEASE slab 2"])
+    expect receive("truck-1/again")
+      == "POUR slab pump=pump-a state=stopped hold=2 deadline=40 overrides=0 loads=0 placed=0"
+    expect send("pump-a/again", "RESUME slab 2").contains("LOAD one do=discharge")
+  })
+}
+
 // This runs many times, each with a different fault inside `simulate`: a crash, a power loss, a
 // full disk or a failed sync, at each write and sync in turn.
 test "whatever fails, a confirmed DONE is kept, and sending it again counts the load once" {

@@ -59,9 +59,13 @@ pub type Pour {
       and every i in 0..@queue.size { @queue[i].ticket == (old @queue)[i].ticket }
   }
 
-  // **Holds.** It takes a resume to end a hold, and an override to get past a cold joint.
+  // **Holds.** It takes a resume to end a hold, and an override to get past a cold joint. A halt
+  // has to be lifted first.
   claim every pub method except [resume] {
     if @pump.flow is :running { old @pump.flow is :running }
+  }
+  claim every pub method except [lift_halt] {
+    if old @pump.flow is :halted { @pump.flow is :halted }
   }
   claim every pub method except [override] {
     if (old @pump).is_cold() { @pump.is_cold() }
@@ -97,7 +101,7 @@ pub fn Pour.new(terms: Terms, now: Time) -> Pour {
   Pour { terms, pump: Pump(terms.bond_time, terms.silence_limit, now) }
 }
 
-// The three things that only a DONE, a RESUME and an OVERRIDE can end.
+// The four things that only a DONE, a RESUME, a RELEASE and an OVERRIDE can end.
 pub spec fn Pour.keeps_truck_of(self, was: Pour) -> Bool {
   if was.on_pump is some(load) { @on_pump?.ticket == load.ticket }
 }
@@ -106,12 +110,16 @@ pub spec fn Pour.keeps_hold_of(self, was: Pour) -> Bool {
   if was.pump.flow is not :running { @pump.flow is not :running }
 }
 
+pub spec fn Pour.keeps_halt_of(self, was: Pour) -> Bool {
+  if was.pump.flow is :halted { @pump.flow is :halted }
+}
+
 pub spec fn Pour.keeps_cold_joint_of(self, was: Pour) -> Bool {
   if was.pump.is_cold() { @pump.is_cold() }
 }
 
 pub spec fn Pour.ends_nothing_of(self, was: Pour) -> Bool {
-  @keeps_truck_of(was) and @keeps_hold_of(was) and @keeps_cold_joint_of(was)
+  @keeps_truck_of(was) and @keeps_hold_of(was) and @keeps_halt_of(was) and @keeps_cold_joint_of(was)
 }
 
 pub fn Pour.advance(edit self, to: Time) { @pump.advance(to) }
@@ -129,6 +137,13 @@ pub fn Pour.finish(edit self) {
 
 pub fn Pour.hear_pump(edit self) { @pump.hear() }
 pub fn Pour.stop(edit self) { @pump.stop() }
+pub fn Pour.halt(edit self) { @pump.halt() }
+
+pub fn Pour.lift_halt(edit self, hold: Int) {
+  claim if hold != old @pump.hold { fails and @pump == old @pump }
+
+  @pump.lift_halt(hold)
+}
 
 pub fn Pour.resume(edit self, hold: Int) {
   claim if hold != old @pump.hold or (old @pump).is_cold() { fails and @pump == old @pump }

@@ -12,6 +12,7 @@ pub type Command =
   | finish(pour: Name)
   | beat(pour: Name)
   | stop(pour: Name)
+  | release(pour: Name, hold: Int)
   | resume(pour: Name, hold: Int)
   | mix(load: Name, pour: Name, litres: Litres, mixed_at: Time)
   | depart(load: Name)
@@ -46,6 +47,7 @@ pub fn parse(line: [u8]) -> Request {
     ["FINISH", pour] => :command(:finish(parse_name(pour)))
     ["BEAT", pour] => :command(:beat(parse_name(pour)))
     ["STOP", pour] => :command(:stop(parse_name(pour)))
+    ["RELEASE", pour, hold] => :command(:release(parse_name(pour), parse_number(hold)))
     ["RESUME", pour, hold] => :command(:resume(parse_name(pour), parse_number(hold)))
     ["MIX", load, pour, litres, mixed_at] =>
       :command(:mix(parse_name(load), parse_name(pour), parse_litres(litres), parse_time(mixed_at)))
@@ -63,8 +65,8 @@ pub fn parse(line: [u8]) -> Request {
 }
 
 fn is_verb(word: Str) -> Bool {
-  word is "TIME" | "SHOW" | "OPEN" | "FINISH" | "BEAT" | "STOP" | "RESUME" | "MIX" | "DEPART"
-    | "ARRIVE" | "CANCEL" | "PUMPED" | "DONE" | "OVERRIDE" | "CLOCK"
+  word is "TIME" | "SHOW" | "OPEN" | "FINISH" | "BEAT" | "STOP" | "RELEASE" | "RESUME" | "MIX"
+    | "DEPART" | "ARRIVE" | "CANCEL" | "PUMPED" | "DONE" | "OVERRIDE" | "CLOCK"
 }
 
 fn parse_name(word: Str) -> Name { Name.of(word) else fail Refusal.bad }

@@ -4,7 +4,11 @@ import bytes { Bytes }
 import ./refusal { Refusal }
 import ./units { Deadline, Seconds, Time }
 
-pub type Flow = running | stopped | silent
+pub type Flow =
+  | running
+  | stopped
+  | silent
+  | halted  // The site has stopped it, and has to lift that before it can resume.
 
 pub type Warning =
   | interrupted  // The pump is held, with over half of the bond time left.
@@ -30,6 +34,9 @@ pub type Pump {
   claim if @flow is :running { @now < @last_heard + @silence_limit }
   claim every pub method except [resume] {
     if @flow is :running { old @flow is :running }
+  }
+  claim every pub method except [lift_halt] {
+    if old @flow is :halted { @flow is :halted }
   }
   // Each interruption has a new number, so an earlier RESUME can't end it.
   claim every pub method {
@@ -89,20 +96,42 @@ pub fn Pump.hear(edit self) {
 
 // Each stop begins a new hold, even during another, since it may be for a new fault.
 pub fn Pump.stop(edit self) {
-  claim @flow is :stopped and @hold > old @hold
+  claim @flow == (if old @flow is :halted { :halted } else { :stopped }) and @hold > old @hold
   claim if old @flow is :running { @stopped_at == @now }
 
   if @flow is :running { @stopped_at = @now }
-  @flow = :stopped
+  if @flow is not :halted { @flow = :stopped }
   @hold += 1
 }
 
+pub fn Pump.halt(edit self) {
+  claim @flow is :halted and @hold > old @hold
+  claim if old @flow is :running { @stopped_at == @now }
+
+  @stop()
+  @flow = :halted
+}
+
+// It has to quote the current hold, so a late copy can't lift a later halt.
+pub fn Pump.lift_halt(edit self, hold: Int) {
+  claim succeeds == (hold == old @hold)
+  claim if succeeds and old @flow is :halted {
+    @flow is :stopped and @hold == old @hold
+  } else {
+    self == old self
+  }
+
+  if hold != @hold { fail Refusal.stale }
+  if @flow is :halted { @flow = :stopped }
+}
+
 pub fn Pump.resume(edit self, hold: Int) {
-  claim succeeds == (hold == old @hold and not (old self).is_cold())
+  claim succeeds == (hold == old @hold and not (old self).is_cold() and old @flow is not :halted)
   claim if succeeds { @flow is :running } else { self == old self }
 
   if @is_cold() { fail Refusal.cold }
   if hold != @hold { fail Refusal.stale }
+  if @flow is :halted { fail Refusal.halted }
   @last_heard = @now
   @flow = :running
 }

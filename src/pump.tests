@@ -18,7 +18,7 @@ fn from_old_data(flow: Flow) -> Pump {
   bytes.try_decode<Pump>(bytes.encode(OldPump { flow })) else panic("old data has to open")
 }
 
-test "in a hold from old data, no report moves the deadline until the pump resumes" {
+test "in a hold from old data, no report moves the deadline, and the pump can resume by itself" {
   var pump = from_old_data(each(:stopped, :silent))
   if each(false, true) { pump.stop() }
   pump.record_fresh_concrete(each(1, 100, 200))

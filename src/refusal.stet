@@ -13,5 +13,6 @@ pub type Refusal =
   | ended     // The pour or the load has ended.
   | stale     // It's about a time, a hold or a deadline that's no longer the current one.
   | cold      // The cold joint deadline has passed, and the site hasn't overridden it.
+  | halted    // The site has stopped the pour, and hasn't released it.
   | early     // The deadline hasn't passed, so there's nothing to override.
   | full      // One of the server's quotas is used up.

@@ -154,7 +154,7 @@ spec fn State.keeps_pours_of(self, before: State) -> Bool {
   }
 }
 
-// No pump has been freed, and no hold or cold joint has ended.
+// No pump has been freed, and no hold, halt or cold joint has ended.
 pub spec fn State.ends_nothing_of(self, before: State) -> Bool {
   every name: Name {
     if before.pours.row(name) is some(was) {
