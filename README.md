@@ -159,8 +159,9 @@ change, or time would go back.
 - Races, and recovery from crashes and a failing disk.
 
 Two random pours at once, with repeated, late and misdirected messages and reconnections, are compared
-with a plain model, and test/run.py runs 320 trucks on real sockets. Nothing tests that a STOP still
-gets through when memory is short.
+with a plain model, and test/run.py runs 320 trucks on real sockets. test/short_of_memory.py fills the
+memory until a MIX is refused, and checks that a STOP still gets through. It's only proved that the
+store is asked to let it.
 
 ## The source
 A line goes through talk, protocol, changes and commands to state, which stores the pours. What

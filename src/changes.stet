@@ -1,6 +1,7 @@
 // Saves each change to the State, whether a client or the passing of time made it.
 import tasks
 import server/rules
+import server/saved_state
 import ./client { Client }
 import ./commands
 import ./news
@@ -16,6 +17,11 @@ pub fn submit(clock: site_clock.Kind, client: Client, command: Command) {
   database.change(rules.no_caller(), (state, tx) => {
     // No command is judged by a time before it arrived.
     claim before commands.run(judged, _, _) { judged.now >= reading.now }
+
+    // The store is told to save a STOP even when memory is short.
+    claim before commands.run(_, _, sent) {
+      if sent is :stop(_) { saved_state.Tx.allow_when_full called }
+    }
 
     if command is :stop(_) { tx.allow_when_full() }
     reading.record_in(edit state)

@@ -17,11 +17,11 @@ def token_of(name):
 
 
 @contextlib.contextmanager
-def server(folder, names, *flags):
+def server(folder, names, *flags, **variables):
     tokens = ",".join(f"{name}:{token_of(name)}" for name in names)
     process = subprocess.Popen(
         [os.environ["PROGRAM"], "--listen", f"127.0.0.1:{PORT}", "--data", folder, *flags],
-        env={**os.environ, "TOKENS": tokens},
+        env={**os.environ, "TOKENS": tokens, **variables},
         stdout=subprocess.PIPE,
     )
     try:
@@ -122,6 +122,7 @@ async def large_site(pour_count, truck_count):
         print(f"{truck_count} trucks, {pour_count} pours: {time.monotonic() - began:.1f} s")
 
 
-asyncio.run(silent_pump_and_a_crash())
-asyncio.run(large_site(pour_count=1, truck_count=320))
-asyncio.run(large_site(pour_count=32, truck_count=320))
+if __name__ == "__main__":
+    asyncio.run(silent_pump_and_a_crash())
+    asyncio.run(large_site(pour_count=1, truck_count=320))
+    asyncio.run(large_site(pour_count=32, truck_count=320))
