@@ -156,7 +156,8 @@ change, or time would go back.
   what counts as a sign of life, and when a load on the pump is rejected.
 - That lines are pushed when they change, even during a slow save, who gets the POUR and LOAD lines,
   the warnings' levels and the rest of the lines' text, such as the hold's number.
-- Races, and recovery from crashes and a failing disk.
+- Races, recovery from crashes and a failing disk, and that a STOP is saved even if its sender's
+  connection fails.
 
 Two random pours at once, with repeated, late and misdirected messages and reconnections, are compared
 with a plain model, and test/run.py runs 320 trucks on real sockets. test/short_of_memory.py fills the

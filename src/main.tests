@@ -615,6 +615,50 @@ test "a STOP that's slow to save is kept, even if its sender has gone" {
   })
 }
 
+// The site's connection fails at the first of two warnings that come while its STOP is being saved.
+fn send_stop_and_vanish() {
+  _ = write_bytes("site-kim", "STOP slab\n", 1ms)
+  close("site-kim")
+  for (skip, level) in [(5m, "interrupted"), (20m, "near")] {
+    move_clock(skip)
+    wait(2s)
+    expect receive_levels("truck-1") == [level]
+  }
+
+  expect shows("truck-1", "POUR slab", "state=silent hold=1")
+}
+
+test "a STOP is saved even if its sender's connection fails as a warning is pushed to it" {
+  with_clock(:real, () => {
+    begin_long_pour()
+    since = checkpoint()
+    set_disk_fault(:slow(60s))
+    wait(2s)  // The STOP has to queue behind the saving of the time.
+    send_stop_and_vanish()
+
+    wait(4m)
+    expect shows("truck-1", "POUR slab", "state=halted hold=2")
+    expect not since.was_logged("can't save")
+  })
+}
+
+// A slow disk has a STOP written at once, though not yet synced. Here it waits to be written at
+// all, so the store would drop it if its task were canceled.
+test "a STOP that waits for the disk to recover is saved, even if its sender's connection fails" {
+  with_clock(:real, () => {
+    begin_long_pour()
+    set_disk_fault(each(:error, :full))
+    wait(1s)
+    set_disk_fault(:slow(60s))
+    wait(70s)
+    send_stop_and_vanish()
+
+    set_disk_fault(:ok)
+    wait(4m)
+    expect shows("truck-1", "POUR slab", "state=halted")
+  })
+}
+
 test "a RESUME that answers a silence doesn't end a STOP that was still being saved" {
   with_clock(:real, () => {
     begin_pour()
