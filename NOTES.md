@@ -1,25 +1,10 @@
 # Notes
 
 ## Open questions
-- **Should a truck on site go ahead of an earlier one that's late?** The spec says "in order", so it
-  doesn't, even when the wait risks a cold joint. The site is warned, and can cancel the late load.
-- **Does a hold stop trucks from leaving the plant?** Here it only keeps them off the pump and tells
-  them to hold. Loads that are mixed, depart or arrive during a hold are still recorded, since
-  they're ageing either way.
-- **Should a STOP hold the trucks before it's saved?** It doesn't. On a failing disk it gets
-  `ERR down`, and on a slow one it waits, and meanwhile the truck on the pump stays cleared for up to
-  the silence limit. The alternative is a hold in memory, which a restart would forget.
-- **What happens when a pump has to be replaced?** The site can only finish the pour and open another,
-  which has no deadline until its first truck is cleared. So the old surface gets no warning, and
-  needs no override. The alternative is a command that gives a pour another pump.
-- **Should a slow report reject a load that's discharging?** It can (see below), and the rejection is
-  final. The alternative is to hold the truck until the pump's next report.
-- **Should the site and the pump be told of a load that's rejected as it's booked?** It never joins
-  the queue, so only its truck is told.
-- **Should `SHOW LOAD` keep another truck's load up to date?** It gives one line, so a `do=discharge`
-  in it isn't withdrawn by a later STOP. The load's own truck, its pump and the site are always told.
-- **Should each truck have a quota of its own?** One that books and cancels in a loop could use up the
-  million loads in about a quarter of an hour, after which nobody can book.
+- **Should a trickle count if it's only reported after the pump resumes?** It does, since only the
+  current hold is judged. With a STOP at 200 and a RESUME at 2650, a report of a stroke at 2600 then
+  moves the deadline from there, even if the pump has stopped again. The alternative is to ignore any
+  `at` from before the latest RESUME, which would also ignore a late report of real concrete.
 
 ## Rules that must always hold
 1. A load that has expired, or would expire before it could be emptied, is never cleared to
@@ -37,10 +22,21 @@
     resumed.
 
 ## Other rules
+- A truck on site never goes ahead of an earlier one that's late, even when the wait risks a cold
+  joint. The site is warned, and can cancel the late load.
+- A hold keeps trucks off the pump and tells them to hold. Loads that are mixed, depart or arrive
+  during one are still recorded, since they're ageing either way.
+- A STOP holds nobody until it's saved. On a failing disk it gets `ERR down`, and on a slow one it
+  waits, and meanwhile the truck on the pump stays cleared for up to the silence limit.
+- A pour is never given another pump's name, so a replacement uses the broken pump's token. A new pour
+  has no deadline until its first truck is cleared, and knows nothing of the old surface.
+- Only its truck is told of a load that's rejected as it's booked.
+- `SHOW LOAD` gives one line, so a `do=discharge` in it isn't withdrawn by a later STOP. The load's own
+  truck, its pump and the site are always told.
 - A load has to be emptied before the second in which it expires, so a tie is rejected. It's rejected
   as soon as that's impossible, wherever it is.
 - A load that's discharging is judged by the pump's latest report, so one with less time to spare than
-  the gap between reports may be rejected partway.
+  the gap between reports may be rejected partway. The rejection is final.
 - A rejected or emptied load keeps the pump, and its truck can't book another, until the DONE.
 - A truck carries one load at a time, and a pump has one open pour.
 - A pour's first deadline runs from when its first truck is cleared, even if nothing is reported.
@@ -76,3 +72,4 @@
 - A wrong token, a line that isn't a command or one over 512 bytes closes the connection.
 - The quotas are 32 open pours, and 100,000 pours and a million loads for the life of the data folder.
   A load is at most 100,000 litres, a rate 100,000 litres a minute, and a span of time a week.
+- No truck has a quota of its own, so one that books and cancels in a loop can use up the million.

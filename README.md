@@ -88,6 +88,9 @@ of the reply to the command that changed them. Each replaces the last one on its
 held, a report only moves it if `at` is no later than the second when the pump stopped running. For a
 silence, that's when the limit ran out, and a further STOP doesn't change it.
 
+**A replacement pump signs in with the broken pump's token, and resumes.** That keeps the queue and
+the deadline.
+
 **A clearance ends at `until`,** unless a later line extends it. A truck or a pump that has lost its
 connection has to stop by then.
 

@@ -356,6 +356,19 @@ test "a pump that reconnects is sent all that's current, and nothing of a load t
   })
 }
 
+test "a replacement pump that signs in with the broken one's token keeps the queue and the deadline" {
+  with_server(() => {
+    begin_pour()
+    close("pump-a")
+    does("site-kim", ["CLOCK 15"])
+    expect connect("pump-a/replacement").contains("state=silent hold=2 deadline=40")
+    does("pump-a/replacement", ["RESUME slab 2"])
+    expect shows("site-kim", "POUR slab", "state=running deadline=40")
+    expect shows("site-kim", "LOAD one", "do=discharge")
+    expect shows("site-kim", "LOAD two", "do=wait place=1")
+  })
+}
+
 test "when a pump goes silent, trucks are held and everyone is warned, even if the disk is failing" {
   with_clock(:real, () => {
     begin_pour()
