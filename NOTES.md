@@ -12,7 +12,7 @@
 2. Two trucks are never on one pump, whatever is repeated, sent out of turn or reconnected.
 3. No load is counted twice.
 4. Trucks reach the pump in order.
-5. While a pump is stopped or silent, no truck is cleared to discharge into it.
+5. While a pump is stopped, silent or halted, no truck is cleared to discharge into it.
 6. Everyone is warned before the cold joint deadline.
 7. Once that deadline has passed, the pour doesn't resume until the site overrides it.
 8. A server whose date has visibly gone back during a pour's outage clears nobody.

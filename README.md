@@ -164,8 +164,8 @@ change, or time would go back.
 
 Two random pours at once, with repeated, late and misdirected messages and reconnections, are compared
 with a plain model, and test/run.py runs 320 trucks on real sockets. test/short_of_memory.py fills the
-memory until a MIX is refused, and checks that a STOP still gets through. It's only proved that the
-store is asked to let it.
+memory until a MIX is refused, and checks that a STOP still gets through. What's proved of that is
+just that each STOP asks the store to save it even then.
 
 ## The source
 A line goes through talk, protocol, changes and commands to state, which stores the pours. What

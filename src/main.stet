@@ -35,7 +35,7 @@ fn check_date() {
   seconds = site_clock.setback_during_pour(database.state(), Clock.now()) else return
   fail config.exit_error(
     1,
-    "the date is {seconds} seconds earlier than at the last save, and a pour is open. See README.md",
+    "the date is {seconds} seconds earlier than at the last save of an open pour. See README.md",
   )
 }
 
