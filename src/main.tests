@@ -487,6 +487,7 @@ test "whatever fails, a confirmed DONE is kept, and sending it again counts the 
   with_server(() => {
     begin_pour()
     reply = simulate(() => reply_to("pump-a", "DONE one 8000 0"))
+    if reply == "" { wait(10s) }  // A DONE whose connection was reset may still be being saved.
 
     _ = connect("pump-a/again")
     was_saved = shows("pump-a/again", "POUR slab", "loads=1 placed=8000")
