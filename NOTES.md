@@ -1,17 +1,17 @@
 # Notes
 
 ## Open questions
-- **Should a trickle count if it's only reported after the pump resumes?** It does, since only the
-  current hold is judged. With a STOP at 200 and a RESUME at 2650, a report of a stroke at 2600 then
-  moves the deadline from there, even if the pump has stopped again. The alternative is to ignore any
-  `at` from before the latest RESUME, which would also ignore a late report of real concrete.
+- **Should a first DONE that placed nothing start the patience?** It does, since the ticket says "the
+  pour's first DONE". But its reason is that the first load primes the line, which one that pulls away
+  with 0 litres placed hasn't done. The alternative is to wait for the first DONE that placed something.
 
 ## Rules that must always hold
 1. A load that has expired, or would expire before it could be emptied, is never cleared to
    discharge.
 2. Two trucks are never on one pump, whatever is repeated, sent out of turn or reconnected.
 3. No load is counted twice.
-4. Trucks reach the pump in order.
+4. Trucks reach the pump in order. A load gets it ahead of an earlier usable one only if the site
+   called it, or if the earlier one hasn't arrived and the pour's patience allows it.
 5. While a pump is stopped, silent or halted, no truck is cleared to discharge into it.
 6. Everyone is warned before the cold joint deadline.
 7. Once that deadline has passed, the pour doesn't resume until the site overrides it.
@@ -20,10 +20,20 @@
    is held.
 10. After the site's STOP, no truck is cleared until the site has released it and the pump has then
     resumed.
+11. In a pour with patience, after its first DONE, a running pump never stands free with a usable
+    truck waiting once the patience has run out or the warning is `near`.
+12. No pass or call clears a load that couldn't be emptied in time, puts a second truck on a pump, or
+    clears anyone during a hold.
 
 ## Other rules
-- A truck on site never goes ahead of an earlier one that's late, even when the wait risks a cold
-  joint. The site is warned, and can cancel the late load.
+- In a pour without patience, only a called truck goes ahead of an earlier one that's late, even when
+  the wait risks a cold joint. The site is warned, and can call a load or cancel the late one.
+- On the real clock, a pass that falls due with time is made when that time is saved, usually within a
+  second. So a `near` warning can come just before it.
+- The site's DONE starts the patience, as the pump's does.
+- A load that's rejected in the second when a later one gets the pump isn't counted as passed by it.
+- A call can't be taken back, short of canceling the load.
+- Every CALL that gets `OK` is logged, even a repeat. One that's refused isn't.
 - A hold keeps trucks off the pump and tells them to hold. Loads that are mixed, depart or arrive
   during one are still recorded, since they're ageing either way.
 - A STOP holds nobody until it's saved. On a failing disk it gets `ERR down`, and on a slow one it
@@ -40,6 +50,9 @@
 - A rejected or emptied load keeps the pump, and its truck can't book another, until the DONE.
 - A truck carries one load at a time, and a pump has one open pour.
 - A pour's first deadline runs from when its first truck is cleared, even if nothing is reported.
+- A trickle that's only reported after the pump has resumed counts, since only the current hold is
+  judged. With a STOP at 200 and a RESUME at 2650, a report of a stroke at 2600 then moves the deadline
+  from there, even if the pump has stopped again.
 - In a hold from data that was saved without the second when the pump stopped, no report moves the
   deadline.
 - Concrete from a rejected load is counted, but doesn't move the deadline. Nor does a report that
@@ -55,8 +68,8 @@
 - A halt can be lifted while the pour shows `cold`, and a halted pour with no loads can be finished.
 - A repeated STOP gives the hold a new number, and the site's halts the pour again, even after a
   RELEASE.
-- A repeated OVERRIDE gets `ERR stale`, and a repeated DEPART, ARRIVE or PUMPED gets `ERR ended` once
-  its load has left.
+- A repeated OVERRIDE gets `ERR stale`, and a repeated DEPART, ARRIVE, PUMPED or CALL gets `ERR ended`
+  once its load has left.
 - Each override is logged with the name of who sent it.
 - The server's time follows the machine's date forward, and never back. So a date that was wrongly
   set ahead leaves it ahead, and clients should take the time from `TIME`.
