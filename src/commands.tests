@@ -434,6 +434,17 @@ test "a late report from before a STOP moves the deadline, and so does any once 
   expect state.slab_has("deadline=3800")
 }
 
+test "a trickle that's only reported after the pump has resumed moves the deadline" {
+  var state = discharging()
+  state.wait_until(200)
+  state.does("pump-a", ["STOP slab"])
+  state.wait_until(2650)
+  state.does("pump-a", ["RESUME slab 2"])
+  if each(false, true) { state.does("pump-a", ["STOP slab"]) }
+  state.does("pump-a", ["PUMPED 101 200 2600"])
+  expect state.slab_has("deadline=5300")
+}
+
 type Interruption = pump_stop | site_stop | silence
 type Pause = Int where 0 <= it <= 600
 type Lateness = Int where 0 <= it <= 900
