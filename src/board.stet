@@ -58,9 +58,10 @@ pub fn load_line(state: State, id: Name, now: Time) -> Text {
 
   load = state.load(id)
   ticket = load.ticket
+  passed: Text = if load.times_passed > 0 { " passed={load.times_passed}" } else { "" }
   "LOAD {ticket.id} {instruction(state.pour(ticket.pour), load, now)}"
     + " stage={stage_text(load.stage)} pour={ticket.pour} truck={ticket.truck}"
-    + " litres={ticket.litres} placed={load.placed} expires={load.expires}\n"
+    + " litres={ticket.litres} placed={load.placed} expires={load.expires}{passed}\n"
 }
 
 // What the load's truck is to do, and its place in line if it has one.

@@ -70,6 +70,10 @@ test "a malformed command is refused" {
     "OPEN slab pump-a 5400 -1 500 30",
     "OPEN slab pump-a 5400 2700 0 30",
     "OPEN slab pump-a 5400 2700 500 99999999999999999999",
+    "OPEN slab pump-a 5400 2700 500 30 604801",
+    "OPEN slab pump-a 5400 2700 500 30 -1",
+    "OPEN slab pump-a 5400 2700 500 30 none",
+    "OPEN slab pump-a 5400 2700 500 30 300 300",
   ] {
     expect state.send("site-kim", line) == "ERR bad"
   }
@@ -675,6 +679,161 @@ test "after the site's STOP, nobody is cleared until it releases and the pump th
       expect not loads.any(id => state.load_has(id, "do=discharge"))
     }
   }
+}
+
+// ## Patience
+
+const open_without_patience = "OPEN slab pump-a 5400 2700 500 3600"
+
+// Loads 101 to 104 are on their way, in truck-1 to truck-4.
+fn four_on_the_road(patience: Int?) -> State {
+  var state = running(match patience {
+    some(seconds) => "{open_without_patience} {seconds}"
+    none => open_without_patience
+  })
+
+  for id in 101..=104 {
+    state.does("truck-{id - 100}", ["MIX {id} slab 8000 0", "DEPART {id}"])
+  }
+
+  state
+}
+
+fn State.arrives(edit self, id: Int) { @does("truck-{id - 100}", ["ARRIVE {id}"]) }
+
+fn State.finishes(edit self, id: Int, time: Int) {
+  @wait_until(time)
+  @does("pump-a", ["DONE {id} 8000 {time}"])
+}
+
+// Load 101 finished at 900, so the pump is free and the deadline is 3600. The rest are late.
+fn after_first_load(patience: Int?) -> State {
+  var state = four_on_the_road(patience)
+  state.arrives(101)
+  state.finishes(101, 900)
+  state
+}
+
+// The number that ends each load's line, or 0 if the line doesn't mention a pass.
+fn State.passes(self, ids: [Name]) -> List<Int> {
+  ids.map(id => match board.load_line(self, id, @now).trim_end().cut_text(" passed=") {
+    (_, some(count)) => count.to_int() else panic("the count isn't the end of the line")
+    (_, none) => 0
+  })
+}
+
+test "a repeated OPEN can't change, add or drop the patience" {
+  var state = State.new()
+  choices = ["", " 0", " 300", " 604800"]
+  first = each(choices)
+  state.does("site-kim", ["{open_without_patience}{first}"])
+  for again in choices {
+    expect state.send("site-kim", "{open_without_patience}{again}")
+      == if again == first { "OK" } else { "ERR conflict" }
+  }
+}
+
+test "when the patience runs out, the earliest truck on site passes, and the late one keeps its place" {
+  var state = after_first_load(300)
+  state.arrives(104)
+  state.arrives(103)
+  state.wait_until(1199)
+  state.does("pump-a", ["DONE 101 8000 900"])
+  expect state.load_has("103", "do=wait place=2")
+
+  state.wait_until(1200)
+  expect state.load_has("103", "do=discharge until=3600 place=pump")
+  expect state.load_has("104", "do=wait place=2") and state.passes(["103", "104"]) == [0, 0]
+  expect board.load_line(state, "102", 1200)
+    == "LOAD 102 do=proceed place=1 stage=travel pour=slab truck=truck-2 litres=8000 placed=0"
+      + " expires=5400 passed=1\n"
+
+  state.arrives(102)
+  expect state.load_has("102", "do=wait place=1")
+  state.finishes(103, 2000)
+  expect state.load_has("102", "do=discharge") and state.passes(["102", "104"]) == [1, 0]
+  state.finishes(102, 3000)
+  expect state.load_has("102", "do=leave stage=done") and state.passes(["102"]) == [1]
+}
+
+test "the patience runs from when the DONE was taken, whoever sent it and whatever time it gives" {
+  var state = four_on_the_road(300)
+  state.arrives(101)
+  state.arrives(103)
+  state.wait_until(900)
+  state.does(each("pump-a", "site-kim"), ["DONE 101 {each(0, 8000)} 500"])
+  state.wait_until(1199)
+  expect state.load_has("103", "do=wait")
+  state.wait_until(1200)
+  expect state.load_has("103", "do=discharge")
+}
+
+test "a late truck is waited for only once, but each late truck is" {
+  var state = after_first_load(300)
+  state.arrives(103)
+  state.deliver("truck-5", "105")
+  state.wait_until(1200)
+  state.finishes(103, 2000)
+  expect state.load_has("105", "do=wait place=3") and state.passes(["102", "104"]) == [1, 0]
+
+  if each(false, true) {
+    state.does("site-kim", ["CANCEL 104"])
+  } else {
+    state.wait_until(2299)
+    expect state.load_has("105", "do=wait")
+    state.wait_until(2300)
+    expect state.passes(["104"]) == [1]
+  }
+
+  expect state.load_has("105", "do=discharge") and state.passes(["102"]) == [2]
+}
+
+test "a near or an urgent warning cuts the patience short" {
+  var state = after_first_load(each(2000, 604_800))
+  state.arrives(103)
+  state.wait_until(2249)
+  expect state.load_has("103", "do=wait place=2")
+  (time, level) = each((2250, "near"), (3599, "urgent"))
+  state.wait_until(time)
+  expect state.slab_warning() == "WARN slab level={level} deadline=3600"
+  expect state.load_has("103", "do=discharge until=3600")
+}
+
+test "the patience runs during a halt, but nobody passes until the pump resumes" {
+  var state = after_first_load(300)
+  state.arrives(103)
+  state.does("site-kim", ["STOP slab", "CLOCK 1500"])
+  expect state.load_has("103", "do=hold place=2")
+  state.does("site-kim", ["RELEASE slab 2"])
+  expect state.load_has("103", "do=hold place=2")
+  state.does("pump-a", ["RESUME slab 2"])
+  expect state.load_has("103", "do=discharge until=3600")
+}
+
+test "a clock that jumps into a cold joint lets nobody pass" {
+  var state = after_first_load(300)
+  state.arrives(103)
+  state.wait_until(3600)
+  expect state.slab_has("state=cold") and state.load_has("103", "do=hold place=2")
+  expect state.passes(["102"]) == [0]
+
+  state.does("site-kim", ["OVERRIDE slab 3600"])
+  state.does("pump-a", ["RESUME slab 2"])
+  expect state.load_has("103", "do=discharge until=4440")
+}
+
+// Loads 105 and 106 can be emptied in time if they begin before 1200.
+test "a load that's too late as the patience runs out neither passes nor is passed" {
+  var state = running("OPEN slab pump-a 2160 2700 500 3600 300")
+  state.deliver("truck-1", "101")
+  state.finishes(101, 900)
+  state.does("truck-2", ["MIX 102 slab 8000 900"])
+  state.does("truck-5", ["MIX 105 slab 8000 0"])
+  state.does("truck-6", ["MIX 106 slab 8000 0", "DEPART 106", "ARRIVE 106"])
+  state.deliver("truck-7", "107")
+  state.wait_until(1200)
+  expect state.load_has(each("105", "106"), "do=leave stage=rejected reason=too_late")
+  expect state.load_has("107", "do=discharge") and state.passes(["102", "105", "106"]) == [1, 0, 0]
 }
 
 // ## Several pours

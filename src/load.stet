@@ -16,6 +16,8 @@ pub type Load {
   pub readonly expires: Deadline,
   pub readonly stage: Stage = :mixing,
   pub readonly placed: Litres = 0,
+  // How many loads that were booked after this one got the pump while it was in the queue.
+  pub readonly times_passed: Int = 0,
 } where placed <= ticket.litres
   // A rejection is final.
   claim every pub method {
@@ -65,6 +67,8 @@ pub fn Load.cancel(edit self) {
   if @stage is :done { fail Refusal.ended }
   if not @has_ended() { @stage = :rejected(:canceled) }
 }
+
+pub fn Load.record_pass(edit self) { @times_passed += 1 }
 
 pub fn Load.begin_discharge(edit self) {
   require @stage is :waiting

@@ -3,7 +3,7 @@ import bytes { Bytes }
 import ./load { Load, Ticket }
 import ./pump { Pump }
 import ./refusal { Refusal }
-import ./units { Litres, LitresPerMinute, Name, Seconds, Time }
+import ./units { Litres, LitresPerMinute, Name, Patience, Seconds, Time }
 
 // What the site supplies when it opens a pour.
 pub data Terms {
@@ -12,6 +12,8 @@ pub data Terms {
   bond_time: Seconds,      // how long placed concrete can sit and still bond with the next layer
   rate: LitresPerMinute,   // the slowest that the pump is expected to empty a truck
   silence_limit: Seconds,  // how long the pump may go without a message
+  // How long a free pump waits for a late truck. With none, it waits as long as that takes.
+  patience: Patience? = none,
 }
 
 // What a pump says of a load: the litres that it has placed so far, and when the last went in.
@@ -23,6 +25,7 @@ pub type Pour {
   pub readonly queue: List<Load> = [],  // In the order that they were booked.
   // Even a load that has ended stays here until its truck is known to have pulled away.
   pub readonly on_pump: Load? = none,
+  pub readonly freed_at: Time? = none,  // When the latest DONE was taken. Old data has none.
   // These two count the loads that have left the pump, having placed something.
   pub readonly loads_placed: Int = 0,
   pub readonly litres_placed: Int = 0,
@@ -279,11 +282,26 @@ fn Pour.drop_rejected(edit self) -> List<Load> {
 
 fn Pour.admit_next(edit self) {
   if @pump.flow is not :running or @on_pump is not none { return }
-  if @queue.first()?.stage != :waiting { return }
-  var next = @queue.remove(0)
+  index = @find_next() else return
+  for edit earlier in @queue[..index] { earlier.record_pass() }
+  var next = @queue.remove(index)
   next.begin_discharge()
   @pump.start_deadline()
   @on_pump = next
+}
+
+// Returns the index in the queue of the load that may have a free pump now.
+fn Pour.find_next(self) -> Int? {
+  index = try @queue.find_where(load => load.stage is :waiting)
+  if index == 0 or @has_waited_enough_for(@queue[..index]) { index } else { none }
+}
+
+fn Pour.has_waited_enough_for(self, late: [Load]) -> Bool {
+  patience = @terms.patience else return false
+  freed_at = @freed_at else return false  // The first load primes the line, so it's waited for.
+  @pump.now - freed_at >= patience
+    or @pump.warning() is some(:near | :urgent)
+    or late.all(load => load.times_passed > 0)
 }
 
 // Whether no harm can come of the truck on the pump discharging during the second `time`.
@@ -363,6 +381,7 @@ pub fn Pour.release(edit self, report: Report) -> Load {
   if report.total < load.placed { fail Refusal.conflict }
   load.end_discharge()
   @on_pump = none
+  @freed_at = @pump.now
   @litres_placed += load.placed
   if load.placed > 0 { @loads_placed += 1 }
   load

@@ -2,7 +2,7 @@
 import ./client { Client }
 import ./pour { Report, Terms }
 import ./refusal { Refusal }
-import ./units { Litres, LitresPerMinute, Name, Seconds, Time }
+import ./units { Litres, LitresPerMinute, Name, Patience, Seconds, Time }
 
 pub type Request = time | show_pour(Name) | show_load(Name) | command(Command)
 
@@ -31,17 +31,19 @@ pub fn parse_hello(line: [u8]) -> Text? {
 
 pub fn parse(line: [u8]) -> Request {
   text = line.utf8() else fail Refusal.unknown
-  match text.words().list()[..] {
+  words = text.words().list()
+  match words[..] {
     ["TIME"] => :time
     ["SHOW", "POUR", pour] => :show_pour(parse_name(pour))
     ["SHOW", "LOAD", load] => :show_load(parse_name(load))
-    ["OPEN", pour, pump, mix_life, bond_time, rate, silence_limit] => :command(
+    ["OPEN", pour, pump, mix_life, bond_time, rate, silence_limit, ..] => :command(
       :open(parse_name(pour), Terms {
         pump: parse_pump(pump),
         mix_life: parse_seconds(mix_life),
         bond_time: parse_seconds(bond_time),
         rate: parse_rate(rate),
         silence_limit: parse_seconds(silence_limit),
+        patience: parse_patience(words[7..]),
       })
     )
     ["FINISH", pour] => :command(:finish(parse_name(pour)))
@@ -83,6 +85,15 @@ fn parse_pump(word: Str) -> Name {
   client = Client.named(word) else fail Refusal.bad
   if client.role is not :pump { fail Refusal.bad }
   client.name
+}
+
+// OPEN's last word is optional.
+fn parse_patience(words: [Str]) -> Patience? {
+  match words {
+    [] => none
+    [word] => Patience.of(parse_number(word)) else fail Refusal.bad
+    else => fail Refusal.bad
+  }
 }
 
 fn parse_rate(word: Str) -> LitresPerMinute {

@@ -7,6 +7,7 @@ const max_seconds = 7 * 24 * 3_600
 pub type Name = Text where is_name(it)
 pub type Time = Int where 0 <= it <= max_time  // In seconds since 1970.
 pub type Seconds = Int where 1 <= it <= max_seconds
+pub type Patience = Int where 0 <= it <= max_seconds  // In seconds.
 pub type Deadline = Int where 0 <= it <= max_time + max_seconds
 pub type Litres = Int where 0 <= it <= 100_000
 pub type LitresPerMinute = Int where 1 <= it <= 100_000
