@@ -78,9 +78,9 @@ fn instruction(pour: Pour, load: Load, now: Time) -> Text {
     return if load.has_ended() { "do=leave place=pump" } else { "do=hold place=pump" }
   }
 
-  index = pour.queue.find_where(queued => queued.ticket.id == load.ticket.id) else return "do=leave"
-  if pour.pump.as_of(now).flow is not :running { return "do=hold place={index + 1}" }
-  "do={if load.stage is :waiting { "wait" } else { "proceed" }} place={index + 1}"
+  place = pour.place_of(load.ticket.id) else return "do=leave"
+  if pour.pump.as_of(now).flow is not :running { return "do=hold place={place}" }
+  "do={if load.stage is :waiting { "wait" } else { "proceed" }} place={place}"
 }
 
 fn stage_text(stage: Stage) -> Text {

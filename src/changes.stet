@@ -29,6 +29,8 @@ pub fn submit(clock: site_clock.Kind, client: Client, command: Command) {
     if command is :override(pour, deadline) {
       tx.log_after_commit("{client.name} accepted a cold joint in {pour}, due at {deadline}")
     }
+
+    if command is :call(load) { tx.log_after_commit("{client.name} called load {load}") }
   })
 
   news.announce()

@@ -12,6 +12,7 @@ spec fn is_entitled(state: State, client: Client, command: Command) -> Bool {
   is_site = client.role is :site
   match command {
     :open(_, _) | :release(_, _) | :override(_, _) | :finish(_) | :set_clock(_) => is_site
+    :call(_) => is_site
     :mix(_, _, _, _) => client.role is :truck
     :depart(load) | :arrive(load) => state.is_carried_by(load, client.name)
     :cancel(load) => is_site or state.is_carried_by(load, client.name)
@@ -88,6 +89,7 @@ pub fn run(edit state: State, client: Client, command: Command) {
     :cancel(id) => if state.load(id).stage is not :rejected(_) {
       state.edit_pour_of_load(id, pour => pour.cancel(id))
     }
+    :call(id) => state.edit_pour_of_load(id, pour => pour.call(id))
     :pumped(report) => state.edit_pour_of_load(report.load, pour => {
       pour.hear_pump()
       pour.record_progress(report)
@@ -111,7 +113,7 @@ fn may_send(state: State, client: Client, command: Command) -> Bool {
   claim if state.is_valid() { (succeeds and result) == is_entitled(state, client, command) }
 
   match command {
-    :open(_, _) | :finish(_) | :release(_, _) | :override(_, _) | :set_clock(_) =>
+    :open(_, _) | :finish(_) | :release(_, _) | :override(_, _) | :call(_) | :set_clock(_) =>
       client.role is :site
     :beat(pour) | :resume(pour, _) => is_pump_of(state, pour, client)
     :mix(_, _, _, _) => client.role is :truck

@@ -64,6 +64,8 @@ test "a malformed command is refused" {
     "DONE one 100001 0",
     "RELEASE slab",
     "RELEASE slab two",
+    "CALL",
+    "CALL one two",
     "OPEN sl/ab pump-a 5400 2700 500 30",
     "OPEN slab truck-1 5400 2700 500 30",
     "OPEN slab pump-a 0 2700 500 30",
@@ -836,6 +838,91 @@ test "a load that's too late as the patience runs out neither passes nor is pass
   expect state.load_has("107", "do=discharge") and state.passes(["102", "105", "106"]) == [1, 0, 0]
 }
 
+// ## Calls
+
+test "without patience, only a called truck passes" {
+  var state = after_first_load(none)
+  state.arrives(103)
+  state.wait_until(3000)
+  expect state.slab_warning() == "WARN slab level=urgent deadline=3600"
+  expect state.load_has("103", "do=wait place=2")
+
+  state.does(each("site-kim", "site-lee"), ["CALL 103"])
+  expect state.load_has("103", "do=discharge until=3600") and state.passes(["102"]) == [1]
+  before = state.pour("slab")
+  state.does("site-kim", ["CALL 103"])
+  expect state.pour("slab") == before
+
+  state.arrives(104)
+  state.finishes(103, 3000)
+  expect state.load_has("104", "do=wait place=2")
+}
+
+test "called loads go first, in the order of their calls, and pass only those booked before them" {
+  var state = four_on_the_road(300)
+  for id in 101..=104 { state.arrives(id) }
+  state.does("site-kim", ["CALL 103", "CALL 104"])
+  before = state.pour("slab")
+  state.does("site-kim", ["CALL 103", "CALL 101"])
+  expect state.pour("slab") == before
+  expect state.load_has("103", "place=1") and state.load_has("104", "place=2")
+  expect state.load_has("102", "place=3")
+
+  state.finishes(101, 900)
+  expect state.load_has("103", "do=discharge") and state.passes(["102", "104"]) == [1, 0]
+  state.does("site-kim", ["CALL 102"])
+  expect state.load_has("104", "place=1") and state.load_has("102", "place=2")
+
+  state.does("site-kim", ["CANCEL 104"])
+  expect state.load_has("104", "do=leave reason=canceled") and state.load_has("102", "place=1")
+}
+
+test "a call is for a waiting load, ends no hold, and doesn't save a load that's too late" {
+  var state = after_first_load(300)
+  state.arrives(103)
+  state.does("pump-a", ["STOP slab"])
+  expect state.send(each("truck-3", "pump-a"), each("CALL 103", "CALL 999")) == "ERR denied"
+  state.does("truck-5", ["MIX 105 slab 8000 0"])
+  for (id, refusal) in [(999, "missing"), (102, "turn"), (105, "turn"), (101, "ended")] {
+    expect state.send("site-kim", "CALL {id}") == "ERR {refusal}"
+  }
+
+  state.does("site-kim", ["CALL 103"])
+  expect state.load_has("103", "do=hold place=1")
+  state.wait_until(4440)
+  expect state.load_has("103", "do=leave stage=rejected reason=too_late")
+  expect state.send("site-kim", "CALL 103") == "ERR ended"
+}
+
+test "a call ends no halt or cold joint" {
+  var state = after_first_load(300)
+  state.arrives(103)
+  (line, held) = each(("STOP slab", "halted"), ("CLOCK 3600", "cold"))
+  state.does("site-kim", [line, "CALL 103"])
+  expect state.slab_has("state={held} hold=2") and state.load_has("103", "do=hold place=1")
+}
+
+test "a load that has ended can't be called, even while it's still on the pump" {
+  var state = discharging()
+  (sender, line) = each(("pump-a", "PUMPED 101 8000 0"), ("site-kim", "CANCEL 101"))
+  state.does(sender, [line])
+  expect state.send("site-kim", "CALL 101") == "ERR ended"
+}
+
+test "before the first DONE, patience does nothing, but a call does" {
+  var state = four_on_the_road(0)
+  state.arrives(102)
+  state.wait_until(1000)
+  expect state.load_has("102", "do=wait place=2") and state.slab_has("deadline=none")
+  state.does("site-kim", ["CALL 102"])
+  expect state.load_has("102", "do=discharge until=3600") and state.slab_has("deadline=3700")
+
+  state.arrives(104)
+  state.finishes(102, 1900)
+  expect state.load_has("104", "do=discharge") and state.passes(["101", "103"]) == [2, 1]
+  expect state.load_has("101", "place=1") and state.load_has("103", "place=2")
+}
+
 // ## Several pours
 
 const three_pours: List<Text> = ["arch", "slab", "wall"]
@@ -903,6 +990,7 @@ test "each command is denied to everyone but those whom the protocol names" {
     ("DEPART slab-2", "truck-slab-2"),
     ("ARRIVE slab-2", "truck-slab-2"),
     ("CANCEL slab-2", "site-kim truck-slab-2"),
+    ("CALL slab-2", "site-kim"),
     ("RELEASE empty 1", "site-kim"),
     ("RESUME empty 1", "pump-empty"),
     ("BEAT slab", "pump-slab"),

@@ -16,6 +16,8 @@ pub type Load {
   pub readonly expires: Deadline,
   pub readonly stage: Stage = :mixing,
   pub readonly placed: Litres = 0,
+  // If the site has called it, a number that's higher for a later call.
+  pub readonly call_number: Int? = none,
   // How many loads that were booked after this one got the pump while it was in the queue.
   pub readonly times_passed: Int = 0,
 } where placed <= ticket.litres
@@ -66,6 +68,16 @@ pub fn Load.arrive(edit self) {
 pub fn Load.cancel(edit self) {
   if @stage is :done { fail Refusal.ended }
   if not @has_ended() { @stage = :rejected(:canceled) }
+}
+
+// A repeat keeps the first call's number.
+pub fn Load.call(edit self, number: Int) {
+  match @stage {
+    :mixing | :travel => fail Refusal.turn
+    :waiting => if @call_number is none { @call_number = number }
+    :discharging => {}
+    :done | :rejected(_) => fail Refusal.ended
+  }
 }
 
 pub fn Load.record_pass(edit self) { @times_passed += 1 }

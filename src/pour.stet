@@ -22,7 +22,7 @@ pub data Report { load: Name, total: Litres, at: Time }
 pub type Pour {
   pub readonly terms: Terms,
   pub readonly pump: Pump,
-  pub readonly queue: List<Load> = [],  // In the order that they were booked.
+  pub readonly queue: List<Load> = [],  // In the order that they were booked, even if called.
   // Even a load that has ended stays here until its truck is known to have pulled away.
   pub readonly on_pump: Load? = none,
   pub readonly freed_at: Time? = none,  // When the latest DONE was taken. Old data has none.
@@ -206,6 +206,21 @@ pub fn Pour.depart(edit self, id: Name) { @load_to_edit(id).depart() }
 pub fn Pour.arrive(edit self, id: Name) { @load_to_edit(id).arrive() }
 pub fn Pour.cancel(edit self, id: Name) { @load_to_edit(id).cancel() }
 
+pub fn Pour.call(edit self, id: Name) {
+  latest = @queue.filter_map(load => load.call_number).max() else 0
+  @load_to_edit(id).call(latest + 1)
+}
+
+// Returns a queued load's place in line, from 1. The called loads come first, in the order of their
+// calls.
+pub fn Pour.place_of(self, id: Name) -> Int? {
+  index = try @queue.find_where(load => load.ticket.id == id)
+  match @queue[index].call_number {
+    some(own) => @queue.count(load => load.call_number is some(number) and number <= own)
+    none => index + 1 + @queue[index..].count(load => load.call_number is not none)
+  }
+}
+
 // ## Discharging
 
 // Whether what's left in the truck could be pumped before the mix expires, starting at any point in
@@ -292,6 +307,10 @@ fn Pour.admit_next(edit self) {
 
 // Returns the index in the queue of the load that may have a free pump now.
 fn Pour.find_next(self) -> Int? {
+  if @queue.filter_map(load => load.call_number).min() is some(earliest) {
+    return @queue.find_where(load => load.call_number == earliest)
+  }
+
   index = try @queue.find_where(load => load.stage is :waiting)
   if index == 0 or @has_waited_enough_for(@queue[..index]) { index } else { none }
 }

@@ -18,6 +18,7 @@ pub type Command =
   | depart(load: Name)
   | arrive(load: Name)
   | cancel(load: Name)
+  | call(load: Name)
   | pumped(Report)
   | done(Report)
   | override(pour: Name, deadline: Int)
@@ -56,6 +57,7 @@ pub fn parse(line: [u8]) -> Request {
     ["DEPART", load] => :command(:depart(parse_name(load)))
     ["ARRIVE", load] => :command(:arrive(parse_name(load)))
     ["CANCEL", load] => :command(:cancel(parse_name(load)))
+    ["CALL", load] => :command(:call(parse_name(load)))
     ["PUMPED", load, total, at] => :command(:pumped(parse_report(load, total, at)))
     ["DONE", load, total, at] => :command(:done(parse_report(load, total, at)))
     ["OVERRIDE", pour, deadline] => :command(:override(parse_name(pour), parse_number(deadline)))
@@ -68,7 +70,7 @@ pub fn parse(line: [u8]) -> Request {
 
 fn is_verb(word: Str) -> Bool {
   word is "TIME" | "SHOW" | "OPEN" | "FINISH" | "BEAT" | "STOP" | "RELEASE" | "RESUME" | "MIX"
-    | "DEPART" | "ARRIVE" | "CANCEL" | "PUMPED" | "DONE" | "OVERRIDE" | "CLOCK"
+    | "DEPART" | "ARRIVE" | "CANCEL" | "CALL" | "PUMPED" | "DONE" | "OVERRIDE" | "CLOCK"
 }
 
 fn parse_name(word: Str) -> Name { Name.of(word) else fail Refusal.bad }
