@@ -64,6 +64,19 @@ pub fn run(edit state: State, client: Client, command: Command) {
     }
   }
 
+  // **Calls.** A load is only ever called by the site's CALL of it.
+  claim if succeeds and (old state).is_valid() {
+    every name: Name {
+      if (old state).pour_row(name) is some(was) and state.pour_row(name) is some(pour) {
+        every id: Name {
+          if pour.is_called(id) and not was.is_called(id) {
+            command == :call(id) and client.role is :site
+          }
+        }
+      }
+    }
+  }
+
   claim if succeeds and command is :stop(name) {
     is_halt = client.role is :site or (old state).pour_row(name)?.pump.flow == :halted
     state.pour_row(name)?.pump.flow == if is_halt { :halted } else { :stopped }
@@ -132,5 +145,9 @@ fn is_pump_of(state: State, pour: Name, client: Client) -> Bool {
 }
 
 fn is_truck_of(state: State, load: Name, client: Client) -> Bool {
+  claim if state.is_valid() {
+    (succeeds and result) == state.is_carried_by(load, client.name)
+  }
+
   state.load(load).ticket.truck == client.name
 }

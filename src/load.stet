@@ -21,6 +21,8 @@ pub type Load {
   // How many loads that were booked after this one got the pump while it was in the queue.
   pub readonly times_passed: Int = 0,
 } where placed <= ticket.litres
+  // Only a load that has arrived can be called.
+  claim if @call_number is not none { @stage is not :mixing | :travel }
   // A rejection is final.
   claim every pub method {
     if old @stage is :rejected(_) { @stage == old @stage }
@@ -78,6 +80,11 @@ pub fn Load.call(edit self, number: Int) {
     :discharging => {}
     :done | :rejected(_) => fail Refusal.ended
   }
+}
+
+// Whether this is the same load, with one more pass.
+pub spec fn Load.is_passed_again(self, was: Load) -> Bool {
+  @times_passed == was.times_passed + 1 and self == Load { ..was, times_passed: @times_passed }
 }
 
 pub fn Load.record_pass(edit self) { @times_passed += 1 }

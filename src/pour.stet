@@ -62,6 +62,13 @@ pub type Pour {
       and every i in 0..@queue.size { @queue[i].ticket == (old @queue)[i].ticket }
   }
 
+  claim every pub method except [call] {
+    every id: Name {
+      if @is_called(id) { (old self).is_called(id) }
+    }
+  }
+  claim every pub method except [release] { @freed_at == old @freed_at }
+
   // **Holds.** It takes a resume to end a hold, and an override to get past a cold joint. A halt
   // has to be lifted first.
   claim every pub method except [resume] {
@@ -121,8 +128,19 @@ pub spec fn Pour.keeps_cold_joint_of(self, was: Pour) -> Bool {
   if was.pump.is_cold() { @pump.is_cold() }
 }
 
+// A load's wait for its turn, which only a CALL can end.
+pub spec fn Pour.keeps_turns_of(self, was: Pour) -> Bool {
+  every id: Name {
+    if @is_called(id) { was.is_called(id) }
+  }
+}
+
 pub spec fn Pour.ends_nothing_of(self, was: Pour) -> Bool {
-  @keeps_truck_of(was) and @keeps_hold_of(was) and @keeps_halt_of(was) and @keeps_cold_joint_of(was)
+  @keeps_truck_of(was)
+    and @keeps_hold_of(was)
+    and @keeps_halt_of(was)
+    and @keeps_cold_joint_of(was)
+    and @keeps_turns_of(was)
 }
 
 pub fn Pour.advance(edit self, to: Time) { @pump.advance(to) }
@@ -171,6 +189,10 @@ pub spec fn Pour.holds(self, ticket: Ticket) -> Bool {
   @on_pump?.ticket == ticket or any load in @queue { load.ticket == ticket }
 }
 
+pub spec fn Pour.is_called(self, id: Name) -> Bool {
+  any load in @queue { load.ticket.id == id and load.call_number is not none }
+}
+
 pub spec fn Pour.is_queue_unpoured(self) -> Bool {
   every load in @queue { load.placed == 0 }
 }
@@ -207,6 +229,10 @@ pub fn Pour.arrive(edit self, id: Name) { @load_to_edit(id).arrive() }
 pub fn Pour.cancel(edit self, id: Name) { @load_to_edit(id).cancel() }
 
 pub fn Pour.call(edit self, id: Name) {
+  claim every other: Name {
+    if other != id and @is_called(other) { (old self).is_called(other) }
+  }
+
   latest = @queue.filter_map(load => load.call_number).max() else 0
   @load_to_edit(id).call(latest + 1)
 }
@@ -238,22 +264,84 @@ spec fn usable_loads(pour: Pour) -> [Load] {
   )
 }
 
+// Whether the patience has run out since the latest DONE, or the warning is near or worse.
+spec fn is_out_of_patience(pour: Pour) -> Bool {
+  pour.terms.patience is some(patience)
+    and pour.freed_at is some(freed_at)
+    and (freed_at + patience <= pour.pump.now
+      or (pour.pump.deadline is some(deadline)
+        and 2 * (deadline - pour.pump.now) <= pour.terms.bond_time + 1))
+}
+
+spec fn patience_allows_passing(pour: Pour, late: Load) -> Bool {
+  is_out_of_patience(pour)
+    or (pour.terms.patience is not none and pour.freed_at is not none and late.times_passed > 0)
+}
+
+// Whether the load at this index of the line is to get the pump now. That's the earliest call, or
+// with no calls, the first load that has arrived, if it may pass all those ahead of it.
+spec fn is_due(pour: Pour, line: [Load], index: Int) -> Bool {
+  pour.on_pump is none
+    and pour.pump.flow is :running
+    and line.get(index) is some(load)
+    and load.stage is :waiting
+    and every at, other in line {
+      match (load.call_number, other.call_number) {
+        (some(own), some(number)) => own < number or (own == number and index <= at)
+        (some(_), none) => true
+        (none, some(_)) => false
+        (none, none) =>
+          at >= index or (other.stage is not :waiting and patience_allows_passing(pour, other))
+      }
+    }
+}
+
+// Whether that load has the pump, and the rest keep their order, with one more pass for each that
+// was booked before it.
+spec fn Pour.has_admitted(self, line: [Load], index: Int) -> Bool {
+  @on_pump is some(load)
+    and load.ticket == line.get(index)?.ticket
+    and load.stage is :discharging
+    and @queue.size == line.size - 1
+    and every at, kept in @queue {
+      if at < index { kept.is_passed_again(line[at]) } else { kept == line[at + 1] }
+    }
+}
+
+// Whether a running pump stands free, with a truck waiting, when the patience is at an end.
+pub spec fn Pour.stands_idle(self) -> Bool {
+  @on_pump is none
+    and @pump.flow is :running
+    and is_out_of_patience(self)
+    and any load in @queue { load.stage is :waiting }
+}
+
 // Rejects the loads that can't be emptied in time, and then gives the pump to the next truck if it
 // may have it. Returns the rejected loads that have left the queue.
 pub fn Pour.dispatch(edit self) -> List<Load> {
-  // The first usable load gets the pump exactly when it has arrived and the pump is free to take
-  // it.
+  // A usable load gets the pump exactly when it's due.
   spec line = usable_loads(old self)
-  spec is_free = old @on_pump is none and old @pump.flow is :running
+  claim every index in 0..line.size {
+    if is_due(old self, line, index) { @has_admitted(line, index) }
+  }
 
-  claim if is_free and line.size > 0 and line[0].stage is :waiting {
-    @on_pump is some(load)
-      and load.ticket == line[0].ticket
-      and load.stage is :discharging
-      and @queue == line[1..]
-  } else {
+  claim if every index in 0..line.size { not is_due(old self, line, index) } {
     @on_pump?.ticket == (old @on_pump)?.ticket and @queue == line
   }
+
+  // Short of a call, no truck that's on site is passed, nor any in a pour without patience.
+  claim if old @on_pump is none and @on_pump is some(next) {
+    any index, load in line {
+      load.ticket == next.ticket
+        and (load.call_number is not none or every at in 0..index {
+          line[at].stage is :mixing | :travel and @terms.patience is not none
+        })
+    }
+  }
+
+  // Whoever gets the pump can safely begin at once, and it isn't left idle.
+  claim if old @on_pump is none and @on_pump is not none { is_safe_to_discharge(self, @pump.now) }
+  claim not @stands_idle()
 
   // The first deadline is one bond time after the first truck gets the pump.
   claim if old @pump.deadline is none and @pump.deadline is some(deadline) {
@@ -296,9 +384,37 @@ fn Pour.drop_rejected(edit self) -> List<Load> {
 }
 
 fn Pour.admit_next(edit self) {
+  proved require every load in @queue { not load.has_ended() }
+
   if @pump.flow is not :running or @on_pump is not none { return }
-  index = @find_next() else return
-  for edit earlier in @queue[..index] { earlier.record_pass() }
+  if @find_next() is some(index) { @admit(index) }
+}
+
+fn Pour.admit(edit self, index: Int) {
+  proved require @on_pump is none, @queue.get(index)?.stage == :waiting
+
+  claim @has_admitted(old @queue, index)
+  claim @on_pump?.placed == (old @queue)[index].placed
+  claim every id: Name { @count_of(id) == (old self).count_of(id) }
+  claim every ticket: Ticket {
+    if @holds(ticket) { (old self).holds(ticket) }
+  }
+
+  claim @pump.deadline == (old @pump.deadline else old @pump.now + @terms.bond_time)
+  claim @pump.flow == old @pump.flow and @pump.now == old @pump.now
+  claim @keeps_turns_of(old self)
+  claim if (old self).is_queue_unpoured() { @is_queue_unpoured() }
+
+  for at in 0..index {
+    invariant @queue.size == old @queue.size and every i, load in @queue {
+      if i < at { load.is_passed_again((old @queue)[i]) } else { load == (old @queue)[i] }
+    }
+
+    invariant every id: Name { @count_of(id) == (old self).count_of(id) }
+
+    @queue[at].record_pass()
+  }
+
   var next = @queue.remove(index)
   next.begin_discharge()
   @pump.start_deadline()
@@ -307,6 +423,14 @@ fn Pour.admit_next(edit self) {
 
 // Returns the index in the queue of the load that may have a free pump now.
 fn Pour.find_next(self) -> Int? {
+  proved require @on_pump is none, @pump.flow is :running
+  proved require every load in @queue { not load.has_ended() }
+
+  claim if result is some(index) { is_due(self, @queue, index) }
+  claim every index in 0..@queue.size {
+    if is_due(self, @queue, index) { result == index }
+  }
+
   if @queue.filter_map(load => load.call_number).min() is some(earliest) {
     return @queue.find_where(load => load.call_number == earliest)
   }
@@ -387,6 +511,7 @@ pub fn Pour.release(edit self, report: Report) -> Load {
       and result.ticket.id == report.load
       and result.placed == report.total
       and @on_pump is none
+      and @freed_at == @pump.now
       and @litres_placed == old @litres_placed + report.total
       and @loads_placed == old @loads_placed + if report.total > 0 { 1 } else { 0 }
   } else {

@@ -84,7 +84,8 @@ pub fn State.advance(edit self, to: Time) {
     invariant if (old self).is_valid() {
       every other: Name {
         if @open_row(other) is some(pour) {
-          pour.pump.now == to or (pour.pump.now < to and names[done..].has(other))
+          (pour.pump.now == to and not pour.stands_idle())
+            or (pour.pump.now < to and names[done..].has(other))
         }
       }
     }
@@ -142,6 +143,7 @@ fn State.settle(edit self, name: Name, take pour: Pour) {
     and saved.is_finished == (old pour).is_finished
     and saved.pump.now == (old pour).pump.now
     and saved.ends_nothing_of(old pour)
+    and not saved.stands_idle()
 
   rejected = pour.dispatch()
   for at, load in rejected {

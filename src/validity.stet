@@ -27,10 +27,10 @@ spec fn State.has_one_pour_per_pump(self) -> Bool {
   }
 }
 
-// Time doesn't stand still in any open pour.
+// Time doesn't stand still in any open pour, and no pass that has fallen due is put off.
 spec fn State.is_up_to_date(self) -> Bool {
   every name: Name {
-    if @open_row(name) is some(pour) { pour.pump.now == @now }
+    if @open_row(name) is some(pour) { pour.pump.now == @now and not pour.stands_idle() }
   }
 }
 
@@ -154,7 +154,7 @@ spec fn State.keeps_pours_of(self, before: State) -> Bool {
   }
 }
 
-// No pump has been freed, and no hold, halt or cold joint has ended.
+// No pump has been freed, no load has been called, and no hold, halt or cold joint has ended.
 pub spec fn State.ends_nothing_of(self, before: State) -> Bool {
   every name: Name {
     if before.pours.row(name) is some(was) {
