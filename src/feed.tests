@@ -12,6 +12,7 @@ const silence_limit = 30
 const truck_litres = 400
 const truck_count = 5
 const pour_names: List<Text> = ["slab", "wall"]
+const patiences: List<Int?> = [none, 0, 10, 30, 1000]
 
 // Loads are numbered, and the trucks take turns to carry them.
 type Message =
@@ -19,6 +20,7 @@ type Message =
   | depart(load: Int)
   | arrive(load: Int)
   | cancel(load: Int)
+  | call(load: Int)
   | pumped(load: Int, total: Int, at: Int)
   | done(load: Int, total: Int, at: Int)
   | beat
@@ -38,6 +40,7 @@ fn Message.sender_and_line(self, pour: Str) -> (Text, Text) {
     :depart(load) => (truck_of(load), "DEPART {load}")
     :arrive(load) => (truck_of(load), "ARRIVE {load}")
     :cancel(load) => ("site-kim", "CANCEL {load}")
+    :call(load) => ("site-kim", "CALL {load}")
     :pumped(load, total, at) => (pump, "PUMPED {load} {total} {at}")
     :done(load, total, at) => (pump, "DONE {load} {total} {at}")
     :beat => (pump, "BEAT {pour}")
@@ -60,13 +63,17 @@ type Trip {
   is_rejected: Bool = false,
   is_gone: Bool = false,
   placed: Int = 0,
+  passes: Int = 0,
 }
 
 // One pour.
 type Model {
   name: Text,
+  patience: Int?,
   now: Int = 0,
   trips: List<Trip> = [],
+  calls: List<Int> = [],
+  freed_at: Int? = none,
   on_pump: Int? = none,
   is_held: Bool = true,
   is_halted: Bool = false,
@@ -86,6 +93,9 @@ fn Model.apply(edit self, message: Message) {
     :depart(load) => if edit @trip(load) is some(trip) { trip.has_departed = true }
     :arrive(load) => if edit @trip(load) is some(trip) { trip.has_arrived = trip.has_departed }
     :cancel(load) => if edit @trip(load) is some(trip) { trip.is_rejected = true }
+    :call(load) => if @line().any(trip => trip.load == load and trip.has_arrived) {
+      @calls.push_unique(load)
+    }
     :pumped(load, total, at) => @report(load, total, at, is_last: false)
     :done(load, total, at) => @report(load, total, at, is_last: true)
     :beat => @heard_at = @now
@@ -122,7 +132,11 @@ fn Model.report(edit self, load: Int, total: Int, at: Int, is_last: Bool) {
   trip.placed = max(trip.placed, total)
   trip.is_gone = is_last
   if is_fresh and @fresh_at is some(before) { @fresh_at = max(before, at) }
-  if is_last { @on_pump = none }
+  if is_last {
+    @on_pump = none
+    @freed_at = @now
+  }
+
   @heard_at = @now
 }
 
@@ -134,10 +148,32 @@ fn Model.settle(edit self) {
     if trip.is_rejected and @on_pump != trip.load { trip.is_gone = true }
   }
 
-  next = @trips.first_where(trip => not trip.is_gone) else return
-  if @is_held or @on_pump is not none or not next.has_arrived { return }
-  @on_pump = next.load
+  if @is_held or @on_pump is not none { return }
+  line = @line()
+  place = line.find_where(trip => trip.has_arrived) else return
+  if place > 0 and not @is_tired_of(line[..place]) { return }
+  for edit trip in @trips {
+    if trip.load == line[place].load { break }
+    if not trip.is_gone { trip.passes += 1 }
+  }
+
+  @on_pump = line[place].load
   @fresh_at = @fresh_at else @now
+}
+
+// The loads in the queue, from the front.
+fn Model.line(self) -> List<Trip> {
+  @trips
+    .filter(trip => not trip.is_gone and @on_pump != trip.load)
+    .sorted_by(trip => @calls.find(trip.load) else @calls.size)
+}
+
+fn Model.is_tired_of(self, late: [Trip]) -> Bool {
+  @patience is some(patience)
+    and @freed_at is some(freed_at)
+    and (@now >= freed_at + patience
+      or @warning() is "near" | "urgent"
+      or late.all(trip => trip.passes > 0))
 }
 
 fn Model.instruction(self, trip: Trip) -> Str {
@@ -174,7 +210,7 @@ fn apply_to_site(edit models: List<Model>, pour: Str, message: Message) {
     if is_busy or trips.any(trip => trip.load == load) { return }
   }
 
-  is_for_any_pour = message is :clock(_) | :depart(_) | :arrive(_) | :cancel(_)
+  is_for_any_pour = message is :clock(_) | :depart(_) | :arrive(_) | :cancel(_) | :call(_)
   for edit model in models {
     if is_for_any_pour or model.name == pour { model.apply(message) }
   }
@@ -187,7 +223,7 @@ fn Model.pick_message(self, loads_booked: Int) -> Message {
   pumping = if Sim.below(5) > 0 { @on_pump else any_load } else { any_load }
   total = 100 * Sim.below(5)
   lately = max(@now - Sim.below(20), 0)
-  match Sim.below(25) {
+  match Sim.below(26) {
     0..=2 => :mix(loads_booked + Sim.below(truck_count), max(@now - 30 * Sim.below(11), 0))
     3..=5 => :depart(any_load)
     6..=8 => :arrive(any_load)
@@ -200,7 +236,28 @@ fn Model.pick_message(self, loads_booked: Int) -> Message {
     19 => :override((@fresh_at else 0) + bond_time)
     20 => if Sim.below(2) == 0 { :site_stop } else { :resume(@hold) }
     21..=22 => :release(@hold)
+    23 => :call(any_load)
     else => :clock(@now + sim.one_of([1, 9, 10, 29, 30]))
+  }
+}
+
+// Keeps the pump going and the queue long, so that trucks often come out of order.
+fn Model.pick_busy_message(self) -> Message {
+  if @is_cold() { return :override((@fresh_at else 0) + bond_time) }
+  if @is_held and Sim.below(2) == 0 { return :resume(@hold) }
+  line = @line()
+  if line.size < 3 or Sim.below(10) == 0 {
+    return :mix(truck_count * @trips.size + Sim.below(truck_count), @now)
+  }
+
+  trip = sim.one_of(line)
+  match Sim.below(16) {
+    0..=4 => if trip.has_departed { :arrive(trip.load) } else { :depart(trip.load) }
+    5..=7 => :done(@on_pump else trip.load, truck_litres, max(@now - Sim.below(40), 0))
+    8..=9 => :beat
+    10 => :call(trip.load)
+    11 => if Sim.below(3) == 0 { :stop } else { :call(trip.load) }
+    else => :clock(@now + sim.one_of([1, 9, 10]))
   }
 }
 
@@ -244,6 +301,7 @@ fn Screen.check(self, name: Str, model: Model) {
     expect @shows(warning, "level={model.warning()}")
   }
 
+  line = model.line()
   for trip in model.trips {
     key = "LOAD {trip.load}"
     is_concerned = ["site-kim", "pump-{model.name}", truck_of(trip.load)].has(name)
@@ -251,6 +309,12 @@ fn Screen.check(self, name: Str, model: Model) {
     if (is_concerned and not trip.is_gone) or @lines.has(key) {
       expect @shows(key, "do={model.instruction(trip)}")
       if model.instruction(trip) == "discharge" { expect @shows(key, "until={model.until(trip)}") }
+      if line.find(trip) is some(index) { expect @shows(key, "place={index + 1}") }
+      if trip.passes > 0 {
+        expect @shows(key, "passed={trip.passes}")
+      } else {
+        expect @lines.get(key) is some(text) and not text.contains("passed=")
+      }
     }
   }
 
@@ -268,17 +332,20 @@ fn send(edit state: State, sender: Str, line: Str) {
   state = draft
 }
 
+fn open(edit state: State, model: Model) {
+  terms = "{mix_life} {bond_time} {60 * litres_per_second} {silence_limit}"
+  patience = model.patience.map(seconds => "{seconds}") else ""
+  send(edit state, "site-kim", "OPEN {model.name} pump-{model.name} {terms} {patience}")
+}
+
 // The parameter is only there to have this run many times, with other choices each time.
 test "what every client is told matches the model, whatever is repeated, late or reconnected" (
   _run: u64,
 ) {
   set_time_limit(120s)
   var state = State.new(), history = List<(Text, Message)>()
-  var models = pour_names.map(name => Model { name })
-  terms = "{mix_life} {bond_time} {60 * litres_per_second} {silence_limit}"
-  for pour in pour_names {
-    send(edit state, "site-kim", "OPEN {pour} pump-{pour} {terms}")
-  }
+  var models = pour_names.map(name => Model { name, patience: sim.one_of(patiences) })
+  for model in models { open(edit state, model) }
 
   names: List<Text> = ["site-kim", "pump-slab", "pump-wall"] + List.filled_by(truck_count, truck_of)
   var screens = names.map(name => Screen.connect(name))
@@ -297,6 +364,23 @@ test "what every client is told matches the model, whatever is repeated, late or
       if i > 0 and Sim.below(2) == 0 { continue }  // All but the site are sometimes slow to read.
       screens[i].refresh(state)
       for model in models { screens[i].check(name, model) }
+    }
+  }
+}
+
+test "in a busy pour with late trucks and calls, the order matches the model" (_run: u64) {
+  set_time_limit(120s)
+  for patience in patiences {
+    var state = State.new(), models: List<Model> = [Model { name: "slab", patience }]
+    var screen = Screen.connect("site-kim")
+    open(edit state, models[0])
+    for _ in 0..300 {
+      message = models[0].pick_busy_message()
+      (sender, line) = message.sender_and_line("slab")
+      send(edit state, sender, line)
+      apply_to_site(edit models, "slab", message)
+      screen.refresh(state)
+      screen.check("site-kim", models[0])
     }
   }
 }
