@@ -6,7 +6,9 @@ import server/scenarios {
 
 with scenarios
 
-const names: List<Text> = ["site-kim", "pump-a", "pump-b", "truck-1", "truck-2", "truck-3"]
+const names: List<Text> = [
+  "site-kim", "pump-a", "pump-b", "truck-1", "truck-2", "truck-3", "truck-4",
+]
 
 fn token_of(name: Str) -> Text { "the-secret-token-of-{name}" }
 
@@ -270,7 +272,7 @@ test "each client is pushed the lines that concern it, and only when they change
     expect receive("site-kim") == "{one}\n{pour}\n{two}"
     expect receive("truck-1") == "{pour}\n{one}"
     expect receive("truck-2") == "{pour}\n{two}"
-    expect receive("truck-3") == pour and receive("pump-b") == pour
+    for name in ["truck-3", "truck-4", "pump-b"] { expect receive(name) == pour }
 
     expect send("pump-a", "DONE one 8000 0") == "OK"
     wait(3s)
@@ -688,6 +690,143 @@ test "a RESUME that answers a silence doesn't end a STOP that was still being sa
     wait(10s)  // The reply has to wait for the slow saves.
     expect "{at_once}\n{receive("pump-a")}".lines().has("ERR stale")
     expect shows("pump-a", "LOAD one", "do=hold")
+  })
+}
+
+// ## Passes and calls
+
+// The patience is 300. Leaves load 101 discharging, these loads waiting, and the rest of 102 to 104
+// on their way.
+fn begin_patient_pour(arrived: [Int]) {
+  for name in names { _ = connect(name) }
+  does("site-kim", ["OPEN slab pump-a 5400 2700 500 3600 300"])
+  now = time_on("site-kim")
+  for id in 101..=104 {
+    does("truck-{id - 100}", ["MIX {id} slab 8000 {now}", "DEPART {id}"])
+  }
+
+  does("pump-a", ["RESUME slab 1"])
+  does("truck-1", ["ARRIVE 101"])
+  for id in arrived { does("truck-{id - 100}", ["ARRIVE {id}"]) }
+}
+
+// Restarts the server, and signs the site and the pump in again.
+fn restart(shutdown: Shutdown) {
+  for name in ["site-kim", "pump-a"] { close(name) }
+  shutdown.happen()
+  start([])
+  for name in ["site-kim", "pump-a"] { _ = connect(name) }
+}
+
+test "a restart keeps the patience, how much of it has gone, and who has been passed" {
+  with_server(() => {
+    shutdown = each(Shutdown.all)
+    begin_patient_pour([103, 104])
+    does("site-kim", ["CLOCK 900"])
+    does("pump-a", ["DONE 101 8000 900"])
+    does("site-kim", ["CLOCK 1100"])
+    restart(shutdown)
+    does("site-kim", ["CLOCK 1199"])
+    expect shows("site-kim", "LOAD 103", "do=wait")
+    expect send("site-kim", "CLOCK 1200").contains("LOAD 103 do=discharge")
+
+    restart(shutdown)
+    does("site-kim", ["CLOCK 2000"])
+    expect send("pump-a", "DONE 103 8000 2000").contains("LOAD 104 do=discharge until=4440")
+    expect shows("site-kim", "LOAD 102", "passed=2")
+    does("site-kim", ["CANCEL 102"])
+    restart(shutdown)
+    expect shows("site-kim", "LOAD 102", "do=leave stage=rejected reason=canceled passed=2")
+  })
+}
+
+test "a restart keeps the calls, and their order" {
+  with_server(() => {
+    begin_patient_pour([102, 103, 104])
+    does("site-kim", ["CALL 104", "CALL 103", "CALL 104"])
+    expect shows("site-kim", "LOAD 101", "do=discharge")
+    for (id, place) in [(104, 1), (103, 2), (102, 3)] {
+      expect shows("site-kim", "LOAD {id}", "place={place}")
+      expect not send("site-kim", "SHOW LOAD {id}").contains("passed")
+    }
+
+    restart(each(Shutdown.all))
+    does("site-kim", ["CLOCK 900"])
+    expect send("pump-a", "DONE 101 8000 900").contains("LOAD 104 do=discharge")
+    for id in [102, 103] { expect shows("site-kim", "LOAD {id}", "passed=1") }
+    does("site-kim", ["CLOCK 1800"])
+    does("pump-a", ["DONE 104 8000 1800"])
+    expect shows("site-kim", "LOAD 103", "do=discharge passed=1")
+    expect shows("site-kim", "LOAD 102", "do=wait place=1 passed=2")
+  })
+}
+
+test "each call that's accepted is logged with its sender" {
+  with_server(() => {
+    begin_patient_pour([103])
+    for (load, reply) in [(103, "OK"), (103, "OK"), (102, "ERR turn")] {
+      since = checkpoint()
+      expect reply_to("site-kim", "CALL {load}") == reply
+      expect since.was_logged("site-kim") == (reply == "OK")
+      expect since.was_logged("called load") == (reply == "OK")
+    }
+  })
+}
+
+test "on the real clock a pass needs no message, and the patience runs during an outage" {
+  with_clock(:real, () => {
+    begin_patient_pour([103])
+    does("pump-a", ["DONE 101 8000 {time_on("pump-a")}"])
+    power_loss()
+    wait(295s)
+    start([])
+    expect connect("truck-2/again").contains("LOAD 102 do=proceed place=1")
+    expect connect("truck-3/again").contains("LOAD 103 do=wait place=2")
+    wait(3s)
+    expect receive("truck-3/again") == ""
+    wait(3s)
+    expect receive("truck-3/again").contains("LOAD 103 do=discharge")
+    expect receive("truck-2/again").ends_with(" passed=1")
+  })
+}
+
+test "when two calls, a late truck and the end of the patience race, one truck gets the pump" {
+  with_server(() => {
+    begin_patient_pour([103, 104])
+    does("pump-a", ["DONE 101 8000 0"])
+    for name in ["site-kim/again", "site-kim/clock"] { _ = connect(name) }
+    moves = [
+      ("site-kim", "CALL 104"),
+      ("site-kim/again", "CALL 103"),
+      ("site-kim/clock", "CLOCK 300"),
+      ("truck-2", "ARRIVE 102"),
+    ]
+    at_once = simulate(only: [], () => tasks.map(moves, ((name, line)) => send(name, line)))
+    wait(1s)  // What another's command pushed may have come ahead of the reply.
+    for i, (name, _) in moves { expect "{at_once[i]}\n{receive(name)}".lines().has("OK") }
+
+    [cleared] = [102, 103, 104].filter(id => shows("pump-a", "LOAD {id}", "do=discharge"))[..]
+      else panic("it isn't just one")
+    for id in 102..=104 {
+      expect shows("pump-a", "LOAD {id}", "passed=1") == (id < cleared)
+    }
+  })
+}
+
+test "whatever fails, a confirmed CALL is kept, and sending it again counts one pass" {
+  with_server(() => {
+    begin_patient_pour([103])
+    does("pump-a", ["DONE 101 8000 0"])
+    reply = simulate(() => reply_to("site-kim", "CALL 103"))
+    if reply == "" { wait(10s) }  // A CALL whose connection was reset may still be being saved.
+
+    _ = connect("site-kim/again")
+    was_saved = shows("site-kim/again", "LOAD 103", "do=discharge")
+    expect was_saved or reply != "OK"
+    expect shows("site-kim/again", "LOAD 102", "passed=1") == was_saved
+
+    does("site-kim/again", ["CALL 103"])
+    expect shows("site-kim/again", "LOAD 102", "passed=1")
   })
 }
 
