@@ -1,11 +1,12 @@
 # Pour Truck Sequence Dispatcher
-A TCP server that brings concrete trucks to their pumps in order. It rejects loads that would expire,
-holds the trucks when a pump stops or goes silent, and warns everyone before a cold joint. It saves
-each change before it replies, so a restart forgets nothing.
+A TCP server that brings concrete trucks to their pumps in order, unless the site lets one pass. It
+rejects loads that would expire, holds the trucks when a pump stops or goes silent, and warns everyone
+before a cold joint. It saves each change before it replies, so a restart forgets nothing.
 
 ## Running it
     stet build
     export TOKENS=site-kim:kim-0123456789abcdef,pump-a:pump-0123456789abcdef,truck-1:truck-0123456789abcdef
+    TOKENS+=,truck-2:two-0123456789abcdef,truck-3:three-0123456789abcdef
     tmp/main --listen 127.0.0.1:7000 --data data --clock test
 
 `TOKENS` gives each client a name and a token. The name begins with its role: `site-`, `pump-` or
@@ -23,6 +24,23 @@ sends `CLOCK`. With it, this bash session pours part of a load and then misses t
     as pump  'RESUME slab 2'                       # ERR cold
     as kim   'OVERRIDE slab 2700'
     as pump  'RESUME slab 2'                       # LOAD 101 do=discharge until=2730 …
+
+On a fresh server, this one has a patience of 300 seconds. A truck passes a late one, and the site then
+calls a load ahead of it:
+
+    as kim   'OPEN slab pump-a 5400 2700 500 3600 300'
+    as truck 'MIX 101 slab 8000 0' 'DEPART 101' 'ARRIVE 101'
+    as two   'MIX 102 slab 8000 0' 'DEPART 102'
+    as three 'MIX 103 slab 8000 0' 'DEPART 103' 'ARRIVE 103'
+    as pump  'RESUME slab 1'
+    as kim   'CLOCK 900' 'DONE 101 8000 900'       # LOAD 103 do=wait place=2 …
+    as kim   'CLOCK 1200'                          # LOAD 103 do=discharge until=3600 …
+                                                   # LOAD 102 do=proceed place=1 … passed=1
+    as two   'ARRIVE 102'
+    as truck 'MIX 104 slab 8000 900' 'DEPART 104' 'ARRIVE 104'
+    as kim   'CALL 104'                            # LOAD 104 do=wait place=1 …
+    as pump  'DONE 103 8000 1200'                  # LOAD 104 do=discharge …
+                                                   # LOAD 102 do=wait place=1 … passed=2
 
 ### If the date goes back
 An outage is measured by the machine's date. So on the real clock, with a pour open, **the server
@@ -53,7 +71,8 @@ Times are whole seconds on the server's clock, since 1970. A name has up to 32 l
 |-|-|-|
 | anyone | `HELLO token` | The first line of a connection. |
 | | `TIME`, `SHOW POUR pour`, `SHOW LOAD load` | Asks for the time, or for one of the lines below, once. |
-| site | `OPEN pour pump mix-life bond-time rate silence` | Begins a pour, on hold. A mix is usable for `mix-life` seconds, and placed concrete can bond for `bond-time`. The pump moves at least `rate` litres a minute, and is held after `silence` seconds without a message. |
+| site | `OPEN pour pump mix-life bond-time rate silence [patience]` | Begins a pour, on hold. A mix is usable for `mix-life` seconds, and placed concrete can bond for `bond-time`. The pump moves at least `rate` litres a minute, and is held after `silence` seconds without a message. With a `patience`, from 0 to a week in seconds, a truck may pass a late one. |
+| | `CALL load` | Has a waiting load go next, behind any that were called earlier. It still waits until the pump is running and free. |
 | | `OVERRIDE pour deadline` | Accepts the cold joint at that deadline, and allows a new bond time. The pump then has to resume. |
 | | `RELEASE pour hold` | Lifts the site's halt, given the current hold's number. The pump then has to resume. |
 | | `FINISH pour` | Ends a pour that has no loads left. |
@@ -82,7 +101,20 @@ of the reply to the command that changed them. Each replaces the last one on its
 - **LOAD** goes to its truck, its pump and the site. `do` is `proceed`, `wait`, `hold`, `discharge` or
   `leave`, and `place` is its place in line. The `stage` is `mixing`, `travel`, `waiting`,
   `discharging`, `done`, or `rejected` with a `reason` of `expired`, `too_late` or `canceled`. Only
-  its truck hears of a load that's rejected as it's booked.
+  its truck hears of a load that's rejected as it's booked. Once a load has been passed, its line
+  ends with `passed=N`, which counts the loads that were booked after it and got the pump while it
+  was in the queue.
+
+**Trucks get the pump in the order that they were booked,** apart from calls and patience. In a pour
+with patience, if the pump is running and free and the first load hasn't arrived, the first usable one
+that has arrived gets it as soon as one of these is true:
+- The pump has been free for `patience` seconds since the server took the DONE, even if some were in a
+  hold or an outage.
+- The warning is `near` or `urgent`.
+- Every load ahead of it has been passed before.
+
+Patience does nothing before the pour's first DONE. A load that's passed stays ahead of every later
+one that isn't called.
 
 **A trickle during a hold doesn't move the deadline,** though its litres are counted. While a pump is
 held, a report only moves it if `at` is no later than the second when the pump stopped running. For a
@@ -117,6 +149,8 @@ the next one's. `SHOW` tells you how a load or a pour ended.
 - A pump has one open pour. A pour's terms never change, and a finished one has no loads and never
   changes at all.
 - Time never goes back, and moves on in every open pour.
+- In a pour with patience, after a DONE, a running pump never stands free with a truck waiting if, by
+  the saved time, the patience has run out or no more than half of the bond time is left.
 
 **Of every command** (src/commands.stet, changes.stet and state.stet):
 - It's refused unless its sender is one that the table above names, and for a pump or a truck, unless
@@ -127,10 +161,16 @@ the next one's. `SHOW` tells you how a load or a pour ended.
   the deadline has passed, the pump can't run until the site overrides that same deadline.
 - The site's STOP halts the pour. Only a site client's RELEASE with the current hold's number lifts a
   halt, and the pump is then still held.
+- A load is only ever called by a site client's CALL of it.
 - A valid MIX or DONE passes the rules for booking or counting it.
 
 **Of one pour** (src/pour.stet, pump.stet and load.stet):
-- A free, running pump goes to the earliest usable load if that has arrived, and never to another.
+- A free, running pump goes to the called load with the lowest call number, if any is usable. Otherwise
+  it goes to the earliest usable load that has arrived, if that's first or the patience lets it pass.
+  It never goes to another, and the load that gets it can safely begin at once.
+- So short of a call, no truck that's on site is passed, nor any in a pour without patience.
+- When a load gets the pump, each usable one that was booked before it gains one pass, and the rest of
+  the queue is unchanged. The patience runs from when the latest DONE was taken.
 - Each stop, silence or cold joint that interrupts a running pump gets a higher hold number.
 - The first deadline is one bond time after the first truck gets the pump.
 - Apart from an override, the deadline moves only for a report of more concrete, from a load that's
@@ -155,17 +195,21 @@ change, or time would go back.
 ## What's only tested
 - Parsing, sign-in, and that a command's times and litres reach the rules unchanged.
 - The clock, including how it counts an outage, and the refusal to start when the date has gone back.
-- That the other valid commands are accepted, that the next truck is considered after every change,
-  what counts as a sign of life, and when a load on the pump is rejected.
+- That the other valid commands are accepted, that the next truck is considered after every change
+  (short of the idle pump above), what counts as a sign of life, and when a load on the pump is
+  rejected.
+- That calls are numbered in the order that they came, kept and logged, and that nothing else changes a
+  load's count of passes.
 - That lines are pushed when they change, even during a slow save, who gets the POUR and LOAD lines,
-  the warnings' levels and the rest of the lines' text, such as the hold's number.
+  the warnings' levels and the rest of the lines' text, such as the hold's number, `place` and `passed`.
 - Races, recovery from crashes and a failing disk, and that a STOP is saved even if its sender's
   connection fails.
 
 Two random pours at once, with repeated, late and misdirected messages and reconnections, are compared
-with a plain model, and test/run.py runs 320 trucks on real sockets. test/short_of_memory.py fills the
-memory until a MIX is refused, and checks that a STOP still gets through. What's proved of that is
-just that each STOP asks the store to save it even then.
+with a plain model, as is a busy pour with late trucks and calls. test/run.py and test/out_of_order.py
+run 320 trucks on real sockets. test/short_of_memory.py fills the memory until a MIX is refused, and
+checks that a STOP still gets through. What's proved of that is just that each STOP asks the store to
+save it even then.
 
 ## The source
 A line goes through talk, protocol, changes and commands to state, which stores the pours. What
