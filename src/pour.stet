@@ -405,15 +405,7 @@ fn Pour.admit(edit self, index: Int) {
   claim @keeps_turns_of(old self)
   claim if (old self).is_queue_unpoured() { @is_queue_unpoured() }
 
-  for at in 0..index {
-    invariant @queue.size == old @queue.size and every i, load in @queue {
-      if i < at { load.is_passed_again((old @queue)[i]) } else { load == (old @queue)[i] }
-    }
-
-    invariant every id: Name { @count_of(id) == (old self).count_of(id) }
-
-    @queue[at].record_pass()
-  }
+  for at in 0..index { @queue[at].record_pass() }
 
   var next = @queue.remove(index)
   next.begin_discharge()
