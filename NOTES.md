@@ -1,9 +1,11 @@
 # Notes
 
 ## Open questions
-- **Should a first DONE that placed nothing start the patience?** It does, since the ticket says "the
-  pour's first DONE". But its reason is that the first load primes the line, which one that pulls away
-  with 0 litres placed hasn't done. The alternative is to wait for the first DONE that placed something.
+- **Should a longer bond time end a cold joint?** It doesn't. The ticket moves the deadline by the
+  difference, but putting a passed deadline back in the future would let the pump resume with no
+  override, against rule 7. So that BOND gets `OK` and sets the time, but the deadline stays where it
+  was and the pour stays cold, even if it was a mistyped BOND that made it so. The alternatives are to
+  refuse it, or to count it as an override.
 
 ## Rules that must always hold
 1. A load that has expired, or would expire before it could be emptied, is never cleared to
@@ -13,7 +15,8 @@
 4. Trucks reach the pump in order. A load gets it ahead of an earlier usable one only if the site
    called it, or if the earlier one hasn't arrived and the pour's patience allows it.
 5. While a pump is stopped, silent or halted, no truck is cleared to discharge into it.
-6. Everyone is warned before the cold joint deadline.
+6. Everyone is warned before the cold joint deadline, unless a shorter bond time puts it at or before
+   the present.
 7. Once that deadline has passed, the pour doesn't resume until the site overrides it.
 8. A server whose date has visibly gone back during a pour's outage clears nobody.
 9. Concrete that goes in after the pump stopped running never postpones the deadline while that pump
@@ -24,6 +27,8 @@
     truck waiting once the patience has run out or the warning is `near`.
 12. No pass or call clears a load that couldn't be emptied in time, puts a second truck on a pump, or
     clears anyone during a hold.
+13. Once the bond time is shortened, no truck is cleared beyond the earlier deadline.
+14. A repeated or late BOND or OPEN never moves the deadline again, or undoes a later change.
 
 ## Other rules
 - In a pour without patience, only a called truck goes ahead of an earlier one that's late, even when
@@ -31,9 +36,17 @@
 - On the real clock, a pass that falls due with time is made when that time is saved, usually within a
   second. So a `near` warning can come just before it.
 - The site's DONE starts the patience, as the pump's does.
+- A first DONE that placed nothing starts the patience, since the deadline is already running.
 - A load that's rejected in the second when a later one gets the pump isn't counted as passed by it.
 - A call can't be taken back, short of canceling the load.
 - Every CALL that gets `OK` is logged, even a repeat. One that's refused isn't.
+- In a cold pour, a new BOND moves the deadline if that leaves it at or before the present, and the
+  OVERRIDE then has to quote the new one. If a BOND left the deadline where it was, the next one's
+  difference is taken from the bond time that gave that deadline.
+- A repeated BOND is logged too. Once the pour is finished, even a repeat gets `ERR ended`.
+- A BOND from a pump or a truck gets `ERR denied`, even if its pour is missing or finished.
+- A BOND does nothing until it's saved, and a truck that has lost its connection still has its old
+  `until`.
 - A hold keeps trucks off the pump and tells them to hold. Loads that are mixed, depart or arrive
   during one are still recorded, since they're ageing either way.
 - A STOP holds nobody until it's saved. On a failing disk it gets `ERR down`, and on a slow one it
@@ -61,7 +74,8 @@
   that placed nothing isn't among the pour's `loads`.
 - A hold for a silence or a cold joint shows at once, but gets its number only when it's saved,
   usually within a second. Until then the POUR line has the old number, and a RESUME of that is
-  refused. If a slow save shows that the pump spoke in time after all, the hold is withdrawn.
+  refused. If a slow save shows that the pump spoke in time after all, or that a longer bond time came
+  before the deadline, the hold is withdrawn.
 - A pump that speaks again after a silence is still held, and shows as `stopped`.
 - A hold in data from before there were halts isn't one, whoever began it.
 - A RELEASE from a pump or a truck gets `ERR denied`, even if its pour is missing or finished.
