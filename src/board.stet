@@ -21,8 +21,14 @@ pub fn pour_line(name: Name, pour: Pour, now: Time) -> Text {
   // Only a saved number is given out, since a STOP that's still being saved may take the next one.
   hold = pour.pump.hold
   deadline: Text = if pump.deadline is some(time) { "{time}" } else { "none" }
+  bond: Text = if pump.bond_changes > 0 {
+    " bond={pump.bond_time} changes={pump.bond_changes}"
+  } else {
+    ""
+  }
+
   "POUR {name} pump={pour.terms.pump} state={state} hold={hold} deadline={deadline}"
-    + " overrides={pump.overrides} loads={pour.loads_placed} placed={pour.litres_placed}\n"
+    + " overrides={pump.overrides} loads={pour.loads_placed} placed={pour.litres_placed}{bond}\n"
 }
 
 // Whether the pump is held or silent, or half of the bond time has gone, in a pour with a deadline.
@@ -31,7 +37,7 @@ pub spec fn needs_warning(pour: Pour, now: Time) -> Bool {
     and pour.pump.deadline is some(deadline)
     and (pour.pump.flow is not :running
       or now - pour.pump.last_heard >= pour.terms.silence_limit
-      or 2 * (deadline - now) <= pour.terms.bond_time)
+      or 2 * (deadline - now) <= pour.pump.bond_time)
 }
 
 // Returns none if there's nothing to warn of.

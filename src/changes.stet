@@ -31,6 +31,11 @@ pub fn submit(clock: site_clock.Kind, client: Client, command: Command) {
     }
 
     if command is :call(load) { tx.log_after_commit("{client.name} called load {load}") }
+    if command is :bond(pour, change, seconds) {
+      tx.log_after_commit(
+        "{client.name} set the bond time of {pour} to {seconds} seconds, as change {change}"
+      )
+    }
   })
 
   news.announce()

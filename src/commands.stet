@@ -12,7 +12,7 @@ spec fn is_entitled(state: State, client: Client, command: Command) -> Bool {
   is_site = client.role is :site
   match command {
     :open(_, _) | :release(_, _) | :override(_, _) | :finish(_) | :set_clock(_) => is_site
-    :call(_) => is_site
+    :call(_) | :bond(_, _, _) => is_site
     :mix(_, _, _, _) => client.role is :truck
     :depart(load) | :arrive(load) => state.is_carried_by(load, client.name)
     :cancel(load) => is_site or state.is_carried_by(load, client.name)
@@ -115,6 +115,8 @@ pub fn run(edit state: State, client: Client, command: Command) {
       state.release_load(report)
     }
     :override(name, deadline) => state.edit_pour(name, pour => pour.override(deadline))
+    :bond(name, change, bond_time) =>
+      state.edit_pour(name, pour => pour.change_bond_time(change, bond_time))
     :set_clock(time) => {
       if time < state.now { fail Refusal.stale }
       state.advance(time)
@@ -126,8 +128,9 @@ fn may_send(state: State, client: Client, command: Command) -> Bool {
   claim if state.is_valid() { (succeeds and result) == is_entitled(state, client, command) }
 
   match command {
-    :open(_, _) | :finish(_) | :release(_, _) | :override(_, _) | :call(_) | :set_clock(_) =>
+    :open(_, _) | :finish(_) | :release(_, _) | :override(_, _) | :set_clock(_) =>
       client.role is :site
+    :call(_) | :bond(_, _, _) => client.role is :site
     :beat(pour) | :resume(pour, _) => is_pump_of(state, pour, client)
     :mix(_, _, _, _) => client.role is :truck
     :depart(load) | :arrive(load) => is_truck_of(state, load, client)

@@ -66,6 +66,9 @@ test "a malformed command is refused" {
     "RELEASE slab two",
     "CALL",
     "CALL one two",
+    "BOND slab 1800",
+    "BOND slab -1 1800",
+    "BOND slab 1 1800 1800",
     "OPEN sl/ab pump-a 5400 2700 500 30",
     "OPEN slab truck-1 5400 2700 500 30",
     "OPEN slab pump-a 0 2700 500 30",
@@ -555,6 +558,11 @@ test "the largest quantities and times don't overflow" {
   expect state.load_has("one", "do=discharge until={end + 604_800 - 60}")
   state.does("pump-a", ["DONE one 100000 {end}"])
   expect state.slab_has("deadline={end + 604_800} placed=100000")
+  state.does("site-kim", ["BOND slab 1 1"])
+  expect state.slab_has("deadline={end + 1}")
+  state.does("site-kim", ["BOND slab 2 604800"])
+  expect state.slab_has("deadline={end + 604_800}")
+  expect state.send("site-kim", "BOND slab {Int.max_value()} 1") == "ERR stale"
 }
 
 // ## The site's STOP
@@ -923,6 +931,174 @@ test "before the first DONE, patience does nothing, but a call does" {
   expect state.load_has("101", "place=1") and state.load_has("103", "place=2")
 }
 
+// ## Changing the bond time
+
+const open_all_day_slab = "OPEN slab pump-a 5400 2700 500 3600 2000"
+
+// Loads 101 to 103 are on their way, in truck-1 to truck-3.
+fn three_on_the_road() -> State {
+  var state = running(open_all_day_slab)
+  for id in 101..=103 {
+    state.does("truck-{id - 100}", ["MIX {id} slab 8000 0", "DEPART {id}"])
+  }
+
+  state
+}
+
+// Load 101 has been on the pump since time 0 with nothing reported, so the deadline is 2700.
+fn first_load_at(time: Int) -> State {
+  var state = three_on_the_road()
+  state.arrives(101)
+  state.wait_until(time)
+  state
+}
+
+test "a bond time that's changed before there's a deadline gives the first one" {
+  var state = three_on_the_road()
+  state.does(each("site-kim", "site-lee"), ["BOND slab 1 1800"])
+  expect board.pour_line("slab", state.pour("slab"), 0)
+    == "POUR slab pump=pump-a state=running hold=1 deadline=none overrides=0 loads=0 placed=0"
+      + " bond=1800 changes=1\n"
+
+  state.wait_until(100)
+  state.arrives(101)
+  expect state.load_has("101", "do=discharge until=1900")
+}
+
+test "a shorter bond time moves the deadline once, and OPEN is compared with the first terms" {
+  var state = first_load_at(600)
+  state.does("pump-a", ["PUMPED 101 4000 600"])
+  expect state.slab_has("deadline=3300")
+  for line in ["BOND slab 1 1800", "BOND slab 1 1800", open_all_day_slab] {
+    state.does("site-kim", [line])
+    expect state.slab_has("deadline=2400 bond=1800 changes=1")
+    expect state.load_has("101", "do=discharge until=2400")
+  }
+
+  expect state.send("site-kim", "OPEN slab pump-a 5400 1800 500 3600 2000") == "ERR conflict"
+  state.finishes(101, 900)
+  expect state.slab_has("deadline=2700")
+}
+
+test "a longer bond time lifts a warning, and the later ones go by it" {
+  var state = first_load_at(1400)
+  expect state.slab_warning() == "WARN slab level=near deadline=2700"
+  state.does("site-kim", ["BOND slab 1 3400"])
+  expect state.slab_warning() == "" and state.load_has("101", "do=discharge until=3400")
+  state.wait_until(1699)
+  expect state.slab_warning() == ""
+  for (time, level) in [(1700, "near"), (2549, "near"), (2550, "urgent")] {
+    state.wait_until(time)
+    expect state.slab_warning() == "WARN slab level={level} deadline=3400"
+  }
+}
+
+test "a BOND has to be the next change, or a repeat of the latest" {
+  var state = first_load_at(0)
+  expect state.send("site-kim", "BOND slab 0 {each(2700, 1800)}") == "ERR stale"
+  state.does("site-kim", ["BOND slab 1 1800", "BOND slab 2 2700"])
+  for change in [1, 4] {
+    expect state.send("site-kim", "BOND slab {change} 1800") == "ERR stale"
+  }
+
+  expect state.send("site-kim", "BOND slab 2 2000") == "ERR conflict"
+  expect state.slab_has("deadline=2700 bond=2700 changes=2")
+  state.does("site-kim", ["BOND slab 3 2700"])
+  expect state.slab_has("deadline=2700 bond=2700 changes=3")
+}
+
+test "a shorter bond time that brings a warning lets a truck pass at once" {
+  var state = first_load_at(0)
+  state.finishes(101, 900)
+  state.arrives(103)
+  state.wait_until(1800)
+  expect state.slab_warning() == "" and state.load_has("103", "do=wait place=2")
+  state.does("site-kim", ["BOND slab 1 1800"])
+  expect state.slab_warning() == "WARN slab level=near deadline=2700"
+  expect state.load_has("103", "do=discharge until=2700") and state.passes(["102"]) == [1]
+}
+
+test "a new bond time moves the deadline during a halt, and doesn't lift it" {
+  var state = first_load_at(600)
+  state.does("site-kim", ["STOP slab", "BOND slab 1 3000"])
+  expect state.slab_has("state=halted hold=2 deadline=3000") and state.load_has("101", "do=hold")
+  expect state.send("pump-a", "RESUME slab 2") == "ERR halted"
+  state.does("site-kim", ["RELEASE slab 2"])
+  state.does("pump-a", ["RESUME slab 2"])
+  expect state.load_has("101", "do=discharge until=3000")
+}
+
+test "a held pump keeps its hold and its number, even if a new bond time makes the pour cold" {
+  var state = discharging()
+  (sender, line, held) = each(
+    ("pump-a", "STOP slab", "stopped"),
+    ("site-kim", "STOP slab", "halted"),
+    ("site-kim", "CLOCK 300", "silent"),
+  )
+  state.does(sender, [line])
+  state.does("site-kim", ["CLOCK 600", "BOND slab 1 3000"])
+  expect state.slab_has("state={held} hold=2 deadline=3000")
+  state.does("site-kim", ["BOND slab 2 500"])
+  expect state.slab_has("state=cold hold=2 deadline=500")
+  state.does("site-kim", ["OVERRIDE slab 500"])
+  expect state.slab_has("state={held} hold=2 deadline=1100")
+  expect state.load_has("101", "do=hold expires=5400")
+}
+
+test "a bond time that puts the deadline at or before the present makes the pour cold at once" {
+  var state = first_load_at(1300)
+  time = each(1200, 1300)
+  state.does("site-kim", ["BOND slab 1 {time}"])
+  expect state.slab_has("state=cold hold=2 deadline={time}") and state.load_has("101", "do=hold")
+  expect state.slab_warning() == "WARN slab level=cold deadline={time}"
+  state.does("site-kim", ["OVERRIDE slab {time}"])
+  state.does("pump-a", ["RESUME slab 2"])
+  expect state.load_has("101", "do=discharge until={1300 + time}")
+}
+
+test "a longer bond time doesn't end a cold joint, but the override uses it" {
+  var state = first_load_at(1300)
+  (time, line) = each((2700, "CLOCK 2700"), (1200, "CLOCK 1300"))
+  state.does("site-kim", ["BOND slab 1 {time}", line, "BOND slab 2 3000"])
+  expect state.slab_has("state=cold hold=2 deadline={time} overrides=0 bond=3000 changes=2")
+  expect state.send("pump-a", "RESUME slab 2") == "ERR cold"
+
+  state.does("site-kim", ["OVERRIDE slab {time}"])
+  expect state.slab_has("state=stopped deadline={state.now + 3000}")
+  state.does("site-kim", ["BOND slab 3 2000"])
+  expect state.slab_has("state=stopped deadline={state.now + 2000}")
+}
+
+test "a passed deadline moves as long as it stays passed, and always runs from the same concrete" {
+  var state = first_load_at(2800)
+  steps = [(1800, 1800), (2800, 2800), (2801, 2800), (604_800, 2800), (3000, 2800), (1, 1)]
+  for i, (time, deadline) in steps {
+    state.does("site-kim", ["BOND slab {i + 1} {time}"])
+    expect state.slab_has("state=cold hold=2 deadline={deadline} bond={time}")
+  }
+
+  expect state.send("site-kim", "OVERRIDE slab 2700") == "ERR stale"
+  state.does("site-kim", ["OVERRIDE slab 1"])
+}
+
+test "a BOND has to come from the site, for an open pour, with a time from a second to a week" {
+  var state = three_on_the_road()
+  for sender in ["pump-a", "truck-1"] {
+    expect state.send(sender, "BOND {each("slab", "deck")} 1 1800") == "ERR denied"
+  }
+
+  expect state.send("site-kim", "BOND deck 1 1800") == "ERR missing"
+  for time in [0, 604_801] {
+    expect state.send("site-kim", "BOND slab 1 {time}") == "ERR bad"
+  }
+
+  expect board.pour_line("slab", state.pour("slab"), 0).ends_with(" placed=0\n")
+
+  if each(false, true) { state.does("site-kim", ["BOND slab 1 1800"]) }
+  state.does("site-kim", ["CANCEL 101", "CANCEL 102", "CANCEL 103", "FINISH slab"])
+  expect state.send("site-kim", "BOND slab 1 1800") == "ERR ended"
+}
+
 // ## Several pours
 
 const three_pours: List<Text> = ["arch", "slab", "wall"]
@@ -985,6 +1161,7 @@ test "each command is denied to everyone but those whom the protocol names" {
     ("OPEN roof pump-roof 5400 2700 500 30", "site-kim"),
     ("FINISH empty", "site-kim"),
     ("OVERRIDE slab 2700", "site-kim"),
+    ("BOND slab 1 1800", "site-kim"),
     ("CLOCK 2701", "site-kim"),
     ("MIX new slab 8000 0", "truck-slab-1 truck-slab-2 truck-wall-1 truck-idle"),
     ("DEPART slab-2", "truck-slab-2"),

@@ -5,7 +5,8 @@ import ./pump { Pump }
 import ./refusal { Refusal }
 import ./units { Litres, LitresPerMinute, Name, Patience, Seconds, Time }
 
-// What the site supplies when it opens a pour.
+// What the site supplies when it opens a pour. These never change, so that a repeated OPEN can be
+// compared with them. The current bond time is the Pump's.
 pub data Terms {
   pump: Name,
   mix_life: Seconds,       // how long a load stays usable after it's mixed
@@ -81,26 +82,27 @@ pub type Pour {
     if (old @pump).is_cold() { @pump.is_cold() }
   }
   claim if @on_pump is not none { @pump.deadline is not none }
-  claim every pub method except [record_progress, release, override] {
+  claim every pub method except [record_progress, release, override, change_bond_time] {
     if old @pump.deadline is not none { @pump.deadline == old @pump.deadline }
   }
 
-  // **No trickle.** Short of an override, nothing during a hold puts the deadline more than one
-  // bond time after the pump stopped running.
-  claim every pub method except [override] {
+  // **No trickle.** Short of an override or a new bond time, nothing during a hold puts the
+  // deadline more than one bond time after the pump stopped running.
+  claim every pub method except [override, change_bond_time] {
     if old @pump.flow is not :running {
       @pump.stopped_at == old @pump.stopped_at
         and (@pump.deadline == old @pump.deadline
           or (@pump.stopped_at is some(time)
             and @pump.deadline is some(deadline)
-            and deadline <= time + @terms.bond_time))
+            and deadline <= time + @pump.bond_time))
     }
   }
 
   // The loads and the pump go by the site's terms.
   claim every load in @queue { load.expires == load.ticket.mixed_at + @terms.mix_life }
   claim if @on_pump is some(load) { load.expires == load.ticket.mixed_at + @terms.mix_life }
-  claim @pump.bond_time == @terms.bond_time and @pump.silence_limit == @terms.silence_limit
+  claim @pump.silence_limit == @terms.silence_limit
+  claim if @pump.bond_changes == 0 { @pump.bond_time == @terms.bond_time }
   claim every pub method { @terms == old @terms }
   claim every pub method except [advance] { @pump.now == old @pump.now }
   claim every pub method except [finish] { @is_finished == old @is_finished }
@@ -176,6 +178,10 @@ pub fn Pour.override(edit self, deadline: Int) {
   claim if old @pump.deadline != deadline { fails and @pump == old @pump }
 
   @pump.override(deadline)
+}
+
+pub fn Pour.change_bond_time(edit self, change: Int, bond_time: Seconds) {
+  @pump.change_bond_time(change, bond_time)
 }
 
 // ## Loads
@@ -270,7 +276,7 @@ spec fn is_out_of_patience(pour: Pour) -> Bool {
     and pour.freed_at is some(freed_at)
     and (freed_at + patience <= pour.pump.now
       or (pour.pump.deadline is some(deadline)
-        and 2 * (deadline - pour.pump.now) <= pour.terms.bond_time + 1))
+        and 2 * (deadline - pour.pump.now) <= pour.pump.bond_time + 1))
 }
 
 spec fn patience_allows_passing(pour: Pour, late: Load) -> Bool {
@@ -345,7 +351,7 @@ pub fn Pour.dispatch(edit self) -> List<Load> {
 
   // The first deadline is one bond time after the first truck gets the pump.
   claim if old @pump.deadline is none and @pump.deadline is some(deadline) {
-    @on_pump is not none and deadline == @pump.now + @terms.bond_time
+    @on_pump is not none and deadline == @pump.now + @pump.bond_time
   }
 
   // Each load either stays or is returned, and one that's returned has placed nothing.
@@ -400,7 +406,7 @@ fn Pour.admit(edit self, index: Int) {
     if @holds(ticket) { (old self).holds(ticket) }
   }
 
-  claim @pump.deadline == (old @pump.deadline else old @pump.now + @terms.bond_time)
+  claim @pump.deadline == (old @pump.deadline else old @pump.now + @pump.bond_time)
   claim @pump.flow == old @pump.flow and @pump.now == old @pump.now
   claim @keeps_turns_of(old self)
   claim if (old self).is_queue_unpoured() { @is_queue_unpoured() }
@@ -472,7 +478,7 @@ spec fn deadline_after(pour: Pour, report: Report) -> Int? {
   before = try pour.pump.deadline
   is_fresh = report.total > load.placed and load.stage is :discharging and pour.pump.now < before
   was_running = pour.pump.flow is :running or report.at <= (pour.pump.stopped_at else -1)
-  if is_fresh and was_running { max(before, report.at + pour.terms.bond_time) } else { before }
+  if is_fresh and was_running { max(before, report.at + pour.pump.bond_time) } else { before }
 }
 
 pub fn Pour.record_progress(edit self, report: Report) {
@@ -480,7 +486,7 @@ pub fn Pour.record_progress(edit self, report: Report) {
   claim @pump.deadline == old @pump.deadline
     or (old @on_pump is some(was)
       and report.total > was.placed
-      and @pump.deadline == report.at + @terms.bond_time)
+      and @pump.deadline == report.at + @pump.bond_time)
 
   claim if succeeds { @pump.deadline == deadline_after(old self, report) }
 

@@ -22,6 +22,7 @@ pub type Command =
   | pumped(Report)
   | done(Report)
   | override(pour: Name, deadline: Int)
+  | bond(pour: Name, change: Int, bond_time: Seconds)
   | set_clock(Time)
 
 // Returns the token in a connection's first line, which is `HELLO token`.
@@ -61,6 +62,8 @@ pub fn parse(line: [u8]) -> Request {
     ["PUMPED", load, total, at] => :command(:pumped(parse_report(load, total, at)))
     ["DONE", load, total, at] => :command(:done(parse_report(load, total, at)))
     ["OVERRIDE", pour, deadline] => :command(:override(parse_name(pour), parse_number(deadline)))
+    ["BOND", pour, change, bond_time] =>
+      :command(:bond(parse_name(pour), parse_number(change), parse_seconds(bond_time)))
     ["CLOCK", time] => :command(:set_clock(parse_time(time)))
     ["HELLO", ..] => fail Refusal.turn
     [word, ..] if is_verb(word) => fail Refusal.bad
@@ -70,7 +73,7 @@ pub fn parse(line: [u8]) -> Request {
 
 fn is_verb(word: Str) -> Bool {
   word is "TIME" | "SHOW" | "OPEN" | "FINISH" | "BEAT" | "STOP" | "RELEASE" | "RESUME" | "MIX"
-    | "DEPART" | "ARRIVE" | "CANCEL" | "CALL" | "PUMPED" | "DONE" | "OVERRIDE" | "CLOCK"
+    | "DEPART" | "ARRIVE" | "CANCEL" | "CALL" | "PUMPED" | "DONE" | "OVERRIDE" | "BOND" | "CLOCK"
 }
 
 fn parse_name(word: Str) -> Name { Name.of(word) else fail Refusal.bad }

@@ -17,7 +17,7 @@ pub type Warning =
   | cold         // The deadline has passed.
 
 pub type Pump {
-  pub readonly bond_time: Seconds,
+  pub readonly bond_time: Seconds,  // The current one, which the site may have changed.
   pub readonly silence_limit: Seconds,
   pub readonly now: Time,
   pub readonly last_heard: Time,
@@ -29,6 +29,9 @@ pub type Pump {
   pub readonly overrides: Int = 0,
   // The second when the pump last stopped running. A hold from old data has none.
   pub readonly stopped_at: Time? = none,
+  pub readonly bond_changes: Int = 0,
+  // The seconds of a longer bond time that weren't added to the deadline, because it had passed.
+  pub readonly withheld: Int = 0,
 }
   // A pump that has gone silent doesn't count as running.
   claim if @flow is :running { @now < @last_heard + @silence_limit }
@@ -169,7 +172,29 @@ pub fn Pump.override(edit self, deadline: Int) {
   if @deadline != deadline { fail Refusal.stale }
   if not @is_cold() { fail Refusal.early }
   @deadline = @now + @bond_time
+  @withheld = 0
   @overrides += 1
+}
+
+// The changes are numbered from 1, so a repeated or late copy can't move the deadline again.
+pub fn Pump.change_bond_time(edit self, change: Int, bond_time: Seconds) {
+  if change > 0 and change == @bond_changes {
+    if bond_time != @bond_time { fail Refusal.conflict }
+    return
+  }
+
+  if change != @bond_changes + 1 { fail Refusal.stale }
+  if @deadline is some(deadline) {
+    moved = deadline + @withheld + bond_time - @bond_time
+    if @flow is :running and moved <= @now { @stop() }
+
+    // Only an override ends a cold joint, so a passed deadline is never put back in the future.
+    @withheld = if @is_cold() and moved > @now { moved - deadline } else { 0 }
+    @deadline = moved - @withheld
+  }
+
+  @bond_time = bond_time
+  @bond_changes = change
 }
 
 pub fn Pump.warning(self) -> Warning? {

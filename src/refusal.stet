@@ -11,7 +11,7 @@ pub type Refusal =
   | over      // It's more than the truck carried.
   | future    // The time that it gives hasn't come yet.
   | ended     // The pour or the load has ended.
-  | stale     // It's about a time, a hold or a deadline that's no longer the current one.
+  | stale     // It's about a time, a hold, a deadline or a change that isn't the current one.
   | cold      // The cold joint deadline has passed, and the site hasn't overridden it.
   | halted    // The site has stopped the pour, and hasn't released it.
   | early     // The deadline hasn't passed, so there's nothing to override.
