@@ -6,7 +6,7 @@ import ./commands
 import ./protocol
 
 const mix_life = 300
-const bond_time = 90
+const first_bond_time = 90
 const litres_per_second = 10
 const silence_limit = 30
 const truck_litres = 400
@@ -29,6 +29,7 @@ type Message =
   | release(hold: Int)
   | resume(hold: Int)
   | override(deadline: Int)
+  | bond(change: Int, time: Int)
   | clock(time: Int)
 
 fn truck_of(load: Int) -> Text { "truck-{load % truck_count}" }
@@ -49,6 +50,7 @@ fn Message.sender_and_line(self, pour: Str) -> (Text, Text) {
     :release(hold) => ("site-kim", "RELEASE {pour} {hold}")
     :resume(hold) => (pump, "RESUME {pour} {hold}")
     :override(deadline) => ("site-kim", "OVERRIDE {pour} {deadline}")
+    :bond(change, time) => ("site-kim", "BOND {pour} {change} {time}")
     :clock(time) => ("site-kim", "CLOCK {time}")
   }
 }
@@ -81,9 +83,13 @@ type Model {
   ran_until: Int = 0,
   heard_at: Int = 0,
   fresh_at: Int? = none,
+  bond_times: List<Int> = [],  // One for each change.
+  joint_at: Int? = none,       // The deadline that has passed, until it's overridden.
 }
 
-fn Model.is_cold(self) -> Bool { @fresh_at is some(at) and @now - at >= bond_time }
+fn Model.bond_time(self) -> Int { @bond_times.last() else first_bond_time }
+fn Model.deadline(self) -> Int? { @joint_at else @fresh_at.map(at => at + @bond_time()) }
+fn Model.is_cold(self) -> Bool { @joint_at is not none }
 
 fn Model.trip(edit self, load: Int) -> edit Trip? { @trips.first_where(trip => trip.load == load) }
 
@@ -109,7 +115,11 @@ fn Model.apply(edit self, message: Message) {
       @is_held = false
       @heard_at = @now
     }
-    :override(deadline) => if @is_cold() and @fresh_at == deadline - bond_time { @fresh_at = @now }
+    :override(deadline) => if @joint_at == deadline {
+      @joint_at = none
+      @fresh_at = @now
+    }
+    :bond(change, time) => if change == @bond_times.size + 1 { @bond_times.push(time) }
     :clock(time) => @now = max(@now, time)
   }
 
@@ -141,6 +151,7 @@ fn Model.report(edit self, load: Int, total: Int, at: Int, is_last: Bool) {
 }
 
 fn Model.settle(edit self) {
+  if @fresh_at is some(at) and @now - at >= @bond_time() { @joint_at = at + @bond_time() }
   if not @is_held and (@now - @heard_at >= silence_limit or @is_cold()) { @begin_hold() }
   for edit trip in @trips {
     seconds_needed = (truck_litres - trip.placed) / litres_per_second
@@ -196,9 +207,9 @@ fn Model.until(self, trip: Trip) -> Int {
 
 fn Model.warning(self) -> Str {
   age = @now - (@fresh_at else return "none")
-  if age >= bond_time { return "cold" }
-  if 4 * (age + 1) > 3 * bond_time { return "urgent" }
-  if 2 * age >= bond_time { return "near" }
+  if @is_cold() { return "cold" }
+  if 4 * (age + 1) > 3 * @bond_time() { return "urgent" }
+  if 2 * (age + 1) > @bond_time() { return "near" }
   if @is_held { "interrupted" } else { "none" }
 }
 
@@ -216,6 +227,10 @@ fn apply_to_site(edit models: List<Model>, pour: Str, message: Message) {
   }
 }
 
+fn Model.pick_bond(self) -> Message {
+  :bond(@bond_times.size + sim.one_of([0, 1, 1, 1, 2]), sim.one_of([1, 30, 61, 90, 90, 120, 200]))
+}
+
 // Mostly picks a message that makes sense now, so that pours get somewhere.
 fn Model.pick_message(self, loads_booked: Int) -> Message {
   open_loads = @trips.filter(trip => not trip.is_gone).map(trip => trip.load)
@@ -223,7 +238,7 @@ fn Model.pick_message(self, loads_booked: Int) -> Message {
   pumping = if Sim.below(5) > 0 { @on_pump else any_load } else { any_load }
   total = 100 * Sim.below(5)
   lately = max(@now - Sim.below(20), 0)
-  match Sim.below(26) {
+  match Sim.below(27) {
     0..=2 => :mix(loads_booked + Sim.below(truck_count), max(@now - 30 * Sim.below(11), 0))
     3..=5 => :depart(any_load)
     6..=8 => :arrive(any_load)
@@ -233,17 +248,18 @@ fn Model.pick_message(self, loads_booked: Int) -> Message {
     14 => :beat
     15 => :stop
     16..=18 => :resume(@hold)
-    19 => :override((@fresh_at else 0) + bond_time)
+    19 => :override(@deadline() else @bond_time())
     20 => if Sim.below(2) == 0 { :site_stop } else { :resume(@hold) }
     21..=22 => :release(@hold)
     23 => :call(any_load)
+    24 => @pick_bond()
     else => :clock(@now + sim.one_of([1, 9, 10, 29, 30]))
   }
 }
 
 // Keeps the pump going and the queue long, so that trucks often come out of order.
 fn Model.pick_busy_message(self) -> Message {
-  if @is_cold() { return :override((@fresh_at else 0) + bond_time) }
+  if @joint_at is some(deadline) { return :override(deadline) }
   if @is_held and Sim.below(2) == 0 { return :resume(@hold) }
   line = @line()
   if line.size < 3 or Sim.below(10) == 0 {
@@ -251,13 +267,23 @@ fn Model.pick_busy_message(self) -> Message {
   }
 
   trip = sim.one_of(line)
-  match Sim.below(16) {
+  match Sim.below(17) {
     0..=4 => if trip.has_departed { :arrive(trip.load) } else { :depart(trip.load) }
     5..=7 => :done(@on_pump else trip.load, truck_litres, max(@now - Sim.below(40), 0))
     8..=9 => :beat
     10 => :call(trip.load)
     11 => if Sim.below(3) == 0 { :stop } else { :call(trip.load) }
+    12 => @pick_bond()
     else => :clock(@now + sim.one_of([1, 9, 10]))
+  }
+}
+
+// Changes the bond time often, so that a cold joint may see several changes before its override.
+fn Model.pick_changeable_message(self, history: [Message]) -> Message {
+  match Sim.below(6) {
+    0..=1 => @pick_bond()
+    2 if not history.is_empty() => sim.one_of(history.last_items(24))
+    else => @pick_busy_message()
   }
 }
 
@@ -294,7 +320,10 @@ fn Screen.check(self, name: Str, model: Model) {
   expect @shows(pour, "state=running") == not model.is_held
   expect @shows(pour, "state=cold") == model.is_cold()
   expect @shows(pour, "state=halted") == (model.is_halted and not model.is_cold())
-  if model.fresh_at is some(at) { expect @shows(pour, "deadline={at + bond_time}") }
+  if model.deadline() is some(deadline) { expect @shows(pour, "deadline={deadline}") }
+  for field in ["bond={model.bond_time()}", "changes={model.bond_times.size}"] {
+    expect @shows(pour, field) == not model.bond_times.is_empty()
+  }
 
   warning = "WARN {model.name}"
   if model.warning() != "none" or @lines.has(warning) {
@@ -333,7 +362,7 @@ fn send(edit state: State, sender: Str, line: Str) {
 }
 
 fn open(edit state: State, model: Model) {
-  terms = "{mix_life} {bond_time} {60 * litres_per_second} {silence_limit}"
+  terms = "{mix_life} {first_bond_time} {60 * litres_per_second} {silence_limit}"
   patience = model.patience.map(seconds => "{seconds}") else ""
   send(edit state, "site-kim", "OPEN {model.name} pump-{model.name} {terms} {patience}")
 }
@@ -382,5 +411,21 @@ test "in a busy pour with late trucks and calls, the order matches the model" (_
       screen.refresh(state)
       screen.check("site-kim", models[0])
     }
+  }
+}
+
+test "when the bond time keeps changing, deadlines and holds match the model" (_run: u64) {
+  set_time_limit(120s)
+  var state = State.new(), history = List<Message>(), screen = Screen.connect("site-kim")
+  var models: List<Model> = [Model { name: "slab", patience: sim.one_of(patiences) }]
+  for _ in 0..400 {
+    open(edit state, models[0])  // After the first, these are repeats.
+    message = models[0].pick_changeable_message(history)
+    history.push(message)
+    (sender, line) = message.sender_and_line("slab")
+    send(edit state, sender, line)
+    apply_to_site(edit models, "slab", message)
+    screen.refresh(state)
+    screen.check("site-kim", models[0])
   }
 }
