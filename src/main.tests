@@ -830,6 +830,117 @@ test "whatever fails, a confirmed CALL is kept, and sending it again counts one 
   })
 }
 
+// ## Changing the bond time
+
+const open_all_day_slab = "OPEN slab pump-a 5400 2700 500 3600 2000"
+
+// Leaves the pump running, and loads 101 to 103 on their way.
+fn begin_all_day_pour() {
+  for name in names { _ = connect(name) }
+  does("site-kim", [open_all_day_slab])
+  now = time_on("site-kim")
+  for id in 101..=103 {
+    does("truck-{id - 100}", ["MIX {id} slab 8000 {now}", "DEPART {id}"])
+  }
+
+  does("pump-a", ["RESUME slab 1"])
+  for name in names { _ = receive(name) }
+}
+
+test "everyone is told of a new bond time" {
+  with_server(() => {
+    begin_all_day_pour()
+    pour = "POUR slab pump=pump-a state=running hold=1 deadline=none overrides=0 loads=0 placed=0"
+      + " bond=1800 changes=1"
+    expect send("site-kim", "BOND slab 1 1800") == "{pour}\nOK"
+    for name in names.filter(name => name != "site-kim") { expect receive(name) == pour }
+  })
+}
+
+test "a restart keeps the bond time, the count of changes and the terms from OPEN" {
+  with_server(() => {
+    begin_all_day_pour()
+    does("truck-1", ["ARRIVE 101"])
+    does("site-kim", ["CLOCK 600"])
+    does("pump-a", ["PUMPED 101 4000 600"])
+    does("site-kim", ["BOND slab 1 1800"])
+    expect receive("truck-1").contains("LOAD 101 do=discharge until=2400")
+
+    restart(each(Shutdown.all))
+    for line in ["BOND slab 1 1800", open_all_day_slab] { expect send("site-kim", line) == "OK" }
+    expect shows("site-kim", "POUR slab", "deadline=2400 bond=1800 changes=1")
+    expect send("site-kim", "OPEN slab pump-a 5400 1800 500 3600 2000") == "ERR conflict"
+    does("site-kim", ["CLOCK 900"])
+    does("pump-a", ["DONE 101 8000 900"])
+    expect shows("site-kim", "POUR slab", "deadline=2700")
+  })
+}
+
+test "each BOND that's accepted is logged with its sender" {
+  with_server(() => {
+    begin_all_day_pour()
+    for (change, reply) in [
+      ("1 1800", "OK"),
+      ("1 1800", "OK"),
+      ("1 2000", "ERR conflict"),
+      ("3 1800", "ERR stale"),
+    ] {
+      since = checkpoint()
+      expect reply_to("site-kim", "BOND slab {change}") == reply
+      expect since.was_logged("site-kim") == (reply == "OK")
+      expect since.was_logged("to 1800 seconds, as change 1") == (reply == "OK")
+    }
+  })
+}
+
+test "when two changes with one number race, only one is made" {
+  with_server(() => {
+    begin_long_pour()
+    moves = [("site-kim/hot", 1800), ("site-kim/cool", 3000)]
+    for (name, _) in moves { _ = connect(name) }
+    at_once =
+      simulate(only: [], () => tasks.map(moves, ((name, time)) => send(name, "BOND slab 1 {time}")))
+    wait(1s)  // What the other's command pushed may have come ahead of the reply.
+
+    made = if shows("pump-a", "POUR slab", "bond=1800") { 1800 } else { 3000 }
+    expect shows("pump-a", "POUR slab", "deadline={made} bond={made} changes=1")
+    for i, (name, time) in moves {
+      reply = if time == made { "OK" } else { "ERR conflict" }
+      expect "{at_once[i]}\n{receive(name)}".lines().has(reply)
+    }
+  })
+}
+
+test "whatever fails, a confirmed BOND is kept, and sending it again moves the deadline once" {
+  with_server(() => {
+    begin_long_pour()
+    _ = receive("site-kim")
+    reply = simulate(() => reply_to("site-kim", "BOND slab 1 1800"))
+    if reply == "" { wait(10s) }  // A BOND whose connection was reset may still be being saved.
+
+    _ = connect("site-kim/again")
+    was_saved = shows("site-kim/again", "POUR slab", "bond=1800 changes=1")
+    expect was_saved or reply != "OK"
+    expect shows("site-kim/again", "POUR slab", "deadline={if was_saved { 1800 } else { 2700 }}")
+
+    does("site-kim/again", ["BOND slab 1 1800"])
+    expect shows("site-kim/again", "POUR slab", "deadline=1800 bond=1800 changes=1")
+  })
+}
+
+test "a longer bond time doesn't undo a deadline that passed while the server was down" {
+  with_clock(:real, () => {
+    begin_pour()
+    power_loss()
+    wait(1m)
+    start([])
+    for name in ["site-kim/again", "pump-a/again"] { _ = connect(name) }
+    does("site-kim/again", ["BOND slab 1 2700"])
+    expect shows("pump-a/again", "POUR slab", "state=cold hold=2 bond=2700")
+    expect reply_to("pump-a/again", "RESUME slab 2") == "ERR cold"
+  })
+}
+
 // ## A date that goes back during an outage
 
 // Leaves load 101 discharging. A mix lasts 90 minutes and the surface 45, and the pump has to speak

@@ -28,3 +28,9 @@ test "in a hold from old data, no report moves the deadline, and the pump can re
   pump.record_fresh_concrete(200)
   expect pump.deadline == 2900
 }
+
+test "a pump from old data takes its first change of the bond time" {
+  var pump = from_old_data(each(:running, :stopped))
+  pump.change_bond_time(1, 1800)
+  expect pump.deadline == 1800 and pump.hold == 2
+}
