@@ -77,6 +77,24 @@ pub fn run(edit state: State, client: Client, command: Command) {
     }
   }
 
+  // **Bond time.** It only changes by the site's BOND with the next number.
+  claim if succeeds and (old state).is_valid() {
+    every name: Name {
+      if (old state).pour_row(name) is some(was) and state.pour_row(name) is some(pour) {
+        pour.keeps_bond_time_of(was)
+          or (command == :bond(name, pour.pump.bond_changes, pour.pump.bond_time)
+            and pour.pump.bond_changes == was.pump.bond_changes + 1
+            and client.role is :site)
+      }
+    }
+  }
+
+  claim if succeeds and command is :bond(name, change, bond_time) {
+    state.has_taken_bond(old state, name, change, bond_time)
+  }
+
+  claim if command is :open(name, _) and (old state).has_pour(name) { identical(state, old state) }
+
   claim if succeeds and command is :stop(name) {
     is_halt = client.role is :site or (old state).pour_row(name)?.pump.flow == :halted
     state.pour_row(name)?.pump.flow == if is_halt { :halted } else { :stopped }
@@ -115,8 +133,7 @@ pub fn run(edit state: State, client: Client, command: Command) {
       state.release_load(report)
     }
     :override(name, deadline) => state.edit_pour(name, pour => pour.override(deadline))
-    :bond(name, change, bond_time) =>
-      state.edit_pour(name, pour => pour.change_bond_time(change, bond_time))
+    :bond(name, change, bond_time) => state.change_bond_time(name, change, bond_time)
     :set_clock(time) => {
       if time < state.now { fail Refusal.stale }
       state.advance(time)

@@ -104,6 +104,7 @@ pub type Pour {
   claim @pump.silence_limit == @terms.silence_limit
   claim if @pump.bond_changes == 0 { @pump.bond_time == @terms.bond_time }
   claim every pub method { @terms == old @terms }
+  claim every pub method except [change_bond_time] { @keeps_bond_time_of(old self) }
   claim every pub method except [advance] { @pump.now == old @pump.now }
   claim every pub method except [finish] { @is_finished == old @is_finished }
 
@@ -137,12 +138,18 @@ pub spec fn Pour.keeps_turns_of(self, was: Pour) -> Bool {
   }
 }
 
+// The bond time, which only a BOND can replace.
+pub spec fn Pour.keeps_bond_time_of(self, was: Pour) -> Bool {
+  @pump.bond_time == was.pump.bond_time and @pump.bond_changes == was.pump.bond_changes
+}
+
 pub spec fn Pour.ends_nothing_of(self, was: Pour) -> Bool {
   @keeps_truck_of(was)
     and @keeps_hold_of(was)
     and @keeps_halt_of(was)
     and @keeps_cold_joint_of(was)
     and @keeps_turns_of(was)
+    and @keeps_bond_time_of(was)
 }
 
 pub fn Pour.advance(edit self, to: Time) { @pump.advance(to) }
@@ -408,7 +415,7 @@ fn Pour.admit(edit self, index: Int) {
 
   claim @pump.deadline == (old @pump.deadline else old @pump.now + @pump.bond_time)
   claim @pump.flow == old @pump.flow and @pump.now == old @pump.now
-  claim @keeps_turns_of(old self)
+  claim @keeps_turns_of(old self) and @keeps_bond_time_of(old self)
   claim if (old self).is_queue_unpoured() { @is_queue_unpoured() }
 
   for at in 0..index { @queue[at].record_pass() }

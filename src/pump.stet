@@ -29,7 +29,7 @@ pub type Pump {
   pub readonly overrides: Int = 0,
   // The second when the pump last stopped running. A hold from old data has none.
   pub readonly stopped_at: Time? = none,
-  pub readonly bond_changes: Int = 0,
+  pub readonly bond_changes: Size = 0,
   // The seconds of a longer bond time that weren't added to the deadline, because it had passed.
   pub readonly withheld: Int = 0,
 }
@@ -55,6 +55,7 @@ pub type Pump {
   claim every pub method except [override] {
     if (old self).is_cold() { @is_cold() }
   }
+  claim if @withheld != 0 { @deadline is some(deadline) and deadline <= @now }
 
 pub Pump is Bytes
 
@@ -176,8 +177,34 @@ pub fn Pump.override(edit self, deadline: Int) {
   @overrides += 1
 }
 
+// Whether the deadline has moved by the difference between the bond times. One that had passed
+// need only have stayed passed.
+pub spec fn Pump.has_deadline_moved_from(self, was: Pump) -> Bool {
+  match was.deadline {
+    none => @deadline is none
+    some(deadline) if deadline > was.now => @deadline == deadline + @bond_time - was.bond_time
+    some(_) => @is_cold()
+  }
+}
+
 // The changes are numbered from 1, so a repeated or late copy can't move the deadline again.
 pub fn Pump.change_bond_time(edit self, change: Int, bond_time: Seconds) {
+  claim if change == old @bond_changes + 1 {
+    succeeds and @bond_changes == change and @bond_time == bond_time
+  } else {
+    self == old self
+      and succeeds == (change > 0 and change == old @bond_changes and bond_time == old @bond_time)
+  }
+
+  claim @has_deadline_moved_from(old self)
+
+  // It begins a hold only if it makes a running pour cold, and it leaves any other as it is.
+  claim if old @flow is :running and @is_cold() {
+    @flow is :stopped and @hold == old @hold + 1 and @stopped_at == @now
+  } else {
+    @flow == old @flow and @hold == old @hold
+  }
+
   if change > 0 and change == @bond_changes {
     if bond_time != @bond_time { fail Refusal.conflict }
     return

@@ -4,9 +4,9 @@ part validity
 import server/saved_state
 import server/store
 import ./load { Load, Ticket }
-import ./pour { Pour, Report, Terms }
+import ./pour { Pour, Report, Terms, is_safe_to_discharge }
 import ./refusal { Refusal }
-import ./units { Name, Time }
+import ./units { Name, Seconds, Time }
 
 const max_open_pours = 32
 const max_pours = 100_000
@@ -110,6 +110,7 @@ pub fn State.open_pour_names(self) -> List<Name> {
 
 pub fn State.open_pour(edit self, name: Name, terms: Terms) {
   claim if succeeds { @pours.row(name)?.terms == terms }
+  claim if (old self).has_pour(name) { identical(self, old self) }
   claim if succeeds and (old self).is_valid() { @is_valid() and @follows(old self) }
 
   if @pours.get(name) is some(existing) {
@@ -120,6 +121,14 @@ pub fn State.open_pour(edit self, name: Name, terms: Terms) {
   if @pours.count_by(it => it.busy_pump, terms.pump) > 0 { fail Refusal.busy }
   if @open_pour_names().size >= max_open_pours or @pours.size() >= max_pours { fail Refusal.full }
   @pours.insert(name, Pour(terms, @now))
+}
+
+pub fn State.change_bond_time(edit self, name: Name, change: Int, bond_time: Seconds) {
+  claim if (old self).open_row(name)?.pump.bond_changes == change - 1 { succeeds }
+  claim if succeeds { @has_taken_bond(old self, name, change, bond_time) }
+  claim if succeeds and (old self).is_valid() { @is_valid() and @follows(old self) }
+
+  @edit_pour(name, pour => pour.change_bond_time(change, bond_time))
 }
 
 pub fn State.edit_pour(edit self, name: Name, make_edit: fn(edit Pour) fails Refusal) {
@@ -142,6 +151,8 @@ fn State.settle(edit self, name: Name, take pour: Pour) {
     and saved.terms == (old pour).terms
     and saved.is_finished == (old pour).is_finished
     and saved.pump.now == (old pour).pump.now
+    and saved.pump.flow == (old pour).pump.flow
+    and ((old pour).pump.deadline is none or saved.pump.deadline == (old pour).pump.deadline)
     and saved.ends_nothing_of(old pour)
     and not saved.stands_idle()
 

@@ -154,13 +154,38 @@ spec fn State.keeps_pours_of(self, before: State) -> Bool {
   }
 }
 
-// No pump has been freed, no load has been called, and no hold, halt or cold joint has ended.
+// No pump has been freed, no load has been called, no bond time has been replaced, and no hold,
+// halt or cold joint has ended.
 pub spec fn State.ends_nothing_of(self, before: State) -> Bool {
   every name: Name {
     if before.pours.row(name) is some(was) {
       @pours.row(name) is some(pour) and pour.ends_nothing_of(was)
     }
   }
+}
+
+// ## What a BOND does
+
+// The change is in force, and nobody is cleared beyond the deadline that it gives. Unless it was
+// the next change, it hasn't moved the deadline.
+pub spec fn State.has_taken_bond(
+  self,
+  before: State,
+  name: Name,
+  change: Int,
+  bond_time: Int,
+) -> Bool {
+  before.pours.row(name)?.pump is some(was)
+    and @pours.row(name) is some(pour)
+    and pour.pump.bond_changes == change
+    and pour.pump.bond_time == bond_time
+    and if was.deadline is some(deadline) {
+      pour.pump.has_deadline_moved_from(was)
+        and (change == was.bond_changes + 1 or pour.pump.deadline == deadline)
+        and every time: Int {
+          if is_safe_to_discharge(pour, time) { time < deadline + bond_time - was.bond_time }
+        }
+    }
 }
 
 // ## What has to be accepted
