@@ -42,6 +42,18 @@ calls a load ahead of it:
     as pump  'DONE 103 8000 1200'                  # LOAD 104 do=discharge …
                                                    # LOAD 102 do=wait place=1 … passed=2
 
+On another, the site changes the bond time as the day gets hotter:
+
+    as kim   'OPEN slab pump-a 5400 2700 500 3600'
+    as truck 'MIX 101 slab 8000 0' 'DEPART 101' 'ARRIVE 101'
+    as pump  'RESUME slab 1'                       # LOAD 101 do=discharge until=2700 …
+    as kim   'CLOCK 1300' 'BOND slab 1 1800'       # POUR slab … deadline=1800 … bond=1800 changes=1
+                                                   # WARN slab level=near deadline=1800
+                                                   # LOAD 101 do=discharge until=1800 …
+    as kim   'BOND slab 2 1200'                    # WARN slab level=cold deadline=1200
+    as kim   'OVERRIDE slab 1200'
+    as pump  'RESUME slab 2'                       # LOAD 101 do=discharge until=2500 …
+
 ### If the date goes back
 An outage is measured by the machine's date. So on the real clock, with a pour open, **the server
 won't start if the date is more than 5 seconds earlier than it was at the last save.** It says how many
@@ -72,8 +84,9 @@ Times are whole seconds on the server's clock, since 1970. A name has up to 32 l
 | anyone | `HELLO token` | The first line of a connection. |
 | | `TIME`, `SHOW POUR pour`, `SHOW LOAD load` | Asks for the time, or for one of the lines below, once. |
 | site | `OPEN pour pump mix-life bond-time rate silence [patience]` | Begins a pour, on hold. A mix is usable for `mix-life` seconds, and placed concrete can bond for `bond-time`. The pump moves at least `rate` litres a minute, and is held after `silence` seconds without a message. With a `patience`, from 0 to a week in seconds, a truck may pass a late one. |
+| | `BOND pour change bond-time` | Sets the bond time, from 1 second to a week. `change` is 1 for the pour's first change, and one more for each after it. |
 | | `CALL load` | Has a waiting load go next, behind any that were called earlier. It still waits until the pump is running and free. |
-| | `OVERRIDE pour deadline` | Accepts the cold joint at that deadline, and allows a new bond time. The pump then has to resume. |
+| | `OVERRIDE pour deadline` | Accepts the cold joint at that deadline, and starts the current bond time afresh. The pump then has to resume. |
 | | `RELEASE pour hold` | Lifts the site's halt, given the current hold's number. The pump then has to resume. |
 | | `FINISH pour` | Ends a pour that has no loads left. |
 | | `CLOCK time` | Moves a test clock forward. |
@@ -94,7 +107,8 @@ of the reply to the command that changed them. Each replaces the last one on its
     LOAD 101 do=discharge until=30 place=pump stage=discharging pour=slab truck=truck-1 litres=8000 placed=0 expires=5400
 
 - **POUR** goes to everyone. The `state` is `running`, `stopped`, `silent`, `halted`, `cold` or
-  `finished`. A halted pour shows as `cold` once its deadline has passed.
+  `finished`. A halted pour shows as `cold` once its deadline has passed. From the first BOND on,
+  the line ends with `bond=SECONDS changes=N`.
 - **WARN** goes to everyone. The `level` is `interrupted` as soon as the pump is held, `near` with
   half of the bond time left, `urgent` with a quarter, `cold` at the deadline, and `none` once the
   danger is over. The last three also come in a gap between trucks.
@@ -115,6 +129,15 @@ that has arrived gets it as soon as one of these is true:
 
 Patience does nothing before the pour's first DONE. A load that's passed stays ahead of every later
 one that isn't called.
+
+**A BOND moves the deadline by the difference between the new time and the old.** Warnings, clearances
+and passes follow at once, and later reports and overrides use the new time. A held pump stays held,
+under the same number.
+- If that puts the deadline at or before the present, the pour is cold at once, with no warning first.
+- **A longer time never ends a cold joint.** If it would put a passed deadline back in the future, the
+  time changes, but the deadline stays where it is and still needs an OVERRIDE.
+- A repeat of the latest change gets `OK`, its number with another time `ERR conflict`, and any other
+  number but the next `ERR stale`. A repeated OPEN is compared with the terms that opened the pour.
 
 **A trickle during a hold doesn't move the deadline,** though its litres are counted. While a pump is
 held, a report only moves it if `at` is no later than the second when the pump stopped running. For a
@@ -146,11 +169,11 @@ the next one's. `SHOW` tells you how a load or a pour ended.
 - A load's ID is booked once, and never forgotten. Until the load ends, it's in its pour exactly once
   and in no other, and its truck has no other load. Once it has left the pour, it never changes.
 - A pour's `placed` and `loads` are the totals of the loads that have left it, each counted once.
-- A pump has one open pour. A pour's terms never change, and a finished one has no loads and never
-  changes at all.
+- A pump has one open pour. The terms that a pour was opened with are kept unchanged, and a finished
+  pour has no loads and never changes at all.
 - Time never goes back, and moves on in every open pour.
 - In a pour with patience, after a DONE, a running pump never stands free with a truck waiting if, by
-  the saved time, the patience has run out or no more than half of the bond time is left.
+  the saved time, the patience has run out or no more than half of the current bond time is left.
 
 **Of every command** (src/commands.stet, changes.stet and state.stet):
 - It's refused unless its sender is one that the table above names, and for a pump or a truck, unless
@@ -162,7 +185,12 @@ the next one's. `SHOW` tells you how a load or a pour ended.
 - The site's STOP halts the pour. Only a site client's RELEASE with the current hold's number lifts a
   halt, and the pump is then still held.
 - A load is only ever called by a site client's CALL of it.
-- A valid MIX or DONE passes the rules for booking or counting it.
+- The bond time only changes by a site client's BOND with the next number, to the time that it gives.
+  A deadline that hadn't passed moves by exactly the difference, and no clearance then runs beyond it.
+  One that had passed stays passed.
+- A repeated or late BOND doesn't move the deadline, and a repeated OPEN changes nothing.
+- A valid MIX or DONE passes the rules for booking or counting it, and an open pour's next BOND passes
+  those for changing the time.
 
 **Of one pour** (src/pour.stet, pump.stet and load.stet):
 - A free, running pump goes to the called load with the lowest call number, if any is usable. Otherwise
@@ -172,13 +200,14 @@ the next one's. `SHOW` tells you how a load or a pour ended.
 - When a load gets the pump, each usable one that was booked before it gains one pass, and the rest of
   the queue is unchanged. The patience runs from when the latest DONE was taken.
 - Each stop, silence or cold joint that interrupts a running pump gets a higher hold number.
+- A BOND begins a hold only if it makes a running pour cold, and leaves any other and its number alone.
 - The first deadline is one bond time after the first truck gets the pump.
-- Apart from an override, the deadline moves only for a report of more concrete, from a load that's
-  still discharging, that comes before the deadline. It then becomes one bond time after that concrete
-  went in, if that's later.
+- Apart from an override or a BOND, the deadline moves only for a report of more concrete, from a load
+  that's still discharging, that comes before the deadline. It then becomes the current bond time after
+  that concrete went in, if that's later.
 - While the pump is held, that's so only of concrete from no later than the second when it stopped
-  running. That's the second of the STOP, the silence limit or the deadline that interrupted it, and
-  nothing during the hold changes it.
+  running. That's the second of the STOP, the silence limit, the deadline or the BOND that interrupted
+  it, and nothing during the hold changes it.
 
 **Where the proofs stop.** They begin at a parsed command, a signed-in client and the clock's reading,
 and end at the bytes that are handed to the connection. They take the clients' word for times and
@@ -200,16 +229,19 @@ change, or time would go back.
   rejected.
 - That calls are numbered in the order that they came, kept and logged, and that nothing else changes a
   load's count of passes.
+- That a BOND is kept and logged, which `ERR` it gets, and just where it leaves a deadline that had
+  already passed.
 - That lines are pushed when they change, even during a slow save, who gets the POUR and LOAD lines,
-  the warnings' levels and the rest of the lines' text, such as the hold's number, `place` and `passed`.
+  the warnings' levels and the rest of the lines' text, such as the hold's number, `place`, `passed`
+  and `bond`.
 - Races, recovery from crashes and a failing disk, and that a STOP is saved even if its sender's
   connection fails.
 
 Two random pours at once, with repeated, late and misdirected messages and reconnections, are compared
-with a plain model, as is a busy pour with late trucks and calls. test/run.py and test/out_of_order.py
-run 320 trucks on real sockets. test/short_of_memory.py fills the memory until a MIX is refused, and
-checks that a STOP still gets through. What's proved of that is just that each STOP asks the store to
-save it even then.
+with a plain model, as are a busy pour with late trucks and calls, and one whose bond time keeps
+changing. test/run.py, test/out_of_order.py and test/changing_weather.py run 320 trucks on real
+sockets. test/short_of_memory.py fills the memory until a MIX is refused, and checks that a STOP still
+gets through. What's proved of that is just that each STOP asks the store to save it even then.
 
 ## The source
 A line goes through talk, protocol, changes and commands to state, which stores the pours. What
