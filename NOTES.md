@@ -41,8 +41,8 @@
 - A call can't be taken back, short of canceling the load.
 - Every CALL that gets `OK` is logged, even a repeat. One that's refused isn't.
 - In a cold pour, a new BOND moves the deadline if that leaves it at or before the present, and the
-  OVERRIDE then has to quote the new one. If a BOND left the deadline where it was, the next one's
-  difference is taken from the bond time that gave that deadline.
+  OVERRIDE then has to quote the new one. If a longer time left the deadline where it was, a shorter
+  one takes back those seconds before it moves the deadline.
 - A repeated BOND is logged too. Once the pour is finished, even a repeat gets `ERR ended`.
 - A BOND from a pump or a truck gets `ERR denied`, even if its pour is missing or finished.
 - A BOND does nothing until it's saved, and a truck that has lost its connection still has its old

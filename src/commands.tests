@@ -1081,6 +1081,14 @@ test "a passed deadline moves as long as it stays passed, and always runs from t
   state.does("site-kim", ["OVERRIDE slab 1"])
 }
 
+test "the same or a shorter bond time never makes a passed deadline later" {
+  var state = first_load_at(2800)
+  state.does("site-kim", ["BOND slab 1 3600", "CLOCK 4000"])
+  (time, deadline) = each((3600, 2700), (3500, 2700), (2700, 2700), (2600, 2600), (3700, 2800))
+  state.does("site-kim", ["BOND slab 2 {time}"])
+  expect state.slab_has("state=cold deadline={deadline}")
+}
+
 test "a BOND has to come from the site, for an open pour, with a time from a second to a week" {
   var state = three_on_the_road()
   for sender in ["pump-a", "truck-1"] {

@@ -119,11 +119,20 @@ fn Model.apply(edit self, message: Message) {
       @joint_at = none
       @fresh_at = @now
     }
-    :bond(change, time) => if change == @bond_times.size + 1 { @bond_times.push(time) }
+    :bond(change, time) => if change == @bond_times.size + 1 { @change_bond_time(time) }
     :clock(time) => @now = max(@now, time)
   }
 
   @settle()
+}
+
+fn Model.change_bond_time(edit self, time: Int) {
+  if @joint_at is some(joint) and @fresh_at is some(at) {
+    later = joint + time - @bond_time()
+    @joint_at = if joint < later <= @now { later } else { min(joint, at + time) }
+  }
+
+  @bond_times.push(time)
 }
 
 fn Model.begin_hold(edit self) {
@@ -151,7 +160,7 @@ fn Model.report(edit self, load: Int, total: Int, at: Int, is_last: Bool) {
 }
 
 fn Model.settle(edit self) {
-  if @fresh_at is some(at) and @now - at >= @bond_time() { @joint_at = at + @bond_time() }
+  if @deadline() is some(deadline) and deadline <= @now { @joint_at = deadline }
   if not @is_held and (@now - @heard_at >= silence_limit or @is_cold()) { @begin_hold() }
   for edit trip in @trips {
     seconds_needed = (truck_litres - trip.placed) / litres_per_second
@@ -280,9 +289,10 @@ fn Model.pick_busy_message(self) -> Message {
 
 // Changes the bond time often, so that a cold joint may see several changes before its override.
 fn Model.pick_changeable_message(self, history: [Message]) -> Message {
-  match Sim.below(6) {
+  match Sim.below(7) {
     0..=1 => @pick_bond()
     2 if not history.is_empty() => sim.one_of(history.last_items(24))
+    3 if @is_cold() => :clock(@now + 30)
     else => @pick_busy_message()
   }
 }

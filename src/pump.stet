@@ -212,12 +212,18 @@ pub fn Pump.change_bond_time(edit self, change: Int, bond_time: Seconds) {
 
   if change != @bond_changes + 1 { fail Refusal.stale }
   if @deadline is some(deadline) {
-    moved = deadline + @withheld + bond_time - @bond_time
-    if @flow is :running and moved <= @now { @stop() }
+    difference = bond_time - @bond_time
+    shift = if difference < 0 {
+      min(difference + @withheld, 0)  // A shorter time first takes back what was withheld.
+    } else if @is_cold() and deadline + difference > @now {
+      0  // Only an override ends a cold joint.
+    } else {
+      difference
+    }
 
-    // Only an override ends a cold joint, so a passed deadline is never put back in the future.
-    @withheld = if @is_cold() and moved > @now { moved - deadline } else { 0 }
-    @deadline = moved - @withheld
+    if @flow is :running and deadline + shift <= @now { @stop() }
+    @deadline = deadline + shift
+    @withheld += difference - shift
   }
 
   @bond_time = bond_time
