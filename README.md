@@ -157,13 +157,14 @@ the next one's. `SHOW` tells you how a load or a pour ended.
 ## What's proved
 **Of what's sent** (src/clearance.stet, board.stet, feed.stet and talk.stet):
 - Every `do=discharge` is for the load on a pump, and is safe at every second from the clock's
-  reading for that send to its `until`. The load hasn't expired, and what's left of it can be emptied
-  in time at the site's rate. The pump isn't held or past its silence limit, and the cold joint
-  deadline hasn't come. When all that is true of an unfinished, unrejected load on the pump, its line
-  says `do=discharge`.
+  reading for that send to its `until`. The load hasn't expired, and the litres on record as left
+  can be emptied in time at the site's rate. The pump isn't held or past its silence limit, and the
+  cold joint deadline hasn't come. When all that is true of an unfinished, unrejected load on the pump,
+  its line says `do=discharge`.
 - No two loads are cleared for one pump at once.
-- Once a pour has a deadline, it has a warning from halfway there, or sooner if the pump is held or
-  silent. Each batch of lines for any client includes it, unless they were last sent the same.
+- An open pour with a deadline has a warning once half of the current bond time is left, or sooner if
+  the pump is held or silent. Each batch of lines for any client includes it, unless they were last
+  sent the same.
 
 **Of every change that's saved** (src/validity.stet):
 - A load's ID is booked once, and never forgotten. Until the load ends, it's in its pour exactly once
@@ -171,7 +172,7 @@ the next one's. `SHOW` tells you how a load or a pour ended.
 - A pour's `placed` and `loads` are the totals of the loads that have left it, each counted once.
 - A pump has one open pour. The terms that a pour was opened with are kept unchanged, and a finished
   pour has no loads and never changes at all.
-- Time never goes back, and moves on in every open pour.
+- The saved time never goes back, and every open pour keeps up with it.
 - In a pour with patience, after a DONE, a running pump never stands free with a truck waiting if, by
   the saved time, the patience has run out or no more than half of the current bond time is left.
 
@@ -181,7 +182,7 @@ the next one's. `SHOW` tells you how a load or a pour ended.
 - A truck keeps the pump until that pump or the site says DONE of its load. That ends the load with
   the total given, and a repeat of a DONE or a MIX doesn't book or count anything.
 - A STOP holds the pump, and only that pump's RESUME with the current hold's number ends a hold. Once
-  the deadline has passed, the pump can't run until the site overrides that same deadline.
+  the deadline has passed, the pump can't run until the site's OVERRIDE quotes the current one.
 - The site's STOP halts the pour. Only a site client's RELEASE with the current hold's number lifts a
   halt, and the pump is then still held.
 - A load is only ever called by a site client's CALL of it.
@@ -189,19 +190,21 @@ the next one's. `SHOW` tells you how a load or a pour ended.
   A deadline that hadn't passed moves by exactly the difference, and no clearance then runs beyond it.
   One that had passed stays passed.
 - A repeated or late BOND doesn't move the deadline, and a repeated OPEN changes nothing.
-- A valid MIX or DONE passes the rules for booking or counting it, and an open pour's next BOND passes
-  those for changing the time.
 
-**Of one pour** (src/pour.stet, pump.stet and load.stet):
-- A free, running pump goes to the called load with the lowest call number, if any is usable. Otherwise
+**Of each step by itself** (src/pour.stet, pump.stet, load.stet and state.stet). A command is made of
+steps, such as stopping the pump or taking a report. That it takes the right ones, and no others, is
+only tested.
+- A valid MIX is booked, a valid DONE is counted, and an open pour's next BOND is accepted.
+- A free, running pump goes to the first usable load in the recorded order of calls. With none called,
   it goes to the earliest usable load that has arrived, if that's first or the patience lets it pass.
-  It never goes to another, and the load that gets it can safely begin at once.
+  It never goes to another, and the load that gets it can safely begin at once. A load is usable if it
+  hasn't been rejected, and can still be emptied in time.
 - So short of a call, no truck that's on site is passed, nor any in a pour without patience.
 - When a load gets the pump, each usable one that was booked before it gains one pass, and the rest of
   the queue is unchanged. The patience runs from when the latest DONE was taken.
 - Each stop, silence or cold joint that interrupts a running pump gets a higher hold number.
 - A BOND begins a hold only if it makes a running pour cold, and leaves any other and its number alone.
-- The first deadline is one bond time after the first truck gets the pump.
+- If a truck gets the pump before there's a deadline, the deadline is one bond time later.
 - Apart from an override or a BOND, the deadline moves only for a report of more concrete, from a load
   that's still discharging, that comes before the deadline. It then becomes the current bond time after
   that concrete went in, if that's later.
@@ -223,10 +226,12 @@ change, or time would go back.
 
 ## What's only tested
 - Parsing, sign-in, and that a command's times and litres reach the rules unchanged.
+- That a load's litres on record are right until its DONE, so that a late PUMPED adds nothing.
+- That nothing starts the deadline before the first truck gets the pump.
 - The clock, including how it counts an outage, and the refusal to start when the date has gone back.
-- That the other valid commands are accepted, that the next truck is considered after every change
-  (short of the idle pump above), what counts as a sign of life, and when a load on the pump is
-  rejected.
+- That a valid command gets `OK`, that a CANCEL rejects its load, that the next truck is considered
+  after every change (short of the idle pump above), what counts as a sign of life, and when a load on
+  the pump is rejected.
 - That calls are numbered in the order that they came, kept and logged, and that nothing else changes a
   load's count of passes.
 - That a BOND is kept and logged, which `ERR` it gets, and just where it leaves a deadline that had
@@ -235,7 +240,7 @@ change, or time would go back.
   the warnings' levels and the rest of the lines' text, such as the hold's number, `place`, `passed`
   and `bond`.
 - Races, recovery from crashes and a failing disk, and that a STOP is saved even if its sender's
-  connection fails.
+  connection fails during the save. One that's still behind an earlier request may be lost.
 
 Two random pours at once, with repeated, late and misdirected messages and reconnections, are compared
 with a plain model, as are a busy pour with late trucks and calls, and one whose bond time keeps
