@@ -325,6 +325,48 @@ test "a clearance lasts only while the pump is heard from" {
   expect state.load_has("two", "do=discharge until=50")
 }
 
+// The pump said DONE of load 101 at 10, and 102 is discharging. It's now 35.
+fn after_a_done() -> State {
+  var state = running(open_watchful_slab)
+  state.deliver("truck-1", "101")
+  state.deliver("truck-2", "102")
+  state.wait_until(10)
+  state.does("pump-a", ["DONE 101 8000 10"])
+  state.wait_until(35)
+  state
+}
+
+test "a pump's repeated DONE is a sign of life, and nothing more" {
+  var state = after_a_done()
+  state.does("pump-a", ["DONE 101 8000 10"])
+  state.wait_until(40)
+  expect state.slab_has("state=running hold=1 deadline=2710 overrides=0 loads=1 placed=8000")
+  expect state.load_has("102", "do=discharge until=65") and state.pour("slab").freed_at == 10
+
+  state.wait_until(65)
+  expect state.slab_has("state=silent hold=2")
+  state.does("pump-a", ["DONE 101 8000 10"])
+  expect state.slab_has("state=stopped hold=2") and state.load_has("102", "do=hold")
+}
+
+test "the site's repeated DONE and the pump's refused one aren't signs of life" {
+  var state = after_a_done()
+  state.does("site-kim", ["DONE 101 8000 10"])
+  expect state.send("pump-a", "DONE 101 7000 10") == "ERR conflict"
+  state.wait_until(40)
+  expect state.slab_has("state=silent hold=2")
+}
+
+test "a DONE that's repeated from a finished pour gets OK, and doesn't speak for the pump's next" {
+  var state = after_a_done()
+  state.does("site-kim", ["DONE 102 0 35", "FINISH slab", "OPEN wall pump-a 5400 2700 500 30"])
+  state.does("pump-a", ["RESUME wall 1"])
+  state.wait_until(60)
+  state.does("pump-a", ["DONE 101 8000 10"])
+  state.wait_until(65)
+  expect state.pour("wall").pump.flow is :silent
+}
+
 test "a load that's rejected on the pump keeps the pump until its truck has pulled away" {
   var state = running()
   state.deliver("truck-1", "one")
