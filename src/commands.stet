@@ -23,6 +23,16 @@ spec fn is_entitled(state: State, client: Client, command: Command) -> Bool {
   }
 }
 
+// Whether the command, if it's accepted, is a sign of life for this pour.
+spec fn is_sign_of_life(state: State, client: Client, command: Command, name: Name) -> Bool {
+  match command {
+    :beat(pour) | :resume(pour, _) => pour == name
+    :pumped(report) => state.pour_for(report.load) == name
+    :done(report) => client.role is :pump and state.pour_for(report.load) == name
+    else => false
+  }
+}
+
 pub fn run(edit state: State, client: Client, command: Command) {
   claim if (old state).is_valid() and not is_entitled(old state, client, command) { fails }
   claim if succeeds and (old state).is_valid() { state.is_valid() and state.follows(old state) }
@@ -85,6 +95,16 @@ pub fn run(edit state: State, client: Client, command: Command) {
           or (command == :bond(name, pour.pump.bond_changes, pour.pump.bond_time)
             and pour.pump.bond_changes == was.pump.bond_changes + 1
             and client.role is :site)
+      }
+    }
+  }
+
+  // **Signs of life.** An open pour's pump is heard at each of them, and at nothing else.
+  claim if succeeds and (old state).is_valid() {
+    every name: Name {
+      if (old state).pour_row(name) is some(was) and state.pour_row(name) is some(pour) {
+        is_heard = not was.is_finished and is_sign_of_life(old state, client, command, name)
+        pour.pump.last_heard == if is_heard { state.now } else { was.pump.last_heard }
       }
     }
   }

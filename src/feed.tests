@@ -142,6 +142,8 @@ fn Model.begin_hold(edit self) {
 }
 
 fn Model.report(edit self, load: Int, total: Int, at: Int, is_last: Bool) {
+  is_repeat = @trips.any(trip => trip.load == load and trip.is_gone and trip.placed == total)
+  if is_last and is_repeat { @heard_at = @now }
   if @on_pump != load { return }
   is_cold = @is_cold()
   edit trip = @trips.first_where(trip => trip.load == load) else panic("it's on the pump")

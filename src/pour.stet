@@ -105,6 +105,7 @@ pub type Pour {
   claim if @pump.bond_changes == 0 { @pump.bond_time == @terms.bond_time }
   claim every pub method { @terms == old @terms }
   claim every pub method except [change_bond_time] { @keeps_bond_time_of(old self) }
+  claim every pub method except [hear_pump, resume] { @pump.last_heard == old @pump.last_heard }
   claim every pub method except [advance] { @pump.now == old @pump.now }
   claim every pub method except [finish] { @is_finished == old @is_finished }
 
@@ -150,6 +151,7 @@ pub spec fn Pour.ends_nothing_of(self, was: Pour) -> Bool {
     and @keeps_cold_joint_of(was)
     and @keeps_turns_of(was)
     and @keeps_bond_time_of(was)
+    and @pump.last_heard == was.pump.last_heard
 }
 
 pub fn Pour.advance(edit self, to: Time) { @pump.advance(to) }
@@ -415,6 +417,7 @@ fn Pour.admit(edit self, index: Int) {
 
   claim @pump.deadline == (old @pump.deadline else old @pump.now + @pump.bond_time)
   claim @pump.flow == old @pump.flow and @pump.now == old @pump.now
+  claim @pump.last_heard == old @pump.last_heard
   claim @keeps_turns_of(old self) and @keeps_bond_time_of(old self)
   claim if (old self).is_queue_unpoured() { @is_queue_unpoured() }
 

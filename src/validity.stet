@@ -42,6 +42,8 @@ spec fn State.open_row(self, name: Name) -> Pour? {
 
 pub spec fn State.pour_row(self, name: Name) -> Pour? { @pours.row(name) }
 
+pub spec fn State.pour_for(self, id: Name) -> Name? { @loads.row(id)?.pour }
+
 // The pump of the pour that a load was booked for.
 pub spec fn State.pump_for(self, id: Name) -> Name? {
   @pours.row((try @loads.row(id)).pour)?.terms.pump
@@ -154,8 +156,8 @@ spec fn State.keeps_pours_of(self, before: State) -> Bool {
   }
 }
 
-// No pump has been freed, no load has been called, no bond time has been replaced, and no hold,
-// halt or cold joint has ended.
+// No pump has been freed or heard from, no load has been called, no bond time has been replaced,
+// and no hold, halt or cold joint has ended.
 pub spec fn State.ends_nothing_of(self, before: State) -> Bool {
   every name: Name {
     if before.pours.row(name) is some(was) {
