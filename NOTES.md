@@ -36,6 +36,8 @@
 - On the real clock, a pass that falls due with time is made when that time is saved, usually within a
   second. So a `near` warning can come just before it.
 - The site's DONE starts the patience, as the pump's does.
+- A repeated DONE doesn't restart the patience. Once its pour is finished it still gets `OK`, but isn't
+  a sign of life for the pump's next pour.
 - A first DONE that placed nothing starts the patience, since the deadline is already running.
 - A load that's rejected in the second when a later one gets the pump isn't counted as passed by it.
 - A call can't be taken back, short of canceling the load.

@@ -94,7 +94,7 @@ Times are whole seconds on the server's clock, since 1970. A name has up to 32 l
 | | `DEPART load`, `ARRIVE load` | Moves it from mixing to travel, and from travel to waiting. |
 | truck, site | `CANCEL load` | Rejects it. |
 | pump | `RESUME pour hold` | Ends the hold with that number, which the POUR line gives, unless the pour is cold or halted. |
-| | `BEAT pour` | A sign of life, as are the pump's RESUME, PUMPED and DONE. |
+| | `BEAT pour` | A sign of life, as is each RESUME, PUMPED and DONE of the pump's that gets `OK`, even a repeat. |
 | | `PUMPED load total at` | The load's litres placed so far, and when the last went in. Send it often, since fresh concrete is what moves the deadline. |
 | pump, site | `DONE load total at` | The same, once the truck has pulled away. Only this frees the pump and counts the load. |
 | | `STOP pour` | Begins a new hold. The site's also halts the pour, and nothing but a RELEASE lifts that. |
@@ -185,6 +185,7 @@ the next one's. `SHOW` tells you how a load or a pour ended.
   the deadline has passed, the pump can't run until the site's OVERRIDE quotes the current one.
 - The site's STOP halts the pour. Only a site client's RELEASE with the current hold's number lifts a
   halt, and the pump is then still held.
+- An open pour's signs of life are just its pump's accepted BEATs, RESUMEs, PUMPEDs and DONEs.
 - A load is only ever called by a site client's CALL of it.
 - The bond time only changes by a site client's BOND with the next number, to the time that it gives.
   A deadline that hadn't passed moves by exactly the difference, and no clearance then runs beyond it.
@@ -230,8 +231,7 @@ change, or time would go back.
 - That nothing starts the deadline before the first truck gets the pump.
 - The clock, including how it counts an outage, and the refusal to start when the date has gone back.
 - That a valid command gets `OK`, that a CANCEL rejects its load, that the next truck is considered
-  after every change (short of the idle pump above), what counts as a sign of life, and when a load on
-  the pump is rejected.
+  after every change (short of the idle pump above), and when a load on the pump is rejected.
 - That calls are numbered in the order that they came, kept and logged, and that nothing else changes a
   load's count of passes.
 - That a BOND is kept and logged, which `ERR` it gets, and just where it leaves a deadline that had

@@ -146,10 +146,7 @@ pub fn run(edit state: State, client: Client, command: Command) {
       pour.record_progress(report)
     })
     :done(report) => {
-      if client.role is :pump and state.is_open_load(report.load) {
-        state.edit_pour_of_load(report.load, pour => pour.hear_pump())
-      }
-
+      if client.role is :pump { state.hear_pump_of_load(report.load) }
       state.release_load(report)
     }
     :override(name, deadline) => state.edit_pour(name, pour => pour.override(deadline))

@@ -203,9 +203,7 @@ pub fn State.load(self, id: Name) -> Load {
 }
 
 // Returns whether the load is still in its pour's queue or on its pump.
-pub fn State.is_open_load(self, id: Name) -> Bool {
-  @loads.get(id) is some(row) and row.ended is none
-}
+fn State.is_open_load(self, id: Name) -> Bool { @loads.get(id) is some(row) and row.ended is none }
 
 pub fn State.latest_load(self, truck: Name) -> Name? { @trucks.get(truck)?.latest_load }
 
@@ -253,6 +251,12 @@ pub fn State.edit_pour_of_load(edit self, id: Name, make_edit: fn(edit Pour) fai
   row = @loads.get(id) else fail Refusal.missing
   if row.ended is not none { fail Refusal.ended }
   @edit_pour(row.pour, make_edit)
+}
+
+// Takes a sign of life for the load's pour if that's open, even if the load has left it.
+pub fn State.hear_pump_of_load(edit self, id: Name) {
+  row = @loads.get(id) else fail Refusal.missing
+  if not @pour(row.pour).is_finished { @edit_pour(row.pour, pour => pour.hear_pump()) }
 }
 
 pub fn State.release_load(edit self, report: Report) {
