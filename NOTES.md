@@ -1,11 +1,7 @@
 # Notes
 
 ## Open questions
-- **Should a longer bond time end a cold joint?** It doesn't. The ticket moves the deadline by the
-  difference, but putting a passed deadline back in the future would let the pump resume with no
-  override, against rule 7. So that BOND gets `OK` and sets the time, but the deadline stays where it
-  was and the pour stays cold, even if it was a mistyped BOND that made it so. The alternatives are to
-  refuse it, or to count it as an override.
+None.
 
 ## Rules that must always hold
 1. A load that has expired, or would expire before it could be emptied, is never cleared to
@@ -29,6 +25,7 @@
     clears anyone during a hold.
 13. Once the bond time is shortened, no truck is cleared beyond the earlier deadline.
 14. A repeated or late BOND or OPEN never moves the deadline again, or undoes a later change.
+15. A longer bond time never ends a cold joint, even after a mistyped BOND.
 
 ## Other rules
 - In a pour without patience, only a called truck goes ahead of an earlier one that's late, even when
