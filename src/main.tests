@@ -1116,3 +1116,49 @@ test "a test clock starts whatever the date is, and its time isn't taken for a d
     expect connect("truck-1/again").contains("clock=real time=4000000000")
   })
 }
+
+// ## Hanging up
+
+// Leaves load 101 discharging, with 102 waiting behind it.
+fn begin_slab(bond_time: Int = 2700, silence_limit: Int = 30) {
+  for name in ["site-kim", "pump-a", "truck-1", "truck-2"] { _ = connect(name) }
+  does("site-kim", ["OPEN slab pump-a 5400 {bond_time} 500 {silence_limit}"])
+  now = time_on("site-kim")
+  for id in 101..=102 {
+    does("truck-{id - 100}", ["MIX {id} slab 8000 {now}", "DEPART {id}", "ARRIVE {id}"])
+  }
+
+  does("pump-a", ["RESUME slab 1"])
+}
+
+// Sends a HELLO and this text in one write, on a new connection, and closes it.
+fn send_and_hang_up(name: Str, text: Str) {
+  _ = write_bytes("{name}/brief", "HELLO {token_of(name)}\n{text}", 1ms)
+  close("{name}/brief")
+}
+
+test "a STOP behind other lines is carried out after its sender has hung up" {
+  with_server(() => {
+    begin_slab()
+    set_disk_fault(:slow(1s))
+    send_and_hang_up("pump-a", "PUMPED 101 500 0\n{"BEAT slab\n".repeat(5)}STOP slab\n")
+    wait(20s)
+    expect shows("truck-1", "POUR slab", "state=stopped hold=2")
+    expect shows("truck-1", "LOAD 101", "do=hold placed=500")
+
+    send_and_hang_up("site-kim", "TIME\nSTOP slab\n")
+    wait(5s)
+    expect shows("truck-1", "POUR slab", "state=halted hold=3")
+  })
+}
+
+test "a STOP isn't carried out if it's cut short, or behind a line that closes the connection" {
+  with_server(() => {
+    begin_slab()
+    set_disk_fault(:slow(1s))
+    send_and_hang_up("pump-a", "BEAT slab\nNONSENSE\nSTOP slab\n")
+    send_and_hang_up("pump-a", "BEAT slab\nSTOP slab")
+    wait(20s)
+    expect shows("truck-1", "POUR slab", "state=running hold=1")
+  })
+}

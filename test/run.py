@@ -69,6 +69,21 @@ class Client:
             await asyncio.sleep(0.005)
 
 
+SLAB_NAMES = ["site-kim", "pump-a", "truck-1", "truck-2"]
+
+
+async def begin_slab(bond_time=2700, silence_limit=30):
+    """Leaves load 101 discharging, with 102 waiting behind it, and returns the four clients."""
+    site, pump, *trucks = [await Client.connect(name) for name in SLAB_NAMES]
+    await site.does(f"OPEN slab pump-a 5400 {bond_time} 500 {silence_limit}")
+    now = (await site.send("TIME"))[1].removeprefix("time=")
+    for load, truck in enumerate(trucks, 101):
+        await truck.does(f"MIX {load} slab 8000 {now}", f"DEPART {load}", f"ARRIVE {load}")
+
+    await pump.does("RESUME slab 1")
+    return site, pump, *trucks
+
+
 async def silent_pump_and_a_crash():
     names = ["site-kim", "pump-a", "truck-1"]
     with server("small", names):

@@ -1,0 +1,35 @@
+#!/usr/bin/env python3
+"""Sends the built server lines in one write, and hangs up without reading anything."""
+import asyncio
+import socket
+import struct
+
+from run import PORT, SLAB_NAMES, begin_slab, server, token_of
+
+
+def send_and_hang_up(name, text, resets):
+    with socket.create_connection(("127.0.0.1", PORT)) as brief:
+        brief.setsockopt(socket.SOL_SOCKET, socket.SO_LINGER, struct.pack("ii", resets, 0))
+        brief.sendall(f"HELLO {token_of(name)}\n{text}".encode())
+
+
+async def every_stop_is_carried_out():
+    with server("data", SLAB_NAMES, "--clock", "test"):
+        site, pump, truck, _ = await begin_slab()
+        for attempt in range(1, 21):
+            resets, total, hold = attempt % 2, 100 * attempt, 2 * attempt
+            send_and_hang_up("pump-a", f"PUMPED 101 {total} 0\n" + "BEAT slab\n" * 5 + "STOP slab\n", resets)
+            await truck.sees("POUR slab", "hold", str(hold))
+            await truck.does("TIME")
+            assert truck.lines["POUR slab"]["state"] == "stopped"
+            assert (truck.lines["LOAD 101"]["do"], truck.lines["LOAD 101"]["placed"]) == ("hold", str(total))
+
+            await pump.does(f"RESUME slab {hold}")
+            send_and_hang_up("site-kim", "TIME\nSTOP slab\n", resets)
+            await truck.sees("POUR slab", "hold", str(hold + 1))
+            assert truck.lines["POUR slab"]["state"] == "halted"
+            await site.does(f"RELEASE slab {hold + 1}")
+            await pump.does(f"RESUME slab {hold + 1}")
+
+
+asyncio.run(every_stop_is_carried_out())
