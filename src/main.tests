@@ -1162,3 +1162,55 @@ test "a STOP isn't carried out if it's cut short, or behind a line that closes t
     expect shows("truck-1", "POUR slab", "state=running hold=1")
   })
 }
+
+type PumpLine = beat | pumped | stop | resume | time | show | refused
+type Ending = whole | cut_short | nonsense | too_long
+type DiskDelay = Int where 0 <= it <= 1_500  // In milliseconds.
+type Lingering = Int where 0 <= it <= 4_000  // In milliseconds.
+type PumpLines = List<PumpLine> where it.size <= 12
+
+// Each RESUME quotes the latest STOP's hold, so it only works if they're carried out in order.
+test "whenever a client hangs up, just the whole lines that it had sent are carried out, in order" (
+  lines: PumpLines,
+  ending: Ending,
+  delay: DiskDelay,
+  lingering: Lingering,
+) {
+  set_time_limit(120s)
+  var text = "", hold = 1, is_running = true, placed = 0
+  for line in lines {
+    if line is :pumped { placed += 100 }
+    if line is :stop { hold += 1 }
+    if line is :stop | :resume { is_running = line is :resume }
+    text.add(match line {
+      :beat => "BEAT slab\n"
+      :pumped => "PUMPED 101 {placed} 0\n"
+      :stop => "STOP slab\r\n"
+      :resume => "RESUME slab {hold}\n"
+      :time => "TIME\n"
+      :show => "SHOW LOAD 102\n"
+      :refused => "STOP\n"
+    })
+  }
+
+  text.add(match ending {
+    :whole => ""
+    :cut_short => "STOP slab"
+    :nonsense => "NONSENSE\nSTOP slab\n"
+    :too_long => "STOP slab{" ".repeat(504)}\nSTOP slab\n"
+  })
+
+  with_server(() => {
+    begin_slab()
+    set_disk_fault(:slow(1ms * delay), optional: true)
+    sent = write_bytes("pump-a/brief", "HELLO {token_of("pump-a")}\n{text}", 1ms)
+    wait(1ms * lingering)
+    if not sent.is_closed() { close("pump-a/brief") }
+
+    wait(25s)
+    _ = receive("truck-1")
+    state = if is_running { "running" } else { "stopped" }
+    expect shows("truck-1", "POUR slab", "state={state} hold={hold}")
+    expect shows("truck-1", "LOAD 101", "placed={placed}")
+  })
+}
