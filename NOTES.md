@@ -26,6 +26,8 @@ None.
 13. Once the bond time is shortened, no truck is cleared beyond the earlier deadline.
 14. A repeated or late BOND or OPEN never moves the deadline again, or undoes a later change.
 15. A longer bond time never ends a cold joint, even after a mistyped BOND.
+16. Hanging up never takes back a STOP that reached the server, within README.md's limit on waiting
+    lines.
 
 ## Other rules
 - In a pour without patience, only a called truck goes ahead of an earlier one that's late, even when
@@ -92,7 +94,8 @@ None.
   that was saved.
 - Data from before the date was saved is taken to have been saved at its own time, less any lead that
   the clock had over the date.
-- A client may have several connections at once, and they all count as that client.
+- A client may have several connections at once, and they all count as that client. Each one's lines
+  keep their order, but those of a new connection may overtake what an earlier one left waiting.
 - While the disk is failing, commands get `ERR down`, even a STOP, and no new truck is cleared.
   Warnings, and holds for a silence or a cold joint, still go out.
 - A wrong token, a line that isn't a command or one over 512 bytes closes the connection.

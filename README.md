@@ -76,6 +76,12 @@ A request is a line of words, and gets one reply: `OK …`, or `ERR word` if it 
 (src/refusal.stet explains each word). After `ERR down` or no reply, it may or may not have been
 saved, so send it again. **Any command is safe to repeat,** on any connection.
 
+**A client needn't wait for its replies, or stay for them.** Each whole line that reaches the server is
+carried out, in its connection's order, even if the sender has hung up. A line that's cut short isn't,
+nor is anything behind a wrong token or a line that closes the connection. **Up to 20,000 of a client's
+lines can wait.** More are read as those are carried out, and are lost if their connection ends first.
+Waiting lines are only in memory, so a crash loses them, and a shutdown allows them a few seconds.
+
 Times are whole seconds on the server's clock, since 1970. A name has up to 32 letters, digits, `-`,
 `_` and `.`, and a pour's or a load's is never used again.
 
@@ -239,8 +245,8 @@ change, or time would go back.
 - That lines are pushed when they change, even during a slow save, who gets the POUR and LOAD lines,
   the warnings' levels and the rest of the lines' text, such as the hold's number, `place`, `passed`
   and `bond`.
-- Races, recovery from crashes and a failing disk, and that a STOP is saved even if its sender's
-  connection fails during the save. One that's still behind an earlier request may be lost.
+- Races, recovery from crashes and a failing disk.
+- That each request gets one reply, in order, and is carried out even if its sender hangs up.
 
 Two random pours at once, with repeated, late and misdirected messages and reconnections, are compared
 with a plain model, as are a busy pour with late trucks and calls, and one whose bond time keeps
@@ -249,6 +255,6 @@ sockets. test/short_of_memory.py fills the memory until a MIX is refused, and ch
 gets through. What's proved of that is just that each STOP asks the store to save it even then.
 
 ## The source
-A line goes through talk, protocol, changes and commands to state, which stores the pours. What
+A line goes through talk, protocol, inbox, changes and commands to state, which stores the pours. What
 comes back is worded in board, and chosen for each connection in feed. validity and clearance hold
 the terms that the claims use, and never run.

@@ -1,17 +1,42 @@
 // Saves each change to the State, whether a client or the passing of time made it.
+import error
 import tasks
 import server/rules
 import server/saved_state
 import ./client { Client }
 import ./commands
+import ./inbox { Inboxes, Job, Outcome }
 import ./news
 import ./protocol { Command }
 import ./refusal { Refusal }
 import ./site_clock
 import ./state { database }
 
+// Saves each command as its turn comes, until it's canceled. Those of different connections are
+// saved side by side, so that they can share a sync.
+pub fn save_commands(clock: site_clock.Kind) {
+  tasks.workers(inbox.wait_for_job, job => {
+    outcome = tasks.isolated(() => save(clock, job)) catch tasks.StopReport(_) { Outcome.down }
+    Inboxes.finish(job.inbox, outcome)
+  })
+}
+
+fn save(clock: site_clock.Kind, job: Job) -> Outcome {
+  submit(clock, job.inbox.client, job.command) catch e {
+    match e {
+      Refusal(reason) => return :refused(reason)
+      error.Error(failure) => {
+        Log.line("can't save a change: {failure}")
+        return :down
+      }
+    }
+  }
+
+  :saved
+}
+
 // Returns once the command's effects are on disk.
-pub fn submit(clock: site_clock.Kind, client: Client, command: Command) {
+fn submit(clock: site_clock.Kind, client: Client, command: Command) {
   if command is :set_clock(_) and clock is :real { fail Refusal.denied }
   reading = site_clock.read(clock)
   database.change(rules.no_caller(), (state, tx) => {

@@ -10,6 +10,7 @@ import server/listener
 import server/saved_state
 import ./changes
 import ./client { Client }
+import ./inbox
 import ./site_clock
 import ./state { database }
 import ./talk
@@ -50,6 +51,7 @@ fn serve(address: net.Address, tokens: config.Tokens, clock: site_clock.Kind) {
     background: () => changes.keep_time(clock),
   )
   if not has_listened { tasks.quit(1) }
+  inbox.wait_until_all_done(3s)  // Connections that have gone may have left commands behind.
 }
 
 // The exit code is 2 for a bad setting, 3 if the data is in use, 4 if it's damaged, and 1 for any
@@ -61,6 +63,11 @@ fn main() {
   folder: Path = options.data?.path() else "data"
   with saved_state.Store = database.open_in(folder) {
     if options.clock is :real { check_date() }
-    database.upkeep().run(() => serve(options.listen, tokens, options.clock))
+    database.upkeep().run(
+      () => tasks.cancel_when(
+        () => serve(options.listen, tokens, options.clock),
+        () => changes.save_commands(options.clock),
+      )
+    )
   }
 }

@@ -1214,3 +1214,30 @@ test "whenever a client hangs up, just the whole lines that it had sent are carr
     expect shows("truck-1", "LOAD 101", "placed={placed}")
   })
 }
+
+test "each request in a batch is answered as things stood after the one before it" {
+  with_server(() => {
+    _ = connect("site-kim")
+    expect send("site-kim", "CLOCK 10\nTIME\nCLOCK\nCLOCK 20\nTIME\nCLOCK 5\nNONSENSE").lines()
+      == ["OK", "OK time=10", "ERR bad", "OK", "OK time=20", "ERR stale", "ERR unknown"]
+  })
+}
+
+test "a shutdown waits for the commands that have arrived, whether or not their sender has gone" {
+  with_server(() => {
+    begin_slab()
+    has_gone = each(false, true)
+    set_disk_fault(:slow(700ms))
+    _ = write_bytes("pump-a", "BEAT slab\nBEAT slab\nSTOP slab\n", 1ms)
+    if has_gone { close("pump-a") }
+    wait(800ms)
+    send_sigterm()
+    if not has_gone {
+      expect receive("pump-a").lines().count(line => line == "OK") == 3
+    }
+
+    set_disk_fault(:ok)
+    start([])
+    expect connect("truck-1/again").contains("state=stopped hold=2")
+  })
+}

@@ -1,18 +1,17 @@
 // Handles one connection. A command gets its reply only once it's safely on disk, and a client sees
 // only what's on disk.
-import error
 import net
 import tasks
 import server/auth_throttle
 import server/config
 import server/listener
 import server/saved_state
-import ./changes
 import ./clearance { is_safe_text, says_discharge }
 import ./client { Client }
 import ./feed { Feed }
+import ./inbox { Entry, InboxId, Inboxes }
 import ./news
-import ./protocol { Command }
+import ./protocol { Request }
 import ./refusal { Refusal }
 import ./site_clock
 import ./state { State, database }
@@ -36,44 +35,114 @@ pub fn handle_connection(
     send_refusal,
     listener.Connection.read_line,
     listener.Connection.read_line_or,
+    listener.Connection.fill_buffer,
+    Net.peek,
     auth_throttle.verify_token_text,
   ]
 
-  client = sign_in(edit connection, tokens) else return send_refusal(edit connection, :token)
+  socket = connection.socket
+  client = sign_in(edit connection, tokens) else return send_refusal(socket, :token)
   connection.idle_timeout = forever  // A client may only listen. TCP keepalive drops a dead one.
-  var feed = Feed(client)
-  var reply: Text = "OK {client.name} clock={clock.name} time={site_clock.now(clock)}\n"
+  lease = inbox.open(client)
+
+  // Neither task fails, since that would cancel the other, and so lose lines or their replies.
+  (_, ending) = tasks.all(
+    () => read_requests(edit connection, lease.id) catch reason {
+      Inboxes.add(lease.id, :end(reason))
+    },
+    () => answer_until_closed(socket, clock, lease.id),
+  )
+  if ending is some(reason) { fail reason }
+}
+
+// Puts each line in the inbox as it arrives. Once that's closing, this only takes those that
+// already have.
+fn read_requests(edit connection: listener.Connection, id: InboxId) {
+  loop {
+    _ = id.key().wait_until(forever, () => Inboxes.has_room(id) or Inboxes.is_closing(id))
+    if not Inboxes.has_room(id) { return }
+
+    // A shutdown doesn't wait for a connection that is between requests.
+    is_idle = Inboxes.is_empty(id)
+    if is_idle { connection.mark_idle() }
+    line = connection.read_line_or(
+      max_line_size,
+      id.key(),
+      () => Inboxes.is_closing(id) or Inboxes.is_empty(id) != is_idle,
+    ) else {
+      if not Inboxes.is_closing(id) { continue }
+      if Net.peek(connection.socket) is :quiet { return }
+      connection.fill_buffer()
+      continue
+    }
+
+    request = protocol.parse(line) catch reason {
+      Inboxes.add(id, :outcome(:refused(reason)))
+
+      // The client may be speaking another protocol, so its later lines mustn't run as commands.
+      if reason is :unknown { return }
+      continue
+    }
+
+    Inboxes.add(id, :request(request))
+  }
+}
+
+// Returns why the connection ended, or none if it sent something that isn't a command.
+fn answer_until_closed(
+  socket: net.ConnId,
+  clock: site_clock.Kind,
+  id: InboxId,
+) -> listener.EndReason? {
+  var ending: listener.EndReason? = none
+  answer_requests(socket, clock, id) catch reason { ending = reason }
+  Inboxes.close(id)
+  ending
+}
+
+// Never waits for the disk alone, so a slow one can't delay a warning.
+fn answer_requests(socket: net.ConnId, clock: site_clock.Kind, id: InboxId) {
+  var feed = Feed(id.client)
+  var reply: Text = "OK {id.client.name} clock={clock.name} time={site_clock.now(clock)}\n"
   loop {
     // A reply is never a clearance, so only the feed's lines can be.
     invariant not says_discharge(reply)
 
     edition = news.edition()
-    send_news(edit connection, edit feed, clock, reply)
-    connection.mark_idle()  // A shutdown doesn't wait for a connection that is between requests.
-    reply = ""
-    line = connection.read_line_or(max_line_size, news.key, () => news.edition() != edition)
-      else continue
-
-    reply = respond(edit connection, edit feed, clock, client, line) catch Refusal(reason) {
-      // The client may be speaking another protocol, so its later lines mustn't run as commands.
-      if reason is :unknown { return send_refusal(edit connection, :unknown) }
-      "ERR {reason.name}\n"
+    send_news(socket, edit feed, clock, reply)
+    reply = match wait_for_entry(id, edition) {
+      none => ""
+      some(:request(request)) => respond(edit feed, clock, request)
+      some(:outcome(:saved)) => "OK\n"
+      some(:outcome(:down)) => "ERR down\n"
+      some(:outcome(:refused(:unknown))) => return send_refusal(socket, :unknown)
+      some(:outcome(:refused(reason))) => "ERR {reason.name}\n"
+      some(:end(reason)) => fail reason
     }
   }
 }
 
+// Returns none if there's news first.
+fn wait_for_entry(id: InboxId, edition: Int) -> Entry? {
+  while tasks.yield_now() {
+    if Inboxes.next(id) is some(entry) { return entry }
+    if news.edition() != edition { return none }
+    _ = tasks.cancel_on_wake(
+      news.key,
+      () => id.key().wait_until(forever, () => Inboxes.has_next(id) or news.edition() != edition),
+    )
+  }
+
+  fail listener.EndReason.draining
+}
+
 // The news goes first, so a client that has its reply has also seen what its command did.
-fn send_news(
-  edit connection: listener.Connection,
-  edit feed: Feed,
-  clock: site_clock.Kind,
-  reply: Str,
-) {
+fn send_news(socket: net.ConnId, edit feed: Feed, clock: site_clock.Kind, reply: Str) {
   proved require not says_discharge(reply)
 
   // Each clearance is safe by the saved state and the time, as they were read for this very send.
-  claim listener.Connection.send.calls.size <= 1
-  claim before listener.Connection.send(_, text) {
+  claim Net.write.calls.size <= 1
+  claim before Net.write(_, text) {
     any saved_state.Database<State>.state(_) returned saved {
       last site_clock.now(clock) returned now and is_safe_text(text, saved, now)
     }
@@ -82,8 +151,7 @@ fn send_news(
   // The feed takes its lines as sent, so none may be left out.
   claim if succeeds {
     last Feed.catch_up returned lines
-      and (lines.is_empty()
-        or any listener.Connection.send(_, text) returned _ { text.starts_with(lines) })
+      and (lines.is_empty() or any Net.write(_, text) returned :sent { text.starts_with(lines) })
   }
 
   saved = database.state()
@@ -91,15 +159,20 @@ fn send_news(
   lines = feed.catch_up(saved, now)
   proof clearance.safe_texts_join(lines, reply, saved, now)
   output = lines + reply
-  if output.is_empty() { return }
-  connection.send(output)
-  connection.flush()  // Otherwise it would wait for the commands that have already arrived.
+  if not output.is_empty() { send(socket, output) }
 }
 
-fn send_refusal(edit connection: listener.Connection, reason: Refusal) {
-  claim before listener.Connection.send(_, text) { not says_discharge(text) }
+fn send_refusal(socket: net.ConnId, reason: Refusal) {
+  claim before Net.write(_, text) { not says_discharge(text) }
 
-  connection.send("ERR {reason.name}\n")
+  send(socket, "ERR {reason.name}\n")
+}
+
+// This goes straight to the socket, since the Connection belongs to the task that reads.
+fn send(socket: net.ConnId, text: Str) {
+  if tasks.idle_write_timeout(options.write_timeout, () => Net.write(socket, text)) is not :sent {
+    fail listener.EndReason.aborted
+  }
 }
 
 fn sign_in(edit connection: listener.Connection, tokens: config.Tokens) -> Client? {
@@ -112,75 +185,16 @@ fn sign_in(edit connection: listener.Connection, tokens: config.Tokens) -> Clien
 }
 
 // A SHOW is answered through the feed, so that an older line can never follow a newer one.
-fn respond(
-  edit connection: listener.Connection,
-  edit feed: Feed,
-  clock: site_clock.Kind,
-  client: Client,
-  line: [u8],
-) -> Text {
-  match protocol.parse(line) {
+fn respond(edit feed: Feed, clock: site_clock.Kind, request: Request) -> Text {
+  match request {
     :time => return "OK time={site_clock.now(clock)}\n"
-    :show_pour(name) => {
-      if not database.state().has_pour(name) { fail Refusal.missing }
-      feed.ask_about(:pour(name))
-    }
-    :show_load(id) => {
-      if not database.state().has_load(id) { fail Refusal.missing }
-      feed.ask_about(:load(id))
-    }
-    :command(command) => {
-      (ending, outcome) = tasks.race(
-        () => push_until_canceled(edit connection, edit feed, clock),
-        () => save(clock, client, command),
-      )
-      if ending is some(reason) { fail reason }
-      match outcome {
-        :saved => {}
-        :refused(reason) => fail reason
-        :down => return "ERR down\n"
-      }
-    }
+    :show_pour(name) if database.state().has_pour(name) => feed.ask_about(:pour(name))
+    :show_load(id) if database.state().has_load(id) => feed.ask_about(:load(id))
+    :show_pour(_) | :show_load(_) => return "ERR missing\n"
+    :command(_) => panic("an inbox gives out a command's outcome instead")
   }
 
   "OK\n"
-}
-
-type Outcome = saved | refused(Refusal) | down
-
-fn save(clock: site_clock.Kind, client: Client, command: Command) -> Outcome {
-  changes.submit(clock, client, command) catch e {
-    match e {
-      Refusal(reason) => return :refused(reason)
-      error.Error(failure) => {
-        Log.line("can't save a change: {failure}")
-        return :down
-      }
-    }
-  }
-
-  :saved
-}
-
-// Keeps a client up to date while its command is being saved, so that a slow disk can't delay a
-// warning. If the connection ends meanwhile, this returns why.
-fn push_until_canceled(
-  edit connection: listener.Connection,
-  edit feed: Feed,
-  clock: site_clock.Kind,
-) -> listener.EndReason? {
-  while tasks.sleep(1s) is :woke {
-    // The save may end during a send, which mustn't be cut off partway through a line.
-    tasks.uncanceled(
-      options.write_timeout,
-      () => send_news(edit connection, edit feed, clock, ""),
-    ) catch reason {
-      _ = tasks.sleep(forever)  // To return now would cancel the save, which may be of a STOP.
-      return reason
-    }
-  }
-
-  none
 }
 
 pub fn send_goodbye(socket: net.Conn, reason: listener.EndReason) {

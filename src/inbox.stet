@@ -1,0 +1,166 @@
+// What each connection has sent that's still to be carried out. An inbox outlives its connection,
+// so a client that hangs up takes nothing back.
+import tasks
+import server/listener
+import ./client { Client }
+import ./protocol { Command, Request }
+import ./refusal { Refusal }
+
+// An open connection is read this many lines ahead, and the rest wait in its socket.
+const max_read_ahead = 1_000
+
+// For all of a client's connections, including those that have ended.
+const max_client_lines = 20_000
+
+const command_due = tasks.Notify.new()
+const inbox_changed = tasks.Notify.new()
+const all_done = tasks.Notify.new()
+
+pub type Outcome = saved | refused(Refusal) | down
+
+// A command's outcome takes its place, until the connection has taken that for its reply.
+pub type Entry = request(Request) | outcome(Outcome) | end(listener.EndReason)
+
+pub data InboxId { client: Client, number: Int }
+
+// Is woken whenever one of the client's inboxes changes.
+pub fn InboxId.key(self) -> tasks.Notify { inbox_changed.derive_from_text(@client.name) }
+
+type Stage =
+  | open
+  | closing    // Nothing more will be answered, but what has arrived is still being read.
+  | abandoned  // The connection has gone, and its commands are carried out with no replies.
+
+type Inbox { entries: Deque<Entry> = Deque(), stage: Stage = :open, is_saving: Bool = false }
+
+pub shared port Inboxes = Rack {
+  open,
+  has_room,
+  add,
+  is_empty,
+  is_closing,
+  has_next,
+  next,
+  close,
+  abandon,
+  next_command,
+  finish,
+  is_all_done,
+}
+
+default Inboxes = Rack {}
+
+type Rack {
+  clients: Map<Client, Map<Int, Inbox>> = Map(),
+  due: Deque<InboxId> = Deque(),  // Those whose first entry is a command that may now be saved.
+  opened: Int = 0,
+}
+
+fn Rack.inboxes(self, client: Client) -> edit Map<Int, Inbox> {
+  @clients.get(client) else panic("a client's row is never removed")
+}
+
+fn Rack.inbox(self, id: InboxId) -> edit Inbox {
+  @inboxes(id.client).get(id.number) else panic("an inbox is kept while it's in use")
+}
+
+// ## For a connection
+
+// However its connection ends, even in a panic, this is dropped.
+pub unique type Lease { pub readonly id: InboxId } cleanup Inboxes.abandon(id)
+
+pub fn open(client: Client) -> Lease { Lease { id: Inboxes.open(client) } }
+
+fn Rack.open(edit self, client: Client) -> InboxId {
+  @opened += 1
+  @clients.get_or_insert(client, Map()).put(@opened, Inbox {})
+  InboxId { client, number: @opened }
+}
+
+fn Rack.has_room(self, id: InboxId) -> Bool {
+  inbox = @inbox(id)
+  var waiting = 0
+  for _, each_inbox in @inboxes(id.client) { waiting += each_inbox.entries.size }
+  waiting < max_client_lines and (inbox.entries.size < max_read_ahead or inbox.stage is :closing)
+}
+
+fn Rack.add(edit self, id: InboxId, take entry: Entry) {
+  @inbox(id).entries.push_back(entry)
+  id.key().wake_all()
+}
+
+fn Rack.is_empty(self, id: InboxId) -> Bool { @inbox(id).entries.is_empty() }
+fn Rack.is_closing(self, id: InboxId) -> Bool { @inbox(id).stage is :closing }
+fn Rack.has_next(self, id: InboxId) -> Bool { not @is_empty(id) and not @inbox(id).is_saving }
+
+// Takes the next entry to answer. If that's a command, this has it saved instead, so no command
+// runs until the request before it has been answered.
+fn Rack.next(edit self, id: InboxId) -> Entry? {
+  if not @has_next(id) { return none }
+  if @inbox(id).entries[0] is :request(:command(_)) {
+    @begin_saving(id)
+    return none
+  }
+
+  id.key().wake_all()
+  @inbox(id).entries.pop_front()
+}
+
+fn Rack.close(edit self, id: InboxId) {
+  @inbox(id).stage = :closing
+  id.key().wake_all()
+}
+
+fn Rack.abandon(edit self, id: InboxId) {
+  // A cleanup may run twice.
+  edit inbox = @inboxes(id.client).get(id.number) else return
+  inbox.stage = :abandoned
+  inbox.entries.retain(entry => entry is :request(:command(_)))
+  if not inbox.is_saving { @carry_on_alone(id) }
+  id.key().wake_all()
+}
+
+// ## For the task that saves commands
+
+pub data Job { inbox: InboxId, command: Command }
+
+pub fn wait_for_job() -> tasks.Next<Job> { command_due.wait_for_item(() => Inboxes.next_command()) }
+
+fn Rack.begin_saving(edit self, id: InboxId) {
+  @inbox(id).is_saving = true
+  @due.push_back(id)
+  command_due.wake_all()
+}
+
+fn Rack.next_command(edit self) -> Job? {
+  id = try @due.pop_front()
+  :request(:command(command)) = @inbox(id).entries[0] else panic("only a command is ever due")
+  Job { inbox: id, command }
+}
+
+fn Rack.finish(edit self, id: InboxId, outcome: Outcome) {
+  edit inbox = @inbox(id)
+  inbox.is_saving = false
+  inbox.entries.pop_front()
+  if inbox.stage is :abandoned {
+    @carry_on_alone(id)
+  } else {
+    inbox.entries.push_front(:outcome(outcome))
+  }
+
+  id.key().wake_all()
+}
+
+fn Rack.carry_on_alone(edit self, id: InboxId) {
+  if not @is_empty(id) { return @begin_saving(id) }
+  _ = @inboxes(id.client).swap_remove(id.number)
+  all_done.wake_all()
+}
+
+// ## For a shutdown
+
+pub fn wait_until_all_done(limit: Duration) {
+  _ = all_done.wait_until(limit, () => Inboxes.is_all_done())
+}
+
+fn Rack.is_all_done(self) -> Bool { @clients.all((_, inboxes) => inboxes.is_empty()) }
