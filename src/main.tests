@@ -1,7 +1,7 @@
 // These tests run the real main on a simulated network, disk and clock.
 import server/scenarios {
   checkpoint, close, kill, move_clock, power_loss, send_sigterm, set_disk_fault, start, stored_rows,
-  wait, write_bytes,
+  wait, write_bytes, write_bytes_until,
 }
 
 with scenarios
@@ -1239,5 +1239,62 @@ test "a shutdown waits for the commands that have arrived, whether or not their 
     set_disk_fault(:ok)
     start([])
     expect connect("truck-1/again").contains("state=stopped hold=2")
+  })
+}
+
+// ## A pump that's ahead of the disk
+
+// Sends lines, and returns whatever has come back so far without waiting for their replies.
+fn send_ahead(connection: Str, lines: Str) -> Text {
+  write_bytes(connection, lines, 1ms).bytes().utf8_lossy()
+}
+
+// Returns the numbers that these lines give for a field, such as "until".
+fn numbers_in(lines: Str, field: Str) -> List<Int> {
+  lines.words().filter_map(word => word.strip_prefix("{field}=")?.to_int())
+}
+
+test "on a slow disk, a truck is held within the silence limit of its pump's STOP or last BEAT" {
+  with_clock(:real, () => {
+    begin_slab(silence_limit: 10)
+    sends_stop = each(false, true)
+    set_disk_fault(:slow(1.5s))
+    var to_pump = ""
+    for _ in 0..30 {
+      wait(1s)
+      to_pump += send_ahead("pump-a", "BEAT slab\n")
+    }
+
+    if sends_stop { to_pump += send_ahead("pump-a", "STOP slab\n") }
+    _ = receive("site-kim")
+    ended = time_on("site-kim")
+    for _ in 0..10 {
+      wait(1s)
+      if sends_stop { to_pump += send_ahead("pump-a", "BEAT slab\n") }
+    }
+
+    wait(1s)
+    lines = receive("truck-1")
+    expect lines.contains("LOAD 101 do=hold") and lines.contains("WARN slab level=interrupted")
+
+    wait(3m)
+    expect numbers_in("{lines}\n{receive("truck-1")}", "until").all(until => until <= ended + 10)
+    to_pump += receive("pump-a")
+    expect to_pump.lines().count(line => line == "OK") == if sends_stop { 41 } else { 30 }
+    expect shows("truck-1", "POUR slab", if sends_stop { "state=stopped" } else { "state=silent" })
+  })
+}
+
+test "on a slow disk, a pump that waits for each reply isn't held" {
+  with_clock(:real, () => {
+    begin_slab(silence_limit: 10)
+    set_disk_fault(:slow(1.5s))
+    began = time_on("pump-a")
+    while time_on("pump-a") < began + 30 {
+      wait(1s)
+      _ = write_bytes_until("pump-a", "BEAT slab\n", 10s, reply => reply.contains("OK\n"))
+    }
+
+    expect not receive("truck-1").contains("do=hold")
   })
 }
