@@ -1298,3 +1298,108 @@ test "on a slow disk, a pump that waits for each reply isn't held" {
     expect not receive("truck-1").contains("do=hold")
   })
 }
+
+type Talker = pump | pump_again | site
+type Remark = beat | pumped | done | resume | stop
+type DiskState = slow | very_slow | fast | full
+data Burst { talker: Talker, remark: Remark, is_long: Bool, disk: DiskState, pauses: Bool }
+type Bursts = List<Burst> where it.size <= 10
+
+// What the clients have said, and what truck-1 and truck-2 have been told.
+type Watch { heard_at: Int, stopped_at: Int? = none, hold: Int = 1, is_held: Bool = false }
+
+const watched_limit = 5
+
+fn Watch.must_end_by(self) -> Int { min(@heard_at, @stopped_at else @heard_at) + watched_limit }
+
+fn Watch.check(edit self) {
+  _ = receive("truck-3")
+  now = time_on("truck-3")
+  for line in "{receive("truck-1")}\n{receive("truck-2")}".lines() {
+    expect numbers_in(line, "until").all(until => until <= @must_end_by())
+    @hold = numbers_in(line, "hold").first() else @hold
+    if line.starts_with("LOAD 102") { @is_held = line.contains("do=hold") }
+  }
+
+  expect @is_held or now < @must_end_by() + 2
+}
+
+fn Watch.play(edit self, burst: Burst) {
+  set_disk_fault(
+    match burst.disk {
+      :fast => :ok
+      :slow => :slow(700ms)
+      :very_slow => :slow(2s)
+      :full => :full
+    },
+    optional: true,
+  )
+
+  // The site's STOP has to wait behind commands of its own.
+  line: Text = match (burst.talker, burst.remark) {
+    (_, :stop) => "STOP slab\n"
+    (:site, _) => "BOND slab 1 2700\n"
+    (_, :beat) => "BEAT slab\n"
+    (_, :pumped) => "PUMPED 101 500 0\n"
+    (_, :done) => "DONE 101 8000 0\n"
+    (_, :resume) => "RESUME slab {@hold}\n"
+  }
+
+  _ = send_ahead(
+    ["pump-a", "pump-a/again", "site-kim"][Int(burst.talker)],
+    line.repeat(if burst.is_long { 16 } else { 1 }),
+  )
+  _ = receive("truck-3")
+  sent_by = time_on("truck-3")
+  if burst.remark is :stop {
+    @stopped_at = @stopped_at else sent_by
+  } else if burst.talker is not :site {
+    @heard_at = sent_by
+    if burst.remark is :resume { @stopped_at = none }
+  }
+
+  if burst.pauses { wait(2s) }
+}
+
+fn watch_slab(bursts: [Burst], keeps_beating: Bool) {
+  with_clock(:real, () => {
+    begin_slab(silence_limit: watched_limit)
+    for name in ["pump-a/again", "truck-3"] { _ = connect(name) }
+    var watch = Watch { heard_at: time_on("truck-3") }
+    for burst in bursts {
+      watch.play(burst)
+      watch.check()
+    }
+
+    disk: DiskState = if bursts.last()?.disk is some(last) and last is not :full {
+      last
+    } else {
+      :fast
+    }
+
+    for _ in 0..5 {
+      if keeps_beating {
+        watch.play(Burst { talker: :pump_again, remark: :beat, is_long: false, disk, pauses: true })
+      } else {
+        wait(2s)
+      }
+
+      watch.check()
+    }
+  })
+}
+
+test "whatever the disk does, nobody stays cleared beyond the silence limit of a STOP or a silence" (
+  bursts: Bursts,
+  keeps_beating: Bool,
+) {
+  set_time_limit(120s)
+  watch_slab(bursts, keeps_beating)
+}
+
+test "a STOP that's waiting, or that couldn't be saved, isn't undone by BEATs on another connection" {
+  talker: Talker = each(:pump, :site)
+  disk: DiskState = each(:very_slow, :full)
+  backlog = Burst { talker, remark: :beat, is_long: true, disk, pauses: false }
+  watch_slab([backlog, Burst { ..backlog, remark: :stop, is_long: false }], true)
+}
