@@ -28,6 +28,7 @@ None.
 15. A longer bond time never ends a cold joint, even after a mistyped BOND.
 16. Hanging up never takes back a STOP that reached the server, within README.md's limit on waiting
     lines.
+17. No truck stays cleared beyond the silence limit once its pump has stopped or gone quiet.
 
 ## Other rules
 - In a pour without patience, only a called truck goes ahead of an earlier one that's late, even when
@@ -51,7 +52,12 @@ None.
 - A hold keeps trucks off the pump and tells them to hold. Loads that are mixed, depart or arrive
   during one are still recorded, since they're ageing either way.
 - A STOP holds nobody until it's saved. On a failing disk it gets `ERR down`, and on a slow one it
-  waits, and meanwhile the truck on the pump stays cleared for up to the silence limit.
+  waits, and meanwhile the truck on the pump stays cleared for up to the silence limit. After
+  `ERR down`, the pump's signs of life count for nothing until a STOP or a later RESUME is saved, or the
+  server restarts.
+- While a pump has lines waiting, what it sends on any connection counts from when the oldest arrived.
+- A RESUME that has waited for the whole silence limit gets `OK`, and the pump is at once silent again,
+  under a new number.
 - A pour is never given another pump's name, so a replacement uses the broken pump's token. A new pour
   has no deadline until its first truck is cleared, and knows nothing of the old surface.
 - Only its truck is told of a load that's rejected as it's booked.

@@ -152,6 +152,12 @@ silence, that's when the limit ran out, and a further STOP doesn't change it.
 **A replacement pump signs in with the broken pump's token, and resumes.** That keeps the queue and
 the deadline.
 
+**A sign of life counts from when it reached the server,** however long it then waits for the disk. So a
+clearance never runs more than the silence limit beyond the pump's last one, or beyond a STOP that
+hasn't been saved, until the pump resumes. A pump that sends faster than the disk can save may be held
+as silent, so wait for each reply before the next BEAT. The server only reads 1,000 lines ahead on a
+connection, so a STOP of the site's that's behind more than that counts from when it's read.
+
 **A clearance ends at `until`,** unless a later line extends it. A truck or a pump that has lost its
 connection has to stop by then.
 
@@ -191,7 +197,8 @@ the next one's. `SHOW` tells you how a load or a pour ended.
   the deadline has passed, the pump can't run until the site's OVERRIDE quotes the current one.
 - The site's STOP halts the pour. Only a site client's RELEASE with the current hold's number lifts a
   halt, and the pump is then still held.
-- An open pour's signs of life are just its pump's accepted BEATs, RESUMEs, PUMPEDs and DONEs.
+- An open pour's signs of life are just its pump's accepted BEATs, RESUMEs, PUMPEDs and DONEs. Each
+  counts from the time that's given for its arrival, and not from when it's carried out.
 - A load is only ever called by a site client's CALL of it.
 - The bond time only changes by a site client's BOND with the next number, to the time that it gives.
   A deadline that hadn't passed moves by exactly the difference, and no clearance then runs beyond it.
@@ -223,8 +230,8 @@ only tested.
 and end at the bytes that are handed to the connection. They take the clients' word for times and
 litres, and assume that the store works as documented, and that the data folder was written by this
 program. They don't rule out a panic, or say that a line is sent promptly or arrives. A clearance is
-safe by what was saved when it was sent, so a STOP does nothing until it's saved, and then takes a
-new line.
+safe by what was saved when it was sent, so a STOP doesn't withdraw one until it's saved, and
+then takes a new line.
 
 ## What's checked on every change
 As well as being proved, these are checked as the server runs. Nothing is saved if a pump would have
@@ -245,6 +252,7 @@ change, or time would go back.
 - That lines are pushed when they change, even during a slow save, who gets the POUR and LOAD lines,
   the warnings' levels and the rest of the lines' text, such as the hold's number, `place`, `passed`
   and `bond`.
+- That a sign of life is given the time of its arrival, or of a STOP that it may be overtaking.
 - Races, recovery from crashes and a failing disk.
 - That each request gets one reply, in order, and is carried out even if its sender hangs up.
 

@@ -11,18 +11,29 @@ import ./protocol { Command }
 import ./refusal { Refusal }
 import ./site_clock
 import ./state { database }
+import ./units { Time }
 
 // Saves each command as its turn comes, until it's canceled. Those of different connections are
 // saved side by side, so that they can share a sync.
 pub fn save_commands(clock: site_clock.Kind) {
   tasks.workers(inbox.wait_for_job, job => {
     outcome = tasks.isolated(() => save(clock, job)) catch tasks.StopReport(_) { Outcome.down }
-    Inboxes.finish(job.inbox, outcome)
+    if outcome is :down and job.command is :stop(pour) and is_allowed(job) {
+      Inboxes.note_failed_stop(pour, job.arrived)
+    }
+
+    Inboxes.finish(job, outcome)
   })
 }
 
+fn is_allowed(job: Job) -> Bool {
+  commands.may_send(database.state(), job.inbox.client, job.command) catch Refusal(_) { false }
+}
+
 fn save(clock: site_clock.Kind, job: Job) -> Outcome {
-  submit(clock, job.inbox.client, job.command) catch e {
+  client = job.inbox.client
+  heard_at = Inboxes.heard_at(job, database.state().open_pour_of(client.name))
+  submit(clock, client, job.command, heard_at) catch e {
     match e {
       Refusal(reason) => return :refused(reason)
       error.Error(failure) => {
@@ -36,21 +47,21 @@ fn save(clock: site_clock.Kind, job: Job) -> Outcome {
 }
 
 // Returns once the command's effects are on disk.
-fn submit(clock: site_clock.Kind, client: Client, command: Command) {
+fn submit(clock: site_clock.Kind, client: Client, command: Command, heard_at: Time) {
   if command is :set_clock(_) and clock is :real { fail Refusal.denied }
   reading = site_clock.read(clock)
   database.change(rules.no_caller(), (state, tx) => {
     // No command is judged by a time before it arrived.
-    claim before commands.run(judged, _, _) { judged.now >= reading.now }
+    claim before commands.run(judged, _, _, _) { judged.now >= reading.now }
 
     // The store is told to save a STOP even when memory is short.
-    claim before commands.run(_, _, sent) {
+    claim before commands.run(_, _, sent, _) {
       if sent is :stop(_) { saved_state.Tx.allow_when_full called }
     }
 
     if command is :stop(_) { tx.allow_when_full() }
     reading.record_in(edit state)
-    commands.run(edit state, client, command)
+    commands.run(edit state, client, command, heard_at)
     if command is :override(pour, deadline) {
       tx.log_after_commit("{client.name} accepted a cold joint in {pour}, due at {deadline}")
     }

@@ -5,7 +5,7 @@ import ./load { Ticket }
 import ./protocol { Command }
 import ./refusal { Refusal }
 import ./state { State }
-import ./units { Name }
+import ./units { Name, Time }
 
 // Who may send each command, as README.md's table has it.
 spec fn is_entitled(state: State, client: Client, command: Command) -> Bool {
@@ -33,7 +33,9 @@ spec fn is_sign_of_life(state: State, client: Client, command: Command, name: Na
   }
 }
 
-pub fn run(edit state: State, client: Client, command: Command) {
+// The command is judged by the state's time. As a sign of life, it counts from `heard_at`, which is
+// earlier if it had to wait.
+pub fn run(edit state: State, client: Client, command: Command, heard_at: Time) {
   claim if (old state).is_valid() and not is_entitled(old state, client, command) { fails }
   claim if succeeds and (old state).is_valid() { state.is_valid() and state.follows(old state) }
 
@@ -104,7 +106,8 @@ pub fn run(edit state: State, client: Client, command: Command) {
     every name: Name {
       if (old state).pour_row(name) is some(was) and state.pour_row(name) is some(pour) {
         is_heard = not was.is_finished and is_sign_of_life(old state, client, command, name)
-        pour.pump.last_heard == if is_heard { state.now } else { was.pump.last_heard }
+        pour.pump.last_heard
+          == if is_heard { max(was.pump.last_heard, heard_at) } else { was.pump.last_heard }
       }
     }
   }
@@ -126,11 +129,11 @@ pub fn run(edit state: State, client: Client, command: Command) {
     :finish(name) => if not state.pour(name).is_finished {
       state.edit_pour(name, pour => pour.finish())
     }
-    :beat(name) => state.edit_pour(name, pour => pour.hear_pump())
+    :beat(name) => state.edit_pour(name, pour => pour.hear_pump(heard_at))
     :stop(name) if client.role is :site => state.edit_pour(name, pour => pour.halt())
     :stop(name) => state.edit_pour(name, pour => pour.stop())
     :release(name, hold) => state.edit_pour(name, pour => pour.lift_halt(hold))
-    :resume(name, hold) => state.edit_pour(name, pour => pour.resume(hold))
+    :resume(name, hold) => state.edit_pour(name, pour => pour.resume(hold, heard_at))
     :mix(id, pour, litres, mixed_at) => {
       if litres == 0 { fail Refusal.bad }
       state.book_load(Ticket { id, pour, truck: client.name, litres, mixed_at })
@@ -142,11 +145,11 @@ pub fn run(edit state: State, client: Client, command: Command) {
     }
     :call(id) => state.edit_pour_of_load(id, pour => pour.call(id))
     :pumped(report) => state.edit_pour_of_load(report.load, pour => {
-      pour.hear_pump()
+      pour.hear_pump(heard_at)
       pour.record_progress(report)
     })
     :done(report) => {
-      if client.role is :pump { state.hear_pump_of_load(report.load) }
+      if client.role is :pump { state.hear_pump_of_load(report.load, heard_at) }
       state.release_load(report)
     }
     :override(name, deadline) => state.edit_pour(name, pour => pour.override(deadline))
@@ -158,7 +161,7 @@ pub fn run(edit state: State, client: Client, command: Command) {
   }
 }
 
-fn may_send(state: State, client: Client, command: Command) -> Bool {
+pub fn may_send(state: State, client: Client, command: Command) -> Bool {
   claim if state.is_valid() { (succeeds and result) == is_entitled(state, client, command) }
 
   match command {

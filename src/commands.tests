@@ -6,7 +6,7 @@ fn State.send(edit self, sender: Str, line: Str) -> Text {
   request = protocol.parse(line) catch reason { return "ERR {reason.name}" }
   :command(command) = request else panic("it isn't a command")
   var draft = copy self
-  run(edit draft, client, command) catch reason { return "ERR {reason.name}" }
+  run(edit draft, client, command, @now) catch reason { return "ERR {reason.name}" }
   self = draft
   "OK"
 }
@@ -138,6 +138,25 @@ test "a silent pump is held, and stays held until it resumes" {
   expect state.slab_has("state=stopped hold=2")
   state.does("pump-a", ["RESUME slab 2", "RESUME slab 2"])
   expect state.slab_has("state=running")
+}
+
+// Carries out a command of the pump's that has been waiting since this time.
+fn State.takes_from(edit self, arrived: Time, command: Command) {
+  run(edit self, Client { name: "pump-a", role: :pump }, command, arrived)
+}
+
+test "a sign of life that had to wait counts from when it arrived" {
+  var state = running(open_watchful_slab)
+  state.deliver("truck-1", "one")
+  state.wait_until(20)
+  for arrived in [10, 5] { state.takes_from(arrived, :beat("slab")) }
+  expect state.load_has("one", "do=discharge until=40")
+
+  state.wait_until(50)
+  state.takes_from(20, :resume("slab", 2))
+  expect state.slab_has("state=silent hold=3") and state.load_has("one", "do=hold")
+  state.takes_from(21, :resume("slab", 3))
+  expect state.slab_has("state=running hold=3") and state.load_has("one", "do=discharge until=51")
 }
 
 test "a late RESUME can't end a newer hold" {

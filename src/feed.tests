@@ -369,7 +369,7 @@ fn client_named(name: Str) -> Client { Client.named(name) else panic("it has no 
 fn send(edit state: State, sender: Str, line: Str) {
   :command(command) = protocol.parse(line) else panic("it isn't a command")
   var draft = copy state
-  commands.run(edit draft, client_named(sender), command) catch _ { return }
+  commands.run(edit draft, client_named(sender), command, state.now) catch _ { return }
   state = draft
 }
 

@@ -5,6 +5,7 @@ import server/listener
 import ./client { Client }
 import ./protocol { Command, Request }
 import ./refusal { Refusal }
+import ./units { Name, Time }
 
 // An open connection is read this many lines ahead, and the rest wait in its socket.
 const max_read_ahead = 1_000
@@ -21,6 +22,9 @@ pub type Outcome = saved | refused(Refusal) | down
 // A command's outcome takes its place, until the connection has taken that for its reply.
 pub type Entry = request(Request) | outcome(Outcome) | end(listener.EndReason)
 
+// `arrived` is never later than when the line reached the server.
+data Line { entry: Entry, arrived: Time }
+
 pub data InboxId { client: Client, number: Int }
 
 // Is woken whenever one of the client's inboxes changes.
@@ -31,7 +35,7 @@ type Stage =
   | closing    // Nothing more will be answered, but what has arrived is still being read.
   | abandoned  // The connection has gone, and its commands are carried out with no replies.
 
-type Inbox { entries: Deque<Entry> = Deque(), stage: Stage = :open, is_saving: Bool = false }
+type Inbox { lines: Deque<Line> = Deque(), stage: Stage = :open, is_saving: Bool = false }
 
 pub shared port Inboxes = Rack {
   open,
@@ -44,6 +48,8 @@ pub shared port Inboxes = Rack {
   close,
   abandon,
   next_command,
+  heard_at,
+  note_failed_stop,
   finish,
   is_all_done,
 }
@@ -52,8 +58,9 @@ default Inboxes = Rack {}
 
 type Rack {
   clients: Map<Client, Map<Int, Inbox>> = Map(),
-  due: Deque<InboxId> = Deque(),  // Those whose first entry is a command that may now be saved.
+  due: Deque<InboxId> = Deque(),  // Those whose first line is a command that may now be saved.
   opened: Int = 0,
+  failed_stops: Map<Name, Time> = Map(),  // When each pour's STOP that got `ERR down` arrived.
 }
 
 fn Rack.inboxes(self, client: Client) -> edit Map<Int, Inbox> {
@@ -80,16 +87,16 @@ fn Rack.open(edit self, client: Client) -> InboxId {
 fn Rack.has_room(self, id: InboxId) -> Bool {
   inbox = @inbox(id)
   var waiting = 0
-  for _, each_inbox in @inboxes(id.client) { waiting += each_inbox.entries.size }
-  waiting < max_client_lines and (inbox.entries.size < max_read_ahead or inbox.stage is :closing)
+  for _, each_inbox in @inboxes(id.client) { waiting += each_inbox.lines.size }
+  waiting < max_client_lines and (inbox.lines.size < max_read_ahead or inbox.stage is :closing)
 }
 
-fn Rack.add(edit self, id: InboxId, take entry: Entry) {
-  @inbox(id).entries.push_back(entry)
+fn Rack.add(edit self, id: InboxId, take entry: Entry, arrived: Time) {
+  @inbox(id).lines.push_back(Line { entry, arrived })
   id.key().wake_all()
 }
 
-fn Rack.is_empty(self, id: InboxId) -> Bool { @inbox(id).entries.is_empty() }
+fn Rack.is_empty(self, id: InboxId) -> Bool { @inbox(id).lines.is_empty() }
 fn Rack.is_closing(self, id: InboxId) -> Bool { @inbox(id).stage is :closing }
 fn Rack.has_next(self, id: InboxId) -> Bool { not @is_empty(id) and not @inbox(id).is_saving }
 
@@ -97,13 +104,13 @@ fn Rack.has_next(self, id: InboxId) -> Bool { not @is_empty(id) and not @inbox(i
 // runs until the request before it has been answered.
 fn Rack.next(edit self, id: InboxId) -> Entry? {
   if not @has_next(id) { return none }
-  if @inbox(id).entries[0] is :request(:command(_)) {
+  if @inbox(id).lines[0].entry is :request(:command(_)) {
     @begin_saving(id)
     return none
   }
 
   id.key().wake_all()
-  @inbox(id).entries.pop_front()
+  @inbox(id).lines.pop_front()?.entry
 }
 
 fn Rack.close(edit self, id: InboxId) {
@@ -115,14 +122,14 @@ fn Rack.abandon(edit self, id: InboxId) {
   // A cleanup may run twice.
   edit inbox = @inboxes(id.client).get(id.number) else return
   inbox.stage = :abandoned
-  inbox.entries.retain(entry => entry is :request(:command(_)))
+  inbox.lines.retain(line => line.entry is :request(:command(_)))
   if not inbox.is_saving { @carry_on_alone(id) }
   id.key().wake_all()
 }
 
 // ## For the task that saves commands
 
-pub data Job { inbox: InboxId, command: Command }
+pub data Job { inbox: InboxId, command: Command, arrived: Time }
 
 pub fn wait_for_job() -> tasks.Next<Job> { command_due.wait_for_item(() => Inboxes.next_command()) }
 
@@ -134,18 +141,59 @@ fn Rack.begin_saving(edit self, id: InboxId) {
 
 fn Rack.next_command(edit self) -> Job? {
   id = try @due.pop_front()
-  :request(:command(command)) = @inbox(id).entries[0] else panic("only a command is ever due")
-  Job { inbox: id, command }
+  line = @inbox(id).lines[0]
+  :request(:command(command)) = line.entry else panic("only a command is ever due")
+  Job { inbox: id, command, arrived: line.arrived }
 }
 
-fn Rack.finish(edit self, id: InboxId, outcome: Outcome) {
+// Returns the time that a command counts from, as a sign of life for its sender's open pour. That's
+// when it arrived, unless it may be overtaking a STOP, which would then hold nobody for as long as
+// the pump kept talking.
+fn Rack.heard_at(self, job: Job, open_pour: Name?) -> Time {
+  pour = open_pour else return job.arrived
+  var time = job.arrived
+  if @failed_stops.get(pour) is some(stopped) and job.command is not :resume(_, _) {
+    time = min(time, stopped)
+  }
+
+  for client, inboxes in @clients {
+    for _, inbox in inboxes {
+      for line in inbox.lines {
+        if line.arrived >= time { break }
+
+        // Any line of the pump's may have a STOP behind it that hasn't been read yet.
+        is_site_stop =
+          client.role is :site and line.entry is :request(:command(:stop(named))) and named == pour
+        if client == job.inbox.client or is_site_stop { time = line.arrived }
+      }
+    }
+  }
+
+  time
+}
+
+fn Rack.note_failed_stop(edit self, pour: Name, arrived: Time) {
+  _ = @failed_stops.get_or_insert(pour, arrived)
+}
+
+fn Rack.finish(edit self, job: Job, outcome: Outcome) {
+  if outcome is :saved {
+    match job.command {
+      :stop(pour) => _ = @failed_stops.swap_remove(pour)
+      :resume(pour, _) =>
+        @failed_stops.retain((name, stopped) => name != pour or job.arrived < stopped)
+      else => {}
+    }
+  }
+
+  id = job.inbox
   edit inbox = @inbox(id)
   inbox.is_saving = false
-  inbox.entries.pop_front()
+  inbox.lines.pop_front()
   if inbox.stage is :abandoned {
     @carry_on_alone(id)
   } else {
-    inbox.entries.push_front(:outcome(outcome))
+    inbox.lines.push_front(Line { entry: :outcome(outcome), arrived: job.arrived })
   }
 
   id.key().wake_all()

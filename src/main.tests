@@ -1249,6 +1249,9 @@ fn send_ahead(connection: Str, lines: Str) -> Text {
   write_bytes(connection, lines, 1ms).bytes().utf8_lossy()
 }
 
+// The server's time too, on the real clock.
+fn date() -> Int { checkpoint().at / 1_000 }
+
 // Returns the numbers that these lines give for a field, such as "until".
 fn numbers_in(lines: Str, field: Str) -> List<Int> {
   lines.words().filter_map(word => word.strip_prefix("{field}=")?.to_int())
@@ -1266,8 +1269,7 @@ test "on a slow disk, a truck is held within the silence limit of its pump's STO
     }
 
     if sends_stop { to_pump += send_ahead("pump-a", "STOP slab\n") }
-    _ = receive("site-kim")
-    ended = time_on("site-kim")
+    ended = date()
     for _ in 0..10 {
       wait(1s)
       if sends_stop { to_pump += send_ahead("pump-a", "BEAT slab\n") }
@@ -1281,7 +1283,7 @@ test "on a slow disk, a truck is held within the silence limit of its pump's STO
     expect numbers_in("{lines}\n{receive("truck-1")}", "until").all(until => until <= ended + 10)
     to_pump += receive("pump-a")
     expect to_pump.lines().count(line => line == "OK") == if sends_stop { 41 } else { 30 }
-    expect shows("truck-1", "POUR slab", if sends_stop { "state=stopped" } else { "state=silent" })
+    expect shows("truck-1", "POUR slab", "state=stopped")
   })
 }
 
@@ -1313,8 +1315,7 @@ const watched_limit = 5
 fn Watch.must_end_by(self) -> Int { min(@heard_at, @stopped_at else @heard_at) + watched_limit }
 
 fn Watch.check(edit self) {
-  _ = receive("truck-3")
-  now = time_on("truck-3")
+  now = date()
   for line in "{receive("truck-1")}\n{receive("truck-2")}".lines() {
     expect numbers_in(line, "until").all(until => until <= @must_end_by())
     @hold = numbers_in(line, "hold").first() else @hold
@@ -1349,8 +1350,7 @@ fn Watch.play(edit self, burst: Burst) {
     ["pump-a", "pump-a/again", "site-kim"][Int(burst.talker)],
     line.repeat(if burst.is_long { 16 } else { 1 }),
   )
-  _ = receive("truck-3")
-  sent_by = time_on("truck-3")
+  sent_by = date()
   if burst.remark is :stop {
     @stopped_at = @stopped_at else sent_by
   } else if burst.talker is not :site {
@@ -1364,8 +1364,8 @@ fn Watch.play(edit self, burst: Burst) {
 fn watch_slab(bursts: [Burst], keeps_beating: Bool) {
   with_clock(:real, () => {
     begin_slab(silence_limit: watched_limit)
-    for name in ["pump-a/again", "truck-3"] { _ = connect(name) }
-    var watch = Watch { heard_at: time_on("truck-3") }
+    _ = connect("pump-a/again")
+    var watch = Watch { heard_at: date() }
     for burst in bursts {
       watch.play(burst)
       watch.check()
@@ -1402,4 +1402,20 @@ test "a STOP that's waiting, or that couldn't be saved, isn't undone by BEATs on
   disk: DiskState = each(:very_slow, :full)
   backlog = Burst { talker, remark: :beat, is_long: true, disk, pauses: false }
   watch_slab([backlog, Burst { ..backlog, remark: :stop, is_long: false }], true)
+}
+
+test "BEATs that are too far ahead to be read yet still count from when they were sent" {
+  set_time_limit(120s)
+  with_clock(:real, () => {
+    begin_slab(silence_limit: 20)
+    set_disk_fault(:slow(5ms))
+    at_once = send_ahead("pump-a", "BEAT slab\n".repeat(1_500))
+    sent_by = date()
+    wait(40s)
+    expect numbers_in(receive("truck-1"), "until").all(until => until <= sent_by + 20)
+    expect (at_once + receive("pump-a")).lines().count(line => line == "OK") == 1_500
+
+    does("pump-a", ["RESUME slab 2"])
+    expect numbers_in(receive("truck-1"), "until").any(until => until >= date() + 19)
+  })
 }

@@ -167,7 +167,7 @@ pub fn Pour.finish(edit self) {
 
 // ## The pump
 
-pub fn Pour.hear_pump(edit self) { @pump.hear() }
+pub fn Pour.hear_pump(edit self, at: Time) { @pump.hear(at) }
 pub fn Pour.stop(edit self) { @pump.stop() }
 pub fn Pour.halt(edit self) { @pump.halt() }
 
@@ -177,10 +177,10 @@ pub fn Pour.lift_halt(edit self, hold: Int) {
   @pump.lift_halt(hold)
 }
 
-pub fn Pour.resume(edit self, hold: Int) {
+pub fn Pour.resume(edit self, hold: Int, heard_at: Time) {
   claim if hold != old @pump.hold or (old @pump).is_cold() { fails and @pump == old @pump }
 
-  @pump.resume(hold)
+  @pump.resume(hold, heard_at)
 }
 
 pub fn Pour.override(edit self, deadline: Int) {

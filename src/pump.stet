@@ -20,7 +20,7 @@ pub type Pump {
   pub readonly bond_time: Seconds,  // The current one, which the site may have changed.
   pub readonly silence_limit: Seconds,
   pub readonly now: Time,
-  pub readonly last_heard: Time,
+  pub readonly last_heard: Time,       // When its latest sign of life reached the server.
   pub readonly flow: Flow = :stopped,  // A pour begins on hold, until its pump says it's ready.
   // The latest hold's number. RESUME has to quote it, so a late copy can't end a newer hold.
   pub readonly hold: Int = 1,
@@ -60,7 +60,7 @@ pub type Pump {
 pub Pump is Bytes
 
 pub fn Pump.new(bond_time: Seconds, silence_limit: Seconds, now: Time) -> Pump {
-  Pump { bond_time, silence_limit, now, last_heard: now }
+  Pump { bond_time, silence_limit, now, last_heard: 0 }
 }
 
 // Returns the first second at which the pump will be held, unless it's heard from again.
@@ -93,8 +93,8 @@ pub fn Pump.advance(edit self, to: Time) {
 }
 
 // Records a sign of life. Nobody knows what happened during a silence, so the hold goes on.
-pub fn Pump.hear(edit self) {
-  @last_heard = @now
+pub fn Pump.hear(edit self, at: Time) {
+  @last_heard = max(@last_heard, at)
   if @flow is :silent { @flow = :stopped }
 }
 
@@ -129,15 +129,22 @@ pub fn Pump.lift_halt(edit self, hold: Int) {
   if @flow is :halted { @flow = :stopped }
 }
 
-pub fn Pump.resume(edit self, hold: Int) {
+// If it waited for the disk until the silence limit had run out, a new hold begins at once.
+pub fn Pump.resume(edit self, hold: Int, heard_at: Time) {
   claim succeeds == (hold == old @hold and not (old self).is_cold() and old @flow is not :halted)
-  claim if succeeds { @flow is :running } else { self == old self }
+  claim if succeeds and @now < heard_at + @silence_limit { @flow is :running }
+  claim if fails { self == old self }
 
   if @is_cold() { fail Refusal.cold }
   if hold != @hold { fail Refusal.stale }
   if @flow is :halted { fail Refusal.halted }
-  @last_heard = @now
-  @flow = :running
+  @hear(heard_at)
+  if @now >= @last_heard + @silence_limit {
+    @flow = :silent
+    @hold += 1
+  } else {
+    @flow = :running
+  }
 }
 
 // ## The cold joint deadline

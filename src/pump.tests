@@ -24,7 +24,7 @@ test "in a hold from old data, no report moves the deadline, and the pump can re
   pump.record_fresh_concrete(each(1, 100, 200))
   expect pump.deadline == 2700
 
-  pump.resume(pump.hold)
+  pump.resume(pump.hold, pump.now)
   pump.record_fresh_concrete(200)
   expect pump.deadline == 2900
 }

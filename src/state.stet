@@ -108,6 +108,10 @@ pub fn State.open_pour_names(self) -> List<Name> {
   @pours.all_by(it => it.busy_pump).keys()
 }
 
+pub fn State.open_pour_of(self, pump: Name) -> Name? {
+  @pours.all_with_key(it => it.busy_pump, pump).keys().first()
+}
+
 pub fn State.open_pour(edit self, name: Name, terms: Terms) {
   claim if succeeds { @pours.row(name)?.terms == terms }
   claim if (old self).has_pour(name) { identical(self, old self) }
@@ -254,9 +258,9 @@ pub fn State.edit_pour_of_load(edit self, id: Name, make_edit: fn(edit Pour) fai
 }
 
 // Takes a sign of life for the load's pour if that's open, even if the load has left it.
-pub fn State.hear_pump_of_load(edit self, id: Name) {
+pub fn State.hear_pump_of_load(edit self, id: Name, at: Time) {
   row = @loads.get(id) else fail Refusal.missing
-  if not @pour(row.pour).is_finished { @edit_pour(row.pour, pour => pour.hear_pump()) }
+  if not @pour(row.pour).is_finished { @edit_pour(row.pour, pour => pour.hear_pump(at)) }
 }
 
 pub fn State.release_load(edit self, report: Report) {

@@ -21,7 +21,7 @@ fn busy_site() -> State {
   state.book_load(Ticket { id: "one", pour: "slab", truck: "truck-1", litres: 8000, mixed_at: 0 })
   state.book_load(Ticket { id: "two", pour: "slab", truck: "truck-2", litres: 8000, mixed_at: 0 })
   state.edit_pour("slab", pour => {
-    pour.resume(1)
+    pour.resume(1, 10)
     pour.depart("one")
     pour.arrive("one")
     pour.cancel("two")

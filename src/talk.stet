@@ -15,6 +15,7 @@ import ./protocol { Request }
 import ./refusal { Refusal }
 import ./site_clock
 import ./state { State, database }
+import ./units { Time }
 
 const max_line_size = 512
 
@@ -47,8 +48,8 @@ pub fn handle_connection(
 
   // Neither task fails, since that would cancel the other, and so lose lines or their replies.
   (_, ending) = tasks.all(
-    () => read_requests(edit connection, lease.id) catch reason {
-      Inboxes.add(lease.id, :end(reason))
+    () => read_requests(edit connection, clock, lease.id) catch reason {
+      Inboxes.add(lease.id, :end(reason), site_clock.now(clock))
     },
     () => answer_until_closed(socket, clock, lease.id),
   )
@@ -57,10 +58,14 @@ pub fn handle_connection(
 
 // Puts each line in the inbox as it arrives. Once that's closing, this only takes those that
 // already have.
-fn read_requests(edit connection: listener.Connection, id: InboxId) {
+fn read_requests(edit connection: listener.Connection, clock: site_clock.Kind, id: InboxId) {
+  // Lines that were left in the socket may have arrived at any time since this.
+  var unread_since: Time? = none
   loop {
+    if unread_since is none and not Inboxes.has_room(id) { unread_since = site_clock.now(clock) }
     _ = id.key().wait_until(forever, () => Inboxes.has_room(id) or Inboxes.is_closing(id))
     if not Inboxes.has_room(id) { return }
+    if unread_since is not none and has_caught_up(connection) { unread_since = none }
 
     // A shutdown doesn't wait for a connection that is between requests.
     is_idle = Inboxes.is_empty(id)
@@ -76,16 +81,21 @@ fn read_requests(edit connection: listener.Connection, id: InboxId) {
       continue
     }
 
+    arrived = unread_since else site_clock.now(clock)
     request = protocol.parse(line) catch reason {
-      Inboxes.add(id, :outcome(:refused(reason)))
+      Inboxes.add(id, :outcome(:refused(reason)), arrived)
 
       // The client may be speaking another protocol, so its later lines mustn't run as commands.
       if reason is :unknown { return }
       continue
     }
 
-    Inboxes.add(id, :request(request))
+    Inboxes.add(id, :request(request), arrived)
   }
+}
+
+fn has_caught_up(connection: listener.Connection) -> Bool {
+  not connection.buffered().has('\n') and Net.peek(connection.socket) is :quiet
 }
 
 // Returns why the connection ended, or none if it sent something that isn't a command.
