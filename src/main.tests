@@ -1419,3 +1419,22 @@ test "BEATs that are too far ahead to be read yet still count from when they wer
     expect numbers_in(receive("truck-1"), "until").any(until => until >= date() + 19)
   })
 }
+
+// ## Too many connections
+
+test "a client's 17th connection replaces its earliest, and nobody else's" {
+  with_server(() => {
+    begin_slab()
+    for i in 2..=16 { _ = connect("truck-1/{i}") }
+    for i in 2..=16 { expect time_on("truck-1/{i}") == 0 }
+    close("truck-1/16")
+    _ = connect("truck-1/16")
+    expect time_on("truck-1") == 0
+
+    expect connect("truck-1/17").contains("LOAD 101 do=discharge until=30 ")
+    goodbye = write_bytes("truck-1", "", 1s)
+    expect goodbye.bytes() == "BYE replaced\n" and goodbye.is_closed()
+    for i in 2..=17 { expect send("truck-1/{i}", "TIME") == "OK time=0" }
+    expect time_on("truck-2") == 0
+  })
+}

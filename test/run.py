@@ -6,6 +6,7 @@ The test runner sets PROGRAM and PORT.
 import asyncio
 import contextlib
 import os
+import resource
 import subprocess
 import time
 
@@ -17,12 +18,13 @@ def token_of(name):
 
 
 @contextlib.contextmanager
-def server(folder, names, *flags, **variables):
+def server(folder, names, *flags, max_files=None, **variables):
     tokens = ",".join(f"{name}:{token_of(name)}" for name in names)
     process = subprocess.Popen(
         [os.environ["PROGRAM"], "--listen", f"127.0.0.1:{PORT}", "--data", folder, *flags],
         env={**os.environ, "TOKENS": tokens, **variables},
         stdout=subprocess.PIPE,
+        preexec_fn=max_files and (lambda: resource.setrlimit(resource.RLIMIT_NOFILE, (max_files,) * 2)),
     )
     try:
         assert process.stdout.readline().startswith(b"listening"), "the server didn't start"
