@@ -1438,3 +1438,60 @@ test "a client's 17th connection replaces its earliest, and nobody else's" {
     expect time_on("truck-2") == 0
   })
 }
+
+type ConnectionStep = sign_in | sign_in_thrice | hang_up | send_stops | send_stops_and_hang_up
+data Visit { is_site: Bool, step: ConnectionStep, which: u8 }
+type Visits = List<Visit> where it.size <= 10
+
+// One client's open connections, from the earliest.
+type Seats { name: Text, open: List<Text> = [], made: Int = 0 }
+
+fn Seats.sign_in(edit self) {
+  @made += 1
+  @open.push("{@name}/{@made}")
+  _ = connect("{@name}/{@made}")
+  if @open.size > 16 {
+    goodbye = write_bytes(@open.remove(0), "", 100ms)
+    expect goodbye.bytes().ends_with("BYE replaced\n") and goodbye.is_closed()
+  }
+}
+
+// The disk is slow, so connections are closed and replaced while their STOPs are waiting.
+test "each client keeps its latest 16 open connections, and no STOP that it sent on any is lost" (
+  visits: Visits,
+) {
+  set_time_limit(120s)
+  with_server(() => {
+    _ = connect("site-kim")
+    does("site-kim", ["OPEN slab pump-a 5400 2700 500 30"])
+    close("site-kim")
+    var clients = [Seats { name: "pump-a" }, Seats { name: "site-kim" }], hold = 1
+    for edit seats in clients {
+      for _ in 0..15 { seats.sign_in() }
+    }
+
+    set_disk_fault(:slow(2s), optional: true)
+    for visit in visits {
+      edit seats = clients[if visit.is_site { 1 } else { 0 }]
+      index = Int(visit.which) % seats.open.size
+      if visit.step is :sign_in { seats.sign_in() }
+      if visit.step is :sign_in_thrice {
+        for _ in 0..3 { seats.sign_in() }
+      }
+
+      if visit.step is :send_stops | :send_stops_and_hang_up {
+        _ = send_ahead(seats.open[index], "STOP slab\n".repeat(3))
+        hold += 3
+      }
+
+      if visit.step is :hang_up | :send_stops_and_hang_up { close(seats.open.remove(index)) }
+    }
+
+    set_disk_fault(:ok)
+    wait(5s)
+    expect connect("truck-1").contains(" hold={hold} ")
+    for seats in clients {
+      for name in seats.open { expect reply_to(name, "TIME") == "OK time=0" }
+    }
+  })
+}

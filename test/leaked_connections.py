@@ -37,3 +37,6 @@ async def the_site_can_still_stop_the_pour(folder, text):
 
 
 asyncio.run(the_site_can_still_stop_the_pour("quiet", ""))
+asyncio.run(the_site_can_still_stop_the_pour("busy", "ARRIVE 101\n" * 5))
+asyncio.run(the_site_can_still_stop_the_pour("cut-short", "ARRIVE"))
+asyncio.run(the_site_can_still_stop_the_pour("nonsense", "NONSENSE\n"))
