@@ -29,6 +29,7 @@ None.
 16. Hanging up never takes back a STOP that reached the server, within README.md's limit on waiting
     lines.
 17. No truck stays cleared beyond the silence limit once its pump has stopped or gone quiet.
+18. No one client's connections can keep another from signing in.
 
 ## Other rules
 - In a pour without patience, only a called truck goes ahead of an earlier one that's late, even when
@@ -102,6 +103,8 @@ None.
   the clock had over the date.
 - A client may have several connections at once, and they all count as that client. Each one's lines
   keep their order, but those of a new connection may overtake what an earlier one left waiting.
+- A connection that has closed its sending side, and is only owed replies, is replaced ahead of an
+  earlier one. One whose client has stopped reading may be closed without its `BYE replaced`.
 - While the disk is failing, commands get `ERR down`, even a STOP, and no new truck is cleared.
   Warnings, and holds for a silence or a cold joint, still go out.
 - A wrong token, a line that isn't a command or one over 512 bytes closes the connection.

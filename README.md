@@ -82,6 +82,11 @@ nor is anything behind a wrong token or a line that closes the connection. **Up 
 lines can wait.** More are read as those are carried out, and are lost if their connection ends first.
 Waiting lines are only in memory, so a crash loses them, and a shutdown allows them a few seconds.
 
+**A client can have 16 connections at once.** A further sign-in succeeds, and that client's earliest
+connection gets `BYE replaced` and is closed. Its lines that had arrived are still carried out, but get
+no more replies. The server has room for about 700 connections with a limit of 1,024 files, so raise
+that for a large site.
+
 Times are whole seconds on the server's clock, since 1970. A name has up to 32 letters, digits, `-`,
 `_` and `.`, and a pour's or a load's is never used again.
 
@@ -253,6 +258,7 @@ change, or time would go back.
   the warnings' levels and the rest of the lines' text, such as the hold's number, `place`, `passed`
   and `bond`.
 - That a sign of life is given the time of its arrival, or of a STOP that it may be overtaking.
+- The limit on a client's connections, and that the site can sign in however many a truck leaks.
 - Races, recovery from crashes and a failing disk.
 - That each request gets one reply, in order, and is carried out even if its sender hangs up.
 

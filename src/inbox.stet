@@ -7,6 +7,8 @@ import ./protocol { Command, Request }
 import ./refusal { Refusal }
 import ./units { Name, Time }
 
+const max_connections = 16  // For each client.
+
 // An open connection is read this many lines ahead, and the rest wait in its socket.
 const max_read_ahead = 1_000
 
@@ -79,9 +81,25 @@ pub unique type Lease { pub readonly id: InboxId } cleanup Inboxes.abandon(id)
 pub fn open(client: Client) -> Lease { Lease { id: Inboxes.open(client) } }
 
 fn Rack.open(edit self, client: Client) -> InboxId {
+  edit inboxes = @clients.get_or_insert(client, Map())
+  if to_replace(inboxes) is some(number) { @close(InboxId { client, number }) }
+
   @opened += 1
-  @clients.get_or_insert(client, Map()).put(@opened, Inbox {})
+  @inboxes(client).put(@opened, Inbox {})
   InboxId { client, number: @opened }
+}
+
+// Returns the earliest connection, if the client has no room for another. One that has hung up and
+// is only owed replies goes first, since its client no longer counts it.
+fn to_replace(inboxes: Map<Int, Inbox>) -> Int? {
+  open_ones = inboxes.filter_map((number, inbox) => if inbox.stage is :open {
+    (inbox.lines.last()?.entry is not some(:end(_)), number)
+  } else {
+    none
+  })
+
+  if open_ones.size < max_connections { return none }
+  open_ones.min()?.1
 }
 
 fn Rack.has_room(self, id: InboxId) -> Bool {

@@ -34,6 +34,7 @@ pub fn handle_connection(
   claim never uses network.io except [
     send_news,
     send_refusal,
+    dismiss,
     listener.Connection.read_line,
     listener.Connection.read_line_or,
     listener.Connection.fill_buffer,
@@ -53,7 +54,11 @@ pub fn handle_connection(
     },
     () => answer_until_closed(socket, clock, lease.id),
   )
-  if ending is some(reason) { fail reason }
+  match ending {
+    :not_a_command => {}
+    :replaced => dismiss(socket)
+    :ended(reason) => fail reason
+  }
 }
 
 // Puts each line in the inbox as it arrives. Once that's closing, this only takes those that
@@ -98,16 +103,22 @@ fn has_caught_up(connection: listener.Connection) -> Bool {
   not connection.buffered().has('\n') and Net.peek(connection.socket) is :quiet
 }
 
-// Returns why the connection ended, or none if it sent something that isn't a command.
-fn answer_until_closed(
-  socket: net.ConnId,
-  clock: site_clock.Kind,
-  id: InboxId,
-) -> listener.EndReason? {
-  var ending: listener.EndReason? = none
-  answer_requests(socket, clock, id) catch reason { ending = reason }
-  Inboxes.close(id)
-  ending
+type Ending = not_a_command | replaced | ended(listener.EndReason)
+
+fn answer_until_closed(socket: net.ConnId, clock: site_clock.Kind, id: InboxId) -> Ending {
+  // A client that doesn't read can't keep a connection that has been replaced.
+  tasks.cancel_when(
+    () => answer_requests(socket, clock, id),
+    () => {
+      _ = id.key().wait_until(forever, () => Inboxes.is_closing(id))
+    },
+  ) catch reason {
+    if Inboxes.is_closing(id) { return :replaced }
+    Inboxes.close(id)
+    return :ended(reason)
+  }
+
+  :not_a_command
 }
 
 // Never waits for the disk alone, so a slow one can't delay a warning.
@@ -205,6 +216,14 @@ fn respond(edit feed: Feed, clock: site_clock.Kind, request: Request) -> Text {
   }
 
   "OK\n"
+}
+
+// The listener would keep the connection's slot for as long as its client went on sending.
+fn dismiss(socket: net.ConnId) {
+  claim before Net.write_some(_, text) { not says_discharge(text) }
+
+  _ = Net.write_some(socket, "BYE replaced\n")
+  Net.close(socket)
 }
 
 pub fn send_goodbye(socket: net.Conn, reason: listener.EndReason) {
