@@ -1495,3 +1495,39 @@ test "each client keeps its latest 16 open connections, and no STOP that it sent
     }
   })
 }
+
+// ## A disk that stalls
+
+// Fails unless each of the listeners gets this text within two seconds after its time, and not
+// before.
+fn is_told_at(time: Int, text: Str, listeners: [Str]) {
+  wait(Duration.from_ms(1_000 * time - 200 - checkpoint().at))
+  for name in listeners { expect not receive(name).contains(text) }
+  wait(Duration.from_ms(1_000 * time + 2_000 - checkpoint().at))
+  for name in listeners { expect receive(name).contains(text) }
+}
+
+// A minute after it starts, the store rewrites its files.
+test "holds and warnings come on time when the disk stalls a minute after the start" {
+  with_clock(:real, () => {
+    began = date()
+    begin_slab(bond_time: 130)
+    deadline = numbers_in(receive("site-kim"), "deadline").last() else panic("it has no deadline")
+    var until = 0
+    for beat in 1..=5 {
+      wait(Duration.from_ms(1_000 * (began + 10 * beat) - checkpoint().at))
+      until = numbers_in(send("pump-a", "BEAT slab"), "until")[0]
+    }
+
+    wait(8s)
+    set_disk_fault(each(:slow(80s), :stalled("data")))
+    for (time, text) in [
+      (deadline - 65, "level=near"),
+      (until, "LOAD 101 do=hold"),
+      (deadline - 33, "level=urgent"),
+      (deadline, "level=cold"),
+    ] {
+      is_told_at(time, text, ["truck-1", "site-kim"])
+    }
+  })
+}
