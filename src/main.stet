@@ -41,6 +41,10 @@ fn check_date() {
 }
 
 fn serve(address: net.Address, tokens: config.Tokens, clock: site_clock.Kind) {
+  // Nothing that serves a client can wait for the disk, or for the store's lock.
+  claim never uses files
+  claim never uses saved_state.Store
+
   has_listened = listener.serve(
     address.host,
     address.port,

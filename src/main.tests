@@ -1531,3 +1531,36 @@ test "holds and warnings come on time when the disk stalls a minute after the st
     }
   })
 }
+
+type Stall = slow_syncs | endless_sync | hung_mount
+type StallStart = Int where 0 <= it <= 70  // In seconds since the server started.
+
+test "however and whenever the disk stalls, everyone is warned on time and can still sign in" (
+  stall: Stall,
+  starts_at: StallStart,
+  sends_command: Bool,
+) {
+  set_time_limit(120s)
+  with_clock(:real, () => {
+    begin_slab(bond_time: 160, silence_limit: 75)
+    lines = receive("site-kim")
+    deadline = numbers_in(lines, "deadline").last() else panic("it has no deadline")
+    until = numbers_in(lines, "until").last() else panic("nobody is cleared")
+    wait(1s * starts_at)
+    set_disk_fault(match stall {
+      :slow_syncs => :slow(10s)
+      :endless_sync => :slow(1h)
+      :hung_mount => :stalled("data")
+    })
+
+    if sends_command { _ = send_ahead("truck-1", "ARRIVE 101\n") }
+
+    is_told_at(until, "level=interrupted", ["truck-1", "site-kim"])
+    _ = connect("truck-3")
+    for (left, level) in [(80, "near"), (40, "urgent"), (0, "cold")] {
+      is_told_at(deadline - left, "level={level}", ["truck-1", "truck-3", "site-kim", "pump-a"])
+    }
+
+    expect time_on("truck-3") >= deadline
+  })
+}
