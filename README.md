@@ -71,6 +71,16 @@ If it was the old date that was wrong, start by that one:
 
 Don't use `--clock test` to get past this, since that doesn't count the outage at all.
 
+### If the disk stalls
+The store has a thread of its own. While the disk is slow or stalled, commands wait for it, but holds
+and warnings still come within two seconds of their time. Clients can sign in, and `TIME` and `SHOW` are
+answered on any connection that has no command waiting.
+
+That leaves stalls that stop the process itself: a machine that's paused or is paging from the stalled
+disk, or a log that can't be written. So send the log somewhere else, and don't swap to that disk.
+Nothing is sent or read during such a stall, so a client should stop at its `until` whatever it hears,
+and treat the last `deadline` that it was given as standing.
+
 ## The protocol
 A request is a line of words, and gets one reply: `OK …`, or `ERR word` if it changed nothing
 (src/refusal.stet explains each word). After `ERR down` or no reply, it may or may not have been
@@ -182,6 +192,7 @@ the next one's. `SHOW` tells you how a load or a pour ended.
 - An open pour with a deadline has a warning once half of the current bond time is left, or sooner if
   the pump is held or silent. Each batch of lines for any client includes it, unless they were last
   sent the same.
+- Nothing that serves a connection uses the store or a file.
 
 **Of every change that's saved** (src/validity.stet):
 - A load's ID is booked once, and never forgotten. Until the load ends, it's in its pour exactly once
@@ -235,7 +246,7 @@ only tested.
 and end at the bytes that are handed to the connection. They take the clients' word for times and
 litres, and assume that the store works as documented, and that the data folder was written by this
 program. They don't rule out a panic, or say that a line is sent promptly or arrives. A clearance is
-safe by what was saved when it was sent, so a STOP doesn't withdraw one until it's saved, and
+safe by the latest saved state that the store's thread had handed over, so a STOP doesn't withdraw one until it's saved, and
 then takes a new line.
 
 ## What's checked on every change
@@ -254,7 +265,8 @@ change, or time would go back.
   load's count of passes.
 - That a BOND is kept and logged, which `ERR` it gets, and just where it leaves a deadline that had
   already passed.
-- That lines are pushed when they change, even during a slow save, who gets the POUR and LOAD lines,
+- That the connections are given each state once it's saved, and that the store has its own thread.
+- That lines are pushed when they change, even while the disk is stalled, who gets the POUR and LOAD lines,
   the warnings' levels and the rest of the lines' text, such as the hold's number, `place`, `passed`
   and `bond`.
 - That a sign of life is given the time of its arrival, or of a STOP that it may be overtaking.
@@ -267,8 +279,11 @@ with a plain model, as are a busy pour with late trucks and calls, and one whose
 changing. test/run.py, test/out_of_order.py and test/changing_weather.py run 320 trucks on real
 sockets. test/short_of_memory.py fills the memory until a MIX is refused, and checks that a STOP still
 gets through. What's proved of that is just that each STOP asks the store to save it even then.
+test/hanging_up.py and test/leaked_connections.py mistreat real connections, and test/stalled_disk.py
+hangs the server's calls on its files, if strace can. slow/slow_disk.py has the longer stalls, and is
+run by hand.
 
 ## The source
 A line goes through talk, protocol, inbox, changes and commands to state, which stores the pours. What
-comes back is worded in board, and chosen for each connection in feed. validity and clearance hold
+comes back is handed over in news, worded in board, and chosen for each connection in feed. validity and clearance hold
 the terms that the claims use, and never run.

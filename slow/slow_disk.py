@@ -6,32 +6,19 @@
 import asyncio
 import contextlib
 import pathlib
-import subprocess
 import sys
 import tempfile
 import time
 
 sys.path.insert(0, str(pathlib.Path(__file__).parent.parent / "test"))
-from run import SLAB_NAMES, Client, begin_slab, server
+from run import SLAB_NAMES, begin_slab, server
+from stalled_disk import delaying, rides_out_the_stall, warned_on_time
 
 
 @contextlib.contextmanager
 def fresh_server():
     with tempfile.TemporaryDirectory() as folder, server(f"{folder}/data", SLAB_NAMES) as process:
         yield process
-
-
-@contextlib.contextmanager
-def delaying(process, call, delay):
-    strace = subprocess.Popen([
-        "strace", "-qf", "-o", "/dev/null", "-p", str(process.pid),
-        "-e", f"trace={call}", "-e", f"inject={call}:delay_enter={delay}",
-    ])
-    try:
-        yield
-    finally:
-        strace.kill()
-        strace.wait()
 
 
 async def sleep_until(date):
@@ -46,23 +33,10 @@ async def warnings_come_during_a_stall():
             await sleep_until(began + second)
             await pump.does("BEAT slab")
 
-        deadline, until = int(pump.lines["POUR slab"]["deadline"]), int(pump.lines["LOAD 101"]["until"])
         await sleep_until(began + 59)
-        with delaying(process, "fsync", "80s:when=1"):
-            for due, subject, field, value in [
-                (deadline - 65, "WARN slab", "level", "near"),
-                (until, "LOAD 101", "do", "hold"),
-                (deadline - 33, "WARN slab", "level", "urgent"),
-                (deadline, "WARN slab", "level", "cold"),
-            ]:
-                for client in (truck, site):
-                    await client.sees(subject, field, value)
-                    assert due <= time.time() <= due + 2, (value, time.time() - due)
-
-            # The disk is still stalled, so this gets its reply only afterward.
-            late = await Client.connect("site-kim")
-            await late.does("TIME", "STOP slab")
-            assert time.time() > began + 139
+        with delaying(process, "fsync", "80s:when=1") as strace:
+            await warned_on_time([truck, site], bond_time=130)
+            await rides_out_the_stall(truck, end_stall=strace.kill)
 
 
 async def a_stop_behind_beats_holds_in_time():

@@ -13,16 +13,22 @@ import ./site_clock
 import ./state { database }
 import ./units { Time }
 
-// Saves each command as its turn comes, until it's canceled. Those of different connections are
-// saved side by side, so that they can share a sync.
-pub fn save_commands(clock: site_clock.Kind) {
+// Saves the commands and the time, until it's canceled.
+pub fn save_all(clock: site_clock.Kind) {
+  _ = tasks.all(() => save_commands(clock), () => save_each_second(clock))
+}
+
+// The commands of different connections are saved side by side, so that they can share a sync.
+fn save_commands(clock: site_clock.Kind) {
   tasks.workers(inbox.wait_for_job, job => {
     outcome = tasks.isolated(() => save(clock, job)) catch tasks.StopReport(_) { Outcome.down }
     if outcome is :down and job.command is :stop(pour) and is_allowed(job) {
       Inboxes.note_failed_stop(pour, job.arrived)
     }
 
+    news.publish(database.state())
     Inboxes.finish(job, outcome)
+    if outcome is :saved { news.announce() }
   })
 }
 
@@ -73,18 +79,6 @@ fn submit(clock: site_clock.Kind, client: Client, command: Command, heard_at: Ti
       )
     }
   })
-
-  news.announce()
-}
-
-// Brings the open pours and the clients up to date once a second, until it's canceled. These are
-// two tasks, so that holds and warnings go out even while the disk is slow or failing.
-pub fn keep_time(clock: site_clock.Kind) {
-  _ = tasks.all(() => save_each_second(clock), announce_each_second)
-}
-
-fn announce_each_second() {
-  while tasks.sleep(1s) is :woke { news.announce() }
 }
 
 // The first save is at once, for whatever fell due while the server was down.
@@ -105,6 +99,7 @@ fn save_each_second(clock: site_clock.Kind) {
 fn tick(clock: site_clock.Kind) {
   reading = site_clock.read(clock)
   saved = database.state()
+  news.publish(saved)  // A change that failed may have been saved since.
   if reading.now <= saved.now { return }
 
   // Between pours there's nothing to save, as long as a restart could get the time from the date.
@@ -115,5 +110,6 @@ fn tick(clock: site_clock.Kind) {
     reading.record_in(edit state)
   })
 
+  news.publish(database.state())
   news.announce()
 }

@@ -39,7 +39,7 @@ type Stage =
 
 type Inbox { lines: Deque<Line> = Deque(), stage: Stage = :open, is_saving: Bool = false }
 
-pub shared port Inboxes = Rack {
+pub locked port Inboxes = Rack {
   open,
   has_room,
   add,
@@ -53,6 +53,8 @@ pub shared port Inboxes = Rack {
   heard_at,
   note_failed_stop,
   finish,
+  shut,
+  has_shut,
   is_all_done,
 }
 
@@ -62,6 +64,7 @@ type Rack {
   clients: Map<Client, Map<Int, Inbox>> = Map(),
   due: Deque<InboxId> = Deque(),  // Those whose first line is a command that may now be saved.
   opened: Int = 0,
+  is_shut: Bool = false,
   failed_stops: Map<Name, Time> = Map(),  // When each pour's STOP that got `ERR down` arrived.
 }
 
@@ -225,8 +228,17 @@ fn Rack.carry_on_alone(edit self, id: InboxId) {
 
 // ## For a shutdown
 
-pub fn wait_until_all_done(limit: Duration) {
-  _ = all_done.wait_until(limit, () => Inboxes.is_all_done())
+// There will be no more connections.
+fn Rack.shut(edit self) {
+  @is_shut = true
+  all_done.wake_all()
 }
 
+// Waits until the inboxes are shut, and then for a while for the commands that were left behind.
+pub fn wait_for_shutdown() {
+  _ = all_done.wait_until(forever, () => Inboxes.has_shut())
+  _ = all_done.wait_until(3s, () => Inboxes.is_all_done())
+}
+
+fn Rack.has_shut(self) -> Bool { @is_shut }
 fn Rack.is_all_done(self) -> Bool { @clients.all((_, inboxes) => inboxes.is_empty()) }

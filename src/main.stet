@@ -2,6 +2,7 @@
 //
 // Sequences concrete trucks at pumps. README.md describes the protocol.
 import cli
+import cores
 import net
 import system
 import tasks
@@ -10,7 +11,8 @@ import server/listener
 import server/saved_state
 import ./changes
 import ./client { Client }
-import ./inbox
+import ./inbox { Inboxes }
+import ./news
 import ./site_clock
 import ./state { database }
 import ./talk
@@ -52,10 +54,21 @@ fn serve(address: net.Address, tokens: config.Tokens, clock: site_clock.Kind) {
     port => Console.line("listening on {address.line_with_port(port)}"),
     connection => talk.handle_connection(edit connection, tokens, clock),
     talk.send_goodbye,
-    background: () => changes.keep_time(clock),
+    background: news.announce_each_second,
   )
   if not has_listened { tasks.quit(1) }
-  inbox.wait_until_all_done(3s)  // Connections that have gone may have left commands behind.
+}
+
+// The store has a thread to itself, since a stalled disk blocks the thread that calls it.
+locked port DiskThread = cores.Crew<()>
+
+fn run_store(clock: site_clock.Kind) {
+  database.upkeep().run(
+    () => tasks.cancel_when(inbox.wait_for_shutdown, () => changes.save_all(clock))
+  ) catch e {
+    Log.line("{e}")
+    tasks.quit(e.exit_code())
+  }
 }
 
 // The exit code is 2 for a bad setting, 3 if the data is in use, 4 if it's damaged, and 1 for any
@@ -67,11 +80,16 @@ fn main() {
   folder: Path = options.data?.path() else "data"
   with saved_state.Store = database.open_in(folder) {
     if options.clock is :real { check_date() }
-    database.upkeep().run(
-      () => tasks.cancel_when(
-        () => serve(options.listen, tokens, options.clock),
-        () => changes.save_commands(options.clock),
+    with news.Editions = news.new(database.state()), DiskThread = cores.Crew<()>.new(1) {
+      cores.with_threads(
+        DiskThread,
+        () => {
+          if not DiskThread.start(()) { fail config.exit_error(1, "can't start a thread") }
+          serve(options.listen, tokens, options.clock)
+          Inboxes.shut()
+        },
+        _ => run_store(options.clock),
       )
-    )
+    }
   }
 }

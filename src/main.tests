@@ -424,6 +424,7 @@ test "when two trucks book the same load at once, only one gets it" {
     for name in names { _ = connect(name) }
     does("site-kim", ["OPEN slab pump-a 5400 2700 500 30"])
     trucks = ["truck-1", "truck-2"]
+    for name in trucks { _ = receive(name) }  // Or the new pour's line could pass for a reply.
     replies =
       simulate(only: [], () => tasks.map(trucks, name => reply_to(name, "MIX one slab 8000 0")))
     expect replies.sorted() == ["ERR conflict", "OK"]
@@ -1499,66 +1500,39 @@ test "each client keeps its latest 16 open connections, and no STOP that it sent
 // ## A disk that stalls
 
 // Fails unless each of the listeners gets this text within two seconds after its time, and not
-// before.
-fn is_told_at(time: Int, text: Str, listeners: [Str]) {
-  wait(Duration.from_ms(1_000 * time - 200 - checkpoint().at))
+// before. Reading each one's lines takes up to 100 ms.
+fn expect_told_at(time: Int, text: Str, listeners: [Str]) {
+  wait(Duration.from_ms(1_000 * time - 1_000 - checkpoint().at))
   for name in listeners { expect not receive(name).contains(text) }
-  wait(Duration.from_ms(1_000 * time + 2_000 - checkpoint().at))
+  wait(Duration.from_ms(1_000 * time + 1_500 - checkpoint().at))
   for name in listeners { expect receive(name).contains(text) }
 }
 
-// A minute after it starts, the store rewrites its files.
-test "holds and warnings come on time when the disk stalls a minute after the start" {
-  with_clock(:real, () => {
-    began = date()
-    begin_slab(bond_time: 130)
-    deadline = numbers_in(receive("site-kim"), "deadline").last() else panic("it has no deadline")
-    var until = 0
-    for beat in 1..=5 {
-      wait(Duration.from_ms(1_000 * (began + 10 * beat) - checkpoint().at))
-      until = numbers_in(send("pump-a", "BEAT slab"), "until")[0]
-    }
+type StallStart = Int where 0 <= it <= 70  // In seconds since the pour began.
 
-    wait(8s)
-    set_disk_fault(each(:slow(80s), :stalled("data")))
-    for (time, text) in [
-      (deadline - 65, "level=near"),
-      (until, "LOAD 101 do=hold"),
-      (deadline - 33, "level=urgent"),
-      (deadline, "level=cold"),
-    ] {
-      is_told_at(time, text, ["truck-1", "site-kim"])
-    }
-  })
-}
-
-type Stall = slow_syncs | endless_sync | hung_mount
-type StallStart = Int where 0 <= it <= 70  // In seconds since the server started.
-
-test "however and whenever the disk stalls, everyone is warned on time and can still sign in" (
-  stall: Stall,
+// A scene stops every thread while the store blocks with its lock held, as when it rewrites its
+// files a minute after the start. So test/stalled_disk.py and slow/slow_disk.py try those stalls.
+test "whenever a sync stalls, everyone is warned on time and can still sign in" (
+  is_endless: Bool,
   starts_at: StallStart,
   sends_command: Bool,
 ) {
   set_time_limit(120s)
   with_clock(:real, () => {
+    wait(65s)
     begin_slab(bond_time: 160, silence_limit: 75)
     lines = receive("site-kim")
     deadline = numbers_in(lines, "deadline").last() else panic("it has no deadline")
     until = numbers_in(lines, "until").last() else panic("nobody is cleared")
     wait(1s * starts_at)
-    set_disk_fault(match stall {
-      :slow_syncs => :slow(10s)
-      :endless_sync => :slow(1h)
-      :hung_mount => :stalled("data")
-    })
+    set_disk_fault(:slow(if is_endless { 1h } else { 10s }))
 
     if sends_command { _ = send_ahead("truck-1", "ARRIVE 101\n") }
 
-    is_told_at(until, "level=interrupted", ["truck-1", "site-kim"])
+    expect_told_at(until, "level=interrupted", ["truck-1", "site-kim"])
     _ = connect("truck-3")
     for (left, level) in [(80, "near"), (40, "urgent"), (0, "cold")] {
-      is_told_at(deadline - left, "level={level}", ["truck-1", "truck-3", "site-kim", "pump-a"])
+      expect_told_at(deadline - left, "level={level}", ["truck-1", "truck-3", "site-kim", "pump-a"])
     }
 
     expect time_on("truck-3") >= deadline

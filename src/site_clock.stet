@@ -1,11 +1,12 @@
 // The time that loads expire by, and that deadlines pass by. It never goes back.
-import ./state { State, database }
+import ./news
+import ./state { State }
 import ./units { Time }
 
 // A test clock stands still until the site moves it with CLOCK.
 pub type Kind = real | test
 
-shared port Timekeeper = Ratchet { read }
+locked port Timekeeper = Ratchet { read }
 default Timekeeper = Ratchet {}
 
 // Follows the machine's date forward, but not back. If that's set back, it carries on at the pace
@@ -23,7 +24,7 @@ fn Ratchet.read(edit self, date: Moment, steady: MonotonicTime, start: Moment) -
 pub data Reading { now: Time, date: Moment, lead: Int }
 
 pub fn read(kind: Kind) -> Reading {
-  saved = database.state()
+  saved = news.state()
   date = Clock.now()
   match kind {
     :test => Reading { now: saved.now, date, lead: saved.clock_lead }

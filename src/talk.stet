@@ -5,7 +5,6 @@ import tasks
 import server/auth_throttle
 import server/config
 import server/listener
-import server/saved_state
 import ./clearance { is_safe_text, says_discharge }
 import ./client { Client }
 import ./feed { Feed }
@@ -14,7 +13,6 @@ import ./news
 import ./protocol { Request }
 import ./refusal { Refusal }
 import ./site_clock
-import ./state { State, database }
 import ./units { Time }
 
 const max_line_size = 512
@@ -164,7 +162,7 @@ fn send_news(socket: net.ConnId, edit feed: Feed, clock: site_clock.Kind, reply:
   // Each clearance is safe by the saved state and the time, as they were read for this very send.
   claim Net.write.calls.size <= 1
   claim before Net.write(_, text) {
-    any saved_state.Database<State>.state(_) returned saved {
+    any news.state() returned saved {
       last site_clock.now(clock) returned now and is_safe_text(text, saved, now)
     }
   }
@@ -175,7 +173,7 @@ fn send_news(socket: net.ConnId, edit feed: Feed, clock: site_clock.Kind, reply:
       and (lines.is_empty() or any Net.write(_, text) returned :sent { text.starts_with(lines) })
   }
 
-  saved = database.state()
+  saved = news.state()
   now = site_clock.now(clock)
   lines = feed.catch_up(saved, now)
   proof clearance.safe_texts_join(lines, reply, saved, now)
@@ -209,8 +207,8 @@ fn sign_in(edit connection: listener.Connection, tokens: config.Tokens) -> Clien
 fn respond(edit feed: Feed, clock: site_clock.Kind, request: Request) -> Text {
   match request {
     :time => return "OK time={site_clock.now(clock)}\n"
-    :show_pour(name) if database.state().has_pour(name) => feed.ask_about(:pour(name))
-    :show_load(id) if database.state().has_load(id) => feed.ask_about(:load(id))
+    :show_pour(name) if news.state().has_pour(name) => feed.ask_about(:pour(name))
+    :show_load(id) if news.state().has_load(id) => feed.ask_about(:load(id))
     :show_pour(_) | :show_load(_) => return "ERR missing\n"
     :command(_) => panic("an inbox gives out a command's outcome instead")
   }
