@@ -23,13 +23,13 @@ spec fn is_entitled(state: State, client: Client, command: Command) -> Bool {
   }
 }
 
-// Whether the command, if it's accepted, is a sign of life for this pour.
-spec fn is_sign_of_life(state: State, client: Client, command: Command, name: Name) -> Bool {
+// The pour that the command is a sign of life for, if it's accepted.
+spec fn speaks_for(state: State, client: Client, command: Command) -> Name? {
   match command {
-    :beat(pour) | :resume(pour, _) => pour == name
-    :pumped(report) => state.pour_for(report.load) == name
-    :done(report) => client.role is :pump and state.pour_for(report.load) == name
-    else => false
+    :beat(pour) | :resume(pour, _) => pour
+    :pumped(report) => state.pour_for(report.load)
+    :done(report) if client.role is :pump => state.pour_for(report.load)
+    else => none
   }
 }
 
@@ -103,13 +103,7 @@ pub fn run(edit state: State, client: Client, command: Command, heard_at: Time) 
 
   // **Signs of life.** An open pour's pump is heard at each of them, and at nothing else.
   claim if succeeds and (old state).is_valid() {
-    every name: Name {
-      if (old state).pour_row(name) is some(was) and state.pour_row(name) is some(pour) {
-        is_heard = not was.is_finished and is_sign_of_life(old state, client, command, name)
-        pour.pump.last_heard
-          == if is_heard { max(was.pump.last_heard, heard_at) } else { was.pump.last_heard }
-      }
-    }
+    state.has_heard(old state, speaks_for(old state, client, command), heard_at)
   }
 
   claim if succeeds and command is :bond(name, change, bond_time) {

@@ -151,7 +151,6 @@ pub spec fn Pour.ends_nothing_of(self, was: Pour) -> Bool {
     and @keeps_cold_joint_of(was)
     and @keeps_turns_of(was)
     and @keeps_bond_time_of(was)
-    and @pump.last_heard == was.pump.last_heard
 }
 
 pub fn Pour.advance(edit self, to: Time) { @pump.advance(to) }

@@ -72,6 +72,7 @@ pub State is saved_state.Stored {
 // Lets time pass. A time that has already been reached changes nothing.
 pub fn State.advance(edit self, to: Time) {
   claim @now == max(old @now, to) and @ends_nothing_of(old self)
+  claim @hears_nobody_since(old self)
   claim if (old self).is_valid() { @is_valid() and @follows(old self) }
 
   if to <= @now { return }
@@ -155,6 +156,7 @@ fn State.settle(edit self, name: Name, take pour: Pour) {
     and saved.terms == (old pour).terms
     and saved.is_finished == (old pour).is_finished
     and saved.pump.now == (old pour).pump.now
+    and saved.pump.last_heard == (old pour).pump.last_heard
     and saved.pump.flow == (old pour).pump.flow
     and ((old pour).pump.deadline is none or saved.pump.deadline == (old pour).pump.deadline)
     and saved.ends_nothing_of(old pour)
@@ -215,6 +217,7 @@ pub fn State.book_load(edit self, ticket: Ticket) {
   // An ID is booked by the first ticket that has it, and never again.
   claim if (old self).has_load(ticket.id) { identical(self, old self) }
   claim if succeeds { @has_load(ticket.id) and @ends_nothing_of(old self) }
+  claim if succeeds { @hears_nobody_since(old self) }
   claim if (old self).is_valid() and (old self).has_room_for(ticket) { succeeds }
   claim if succeeds and (old self).is_valid() { @is_valid() and @follows(old self) }
 
@@ -259,6 +262,11 @@ pub fn State.edit_pour_of_load(edit self, id: Name, make_edit: fn(edit Pour) fai
 
 // Takes a sign of life for the load's pour if that's open, even if the load has left it.
 pub fn State.hear_pump_of_load(edit self, id: Name, at: Time) {
+  claim if succeeds and (old self).is_valid() { @is_valid() and @follows(old self) }
+  claim if succeeds and (old self).is_valid() {
+    @ends_nothing_of(old self) and @has_heard(old self, (old self).pour_for(id), at)
+  }
+
   row = @loads.get(id) else fail Refusal.missing
   if not @pour(row.pour).is_finished { @edit_pour(row.pour, pour => pour.hear_pump(at)) }
 }

@@ -156,8 +156,8 @@ spec fn State.keeps_pours_of(self, before: State) -> Bool {
   }
 }
 
-// No pump has been freed or heard from, no load has been called, no bond time has been replaced,
-// and no hold, halt or cold joint has ended.
+// No pump has been freed, no load has been called, no bond time has been replaced, and no hold,
+// halt or cold joint has ended.
 pub spec fn State.ends_nothing_of(self, before: State) -> Bool {
   every name: Name {
     if before.pours.row(name) is some(was) {
@@ -165,6 +165,24 @@ pub spec fn State.ends_nothing_of(self, before: State) -> Bool {
     }
   }
 }
+
+// ## What a sign of life does
+
+// That pour's pump has been heard at this time, if the pour is open, and no other has.
+pub spec fn State.has_heard(self, before: State, heard: Name?, at: Time) -> Bool {
+  every name: Name {
+    if before.pours.row(name) is some(was) and @pours.row(name) is some(pour) {
+      pour.pump.last_heard
+        == if heard == name and not was.is_finished {
+          max(was.pump.last_heard, at)
+        } else {
+          was.pump.last_heard
+        }
+    }
+  }
+}
+
+spec fn State.hears_nobody_since(self, before: State) -> Bool { @has_heard(before, none, 0) }
 
 // ## What a BOND does
 
