@@ -62,7 +62,10 @@ default Inboxes = Rack {}
 
 type Rack {
   clients: Map<Client, Map<Int, Inbox>> = Map(),
-  due: Deque<InboxId> = Deque(),  // Those whose first line is a command that may now be saved.
+  // The inboxes whose first line is a command that may now be saved. Their clients take turns,
+  // since only so many commands are saved at once.
+  due: Map<Client, Deque<InboxId>> = Map(),
+  turns: Deque<Client> = Deque(),
   opened: Int = 0,
   is_shut: Bool = false,
   failed_stops: Map<Name, Time> = Map(),  // When each pour's STOP that got `ERR down` arrived.
@@ -156,12 +159,18 @@ pub fn wait_for_job() -> tasks.Next<Job> { command_due.wait_for_item(() => Inbox
 
 fn Rack.begin_saving(edit self, id: InboxId) {
   @inbox(id).is_saving = true
-  @due.push_back(id)
+  edit due = @due.get_or_insert(id.client, Deque())
+  if due.is_empty() { @turns.push_back(id.client) }
+  due.push_back(id)
   command_due.wake_all()
 }
 
 fn Rack.next_command(edit self) -> Job? {
-  id = try @due.pop_front()
+  client = try @turns.pop_front()
+  edit due = @due.get_or_insert(client, Deque())
+  id = due.pop_front() else panic("a client only has a turn while it has a command due")
+  if not due.is_empty() { @turns.push_back(client) }
+
   line = @inbox(id).lines[0]
   :request(:command(command)) = line.entry else panic("only a command is ever due")
   Job { inbox: id, command, arrived: line.arrived }

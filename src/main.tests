@@ -1224,6 +1224,15 @@ test "each request in a batch is answered as things stood after the one before i
   })
 }
 
+test "a connection stays open however long its command waits for the disk" {
+  with_server(() => {
+    begin_slab()
+    set_disk_fault(:slow(45s))
+    expect write_bytes("pump-a", "BEAT slab\n", 5m).bytes() == "OK\n"
+    expect time_on("pump-a") == 0
+  })
+}
+
 test "a shutdown waits for the commands that have arrived, whether or not their sender has gone" {
   with_server(() => {
     begin_slab()
