@@ -404,6 +404,20 @@ fn shows(connection: Str, subject: Str, fields: Str) -> Bool {
   line is some(text) and fields.words().all(field => text.words().has(field))
 }
 
+fn replies_in(reply: scenarios.Reply) -> List<Text> {
+  lines = reply.bytes().utf8_lossy()
+  lines.lines()
+    .filter(line => line.starts_with("OK") or line.starts_with("ERR"))
+    .map(line => "{line}")
+}
+
+// Like reply_to, for when pushed lines may come well before the reply, or after it.
+fn racing_reply_to(connection: Str, line: Str) -> Text {
+  received =
+    write_bytes_until(connection, "{line}\n", 10s, reply => not replies_in(reply).is_empty())
+  replies_in(received).join("\n")
+}
+
 test "when a DONE comes on three connections at once, it counts once and clears one truck" {
   with_server(() => {
     begin_pour()
@@ -411,7 +425,7 @@ test "when a DONE comes on three connections at once, it counts once and clears 
     _ = connect("pump-a/again")
     senders = ["pump-a", "pump-a/again", "site-kim"]
     replies =
-      simulate(only: [], () => tasks.map(senders, name => reply_to(name, "DONE one 8000 0")))
+      simulate(only: [], () => tasks.map(senders, name => racing_reply_to(name, "DONE one 8000 0")))
     expect replies == ["OK", "OK", "OK"]
     expect shows("site-kim", "POUR slab", "loads=1 placed=8000")
     expect shows("site-kim", "LOAD two", "do=discharge")
@@ -424,9 +438,10 @@ test "when two trucks book the same load at once, only one gets it" {
     for name in names { _ = connect(name) }
     does("site-kim", ["OPEN slab pump-a 5400 2700 500 30"])
     trucks = ["truck-1", "truck-2"]
-    for name in trucks { _ = receive(name) }  // Or the new pour's line could pass for a reply.
-    replies =
-      simulate(only: [], () => tasks.map(trucks, name => reply_to(name, "MIX one slab 8000 0")))
+    replies = simulate(
+      only: [],
+      () => tasks.map(trucks, name => racing_reply_to(name, "MIX one slab 8000 0")),
+    )
     expect replies.sorted() == ["ERR conflict", "OK"]
   })
 }
