@@ -242,12 +242,12 @@ only tested.
   running. That's the second of the STOP, the silence limit, the deadline or the BOND that interrupted
   it, and nothing during the hold changes it.
 
-**Where the proofs stop.** They begin at a parsed command, a signed-in client and the clock's reading,
-and end at the bytes that are handed to the connection. They take the clients' word for times and
-litres, and assume that the store works as documented, and that the data folder was written by this
-program. They don't rule out a panic, or say that a line is sent promptly or arrives. A clearance is
-safe by the latest saved state that the store's thread had handed over, so a STOP doesn't withdraw one until it's saved, and
-then takes a new line.
+**Where the proofs stop.** They begin at a parsed command, its time of arrival, a signed-in client and
+the clock's reading, and end at the bytes that are handed to the connection. They take the clients' word
+for times and litres, and assume that the store works as documented, and that the data folder was
+written by this program. They don't rule out a panic, or say that a line is sent promptly or arrives. A
+clearance is safe by the latest saved state that the store's thread had handed over, so a STOP doesn't
+withdraw one until it's saved, and then takes a new line.
 
 ## What's checked on every change
 As well as being proved, these are checked as the server runs. Nothing is saved if a pump would have
@@ -285,5 +285,5 @@ run by hand.
 
 ## The source
 A line goes through talk, protocol, inbox, changes and commands to state, which stores the pours. What
-comes back is handed over in news, worded in board, and chosen for each connection in feed. validity and clearance hold
-the terms that the claims use, and never run.
+comes back is handed over in news, worded in board, and chosen for each connection in feed. validity and
+clearance hold the terms that the claims use, and never run.
