@@ -54,6 +54,14 @@ fn running(open: Str = open_slab) -> State {
   state
 }
 
+// Load 101 is discharging at time 0, with 102 waiting behind it.
+fn two_on_site(bond_time: Int = 2700) -> State {
+  var state = running("OPEN slab pump-a 5400 {bond_time} 500 3600")
+  state.deliver("truck-1", "101")
+  state.deliver("truck-2", "102")
+  state
+}
+
 test "a malformed command is refused" {
   var state = State.new()
   expect state.send("site-kim", each("", "open", "POUR slab")) == "ERR unknown"
@@ -82,6 +90,16 @@ test "a malformed command is refused" {
   ] {
     expect state.send("site-kim", line) == "ERR bad"
   }
+}
+
+test "a command's form is checked first, then its sender's role, and then what it names" {
+  var state = two_on_site()
+  expect state.send("pump-a", "BOND slab 1 0") == "ERR bad"
+  for line in ["RELEASE deck 1", "FINISH deck", "OVERRIDE deck 0", "MIX 103 slab 0 0"] {
+    expect state.send("pump-a", line) == "ERR denied"
+  }
+
+  expect state.send(each("pump-a", "truck-1"), each("STOP deck", "DONE 999 0 0")) == "ERR missing"
 }
 
 test "only the site opens and finishes a pour" {
@@ -566,6 +584,35 @@ test "warnings come at a stop, and with a half and a quarter of the bond time le
     state.wait_until(time)
     expect state.slab_warning() == "WARN slab level={level} deadline=2700"
   }
+}
+
+test "the half and the quarter of the bond time are rounded up" {
+  var state = two_on_site(bond_time: 101)
+  state.wait_until(49)
+  expect state.slab_warning() == ""
+  for (time, level) in [
+    (50, "near"),
+    (74, "near"),
+    (75, "urgent"),
+    (100, "urgent"),
+    (101, "cold"),
+  ] {
+    state.wait_until(time)
+    expect state.slab_warning() == "WARN slab level={level} deadline=101"
+  }
+}
+
+test "a canceled load is counted but doesn't move the deadline, and the site's DONE is final" {
+  var state = two_on_site()
+  state.does("site-kim", ["CLOCK 900", "CANCEL 101"])
+  state.does("pump-a", ["DONE 101 7000 899"])
+  expect state.slab_has("deadline=2700 loads=1 placed=7000")
+  expect state.load_has("102", "do=discharge until=2700")
+
+  state.does("site-kim", ["DONE 102 0 900"])
+  expect state.send("pump-a", "DONE 102 250 899") == "ERR conflict"
+  state.does("site-kim", ["FINISH slab"])
+  expect state.slab_has("state=finished loads=1 placed=7000")
 }
 
 test "a pump can resume by itself until the second before the deadline" {
@@ -1148,6 +1195,19 @@ test "the same or a shorter bond time never makes a passed deadline later" {
   (time, deadline) = each((3600, 2700), (3500, 2700), (2700, 2700), (2600, 2600), (3700, 2800))
   state.does("site-kim", ["BOND slab 2 {time}"])
   expect state.slab_has("state=cold deadline={deadline}")
+}
+
+test "a shorter bond time takes back what a longer one withheld before it moves the deadline" {
+  var state = two_on_site()
+  state.wait_until(1300)
+  for i, (time, deadline) in [(180, 180), (1800, 180), (2700, 1080), (1500, 1080), (1000, 1000)] {
+    state.does("site-kim", ["BOND slab {i + 1} {time}"])
+    expect state.slab_has("state=cold hold=2 deadline={deadline}")
+  }
+
+  state.does("site-kim", ["OVERRIDE slab 1000"])
+  state.does("pump-a", ["RESUME slab 2"])
+  expect state.load_has("101", "do=discharge until=2300")
 }
 
 test "a BOND has to come from the site, for an open pour, with a time from a second to a week" {

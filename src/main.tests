@@ -89,6 +89,27 @@ test "a line that isn't a command closes the connection, and the lines after it 
   })
 }
 
+test "a verb with the wrong arguments gets ERR bad, and leaves the connection open" {
+  with_server(() => {
+    begin_slab(silence_limit: 3600)
+    verbs = "SHOW OPEN FINISH BEAT STOP RELEASE RESUME MIX DEPART ARRIVE CANCEL CALL PUMPED DONE"
+      + " OVERRIDE BOND CLOCK"
+    for line in verbs.words().list() + ["TIME 1", "SHOW TRUCK 101"] {
+      expect reply_to("truck-1", line) == "ERR bad"
+      expect send("truck-1", "TIME") == "OK time=0"
+    }
+  })
+}
+
+test "a blank line or a verb in lower case closes the connection" {
+  with_server(() => {
+    _ = connect("truck-1")
+    reply = write_bytes("truck-1", "{each("", "   ", "time")}\n", 1s)
+    expect reply.bytes() == "ERR unknown\n"
+    expect reply.is_closed()
+  })
+}
+
 test "a line that isn't UTF-8 closes the connection" {
   with_server(() => {
     _ = connect("site-kim")
