@@ -9,6 +9,7 @@ import ./inbox { Inboxes, Job, Outcome }
 import ./news
 import ./protocol { Command }
 import ./refusal { Refusal }
+import ./signs_of_life
 import ./site_clock
 import ./state { database }
 import ./units { Time }
@@ -22,24 +23,17 @@ pub fn save_all(clock: site_clock.Kind) {
 fn save_commands(clock: site_clock.Kind) {
   tasks.workers(inbox.wait_for_job, job => {
     outcome = tasks.isolated(() => save(clock, job)) catch tasks.StopReport(_) { Outcome.down }
-    if outcome is :down and job.command is :stop(pour) and is_allowed(job) {
-      Inboxes.note_failed_stop(pour, job.arrived)
-    }
-
-    news.publish(database.state())
+    saved = database.state()
+    signs_of_life.note_outcome(job, outcome, saved)
+    news.publish(saved)
     Inboxes.finish(job, outcome)
     if outcome is :saved { news.announce() }
   })
 }
 
-fn is_allowed(job: Job) -> Bool {
-  commands.may_send(database.state(), job.inbox.client, job.command) catch Refusal(_) { false }
-}
-
 fn save(clock: site_clock.Kind, job: Job) -> Outcome {
-  client = job.inbox.client
-  heard_at = Inboxes.heard_at(job, database.state().open_pour_of(client.name))
-  submit(clock, client, job.command, heard_at) catch e {
+  heard_at = signs_of_life.heard_at(job, database.state())
+  submit(clock, job.inbox.client, job.command, heard_at) catch e {
     match e {
       Refusal(reason) => return :refused(reason)
       error.Error(failure) => {

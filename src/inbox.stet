@@ -50,9 +50,9 @@ pub locked port Inboxes = Rack {
   close,
   abandon,
   next_command,
-  heard_at,
-  note_failed_stop,
   finish,
+  oldest_line_from,
+  oldest_site_stop,
   shut,
   has_shut,
   is_all_done,
@@ -68,7 +68,6 @@ type Rack {
   turns: Deque<Client> = Deque(),
   opened: Int = 0,
   is_shut: Bool = false,
-  failed_stops: Map<Name, Time> = Map(),  // When each pour's STOP that got `ERR down` arrived.
 }
 
 fn Rack.inboxes(self, client: Client) -> edit Map<Int, Inbox> {
@@ -176,46 +175,7 @@ fn Rack.next_command(edit self) -> Job? {
   Job { inbox: id, command, arrived: line.arrived }
 }
 
-// Returns the time that a command counts from, as a sign of life for its sender's open pour. That's
-// when it arrived, unless it may be overtaking a STOP, which would then hold nobody for as long as
-// the pump kept talking.
-fn Rack.heard_at(self, job: Job, open_pour: Name?) -> Time {
-  pour = open_pour else return job.arrived
-  var time = job.arrived
-  if @failed_stops.get(pour) is some(stopped) and job.command is not :resume(_, _) {
-    time = min(time, stopped)
-  }
-
-  for client, inboxes in @clients {
-    for _, inbox in inboxes {
-      for line in inbox.lines {
-        if line.arrived >= time { break }
-
-        // Any line of the pump's may have a STOP behind it that hasn't been read yet.
-        is_site_stop =
-          client.role is :site and line.entry is :request(:command(:stop(named))) and named == pour
-        if client == job.inbox.client or is_site_stop { time = line.arrived }
-      }
-    }
-  }
-
-  time
-}
-
-fn Rack.note_failed_stop(edit self, pour: Name, arrived: Time) {
-  _ = @failed_stops.get_or_insert(pour, arrived)
-}
-
 fn Rack.finish(edit self, job: Job, outcome: Outcome) {
-  if outcome is :saved {
-    match job.command {
-      :stop(pour) => _ = @failed_stops.swap_remove(pour)
-      :resume(pour, _) =>
-        @failed_stops.retain((name, stopped) => name != pour or job.arrived < stopped)
-      else => {}
-    }
-  }
-
   id = job.inbox
   edit inbox = @inbox(id)
   inbox.is_saving = false
@@ -233,6 +193,36 @@ fn Rack.carry_on_alone(edit self, id: InboxId) {
   if not @is_empty(id) { return @begin_saving(id) }
   _ = @inboxes(id.client).swap_remove(id.number)
   all_done.wake_all()
+}
+
+// ## For dating signs of life
+// An inbox's lines are in the order of their arrival.
+
+fn Rack.oldest_line_from(self, client: Client) -> Time? {
+  var oldest: Time? = none
+  for _, inbox in @inboxes(client) {
+    if inbox.lines.first() is some(line) { oldest = min(line.arrived, oldest else line.arrived) }
+  }
+
+  oldest
+}
+
+// Looks only at the lines that arrived before that time.
+fn Rack.oldest_site_stop(self, pour: Name, before: Time) -> Time? {
+  var oldest: Time? = none
+  for client, inboxes in @clients {
+    if client.role is not :site { continue }
+    for _, inbox in inboxes {
+      for line in inbox.lines {
+        if line.arrived >= (oldest else before) { break }
+        if line.entry is :request(:command(:stop(named))) and named == pour {
+          oldest = line.arrived
+        }
+      }
+    }
+  }
+
+  oldest
 }
 
 // ## For a shutdown

@@ -12,8 +12,8 @@ import ./inbox { Entry, InboxId, Inboxes }
 import ./news
 import ./protocol { Request }
 import ./refusal { Refusal }
+import ./signs_of_life { Arrivals }
 import ./site_clock
-import ./units { Time }
 
 const max_line_size = 512
 
@@ -62,13 +62,12 @@ pub fn handle_connection(
 // Puts each line in the inbox as it arrives. Once that's closing, this only takes those that
 // already have.
 fn read_requests(edit connection: listener.Connection, clock: site_clock.Kind, id: InboxId) {
-  // Lines that were left in the socket may have arrived at any time since this.
-  var unread_since: Time? = none
+  var arrivals = Arrivals(clock)
   loop {
-    if unread_since is none and not Inboxes.has_room(id) { unread_since = site_clock.now(clock) }
+    if not arrivals.is_behind() and not Inboxes.has_room(id) { arrivals.fall_behind() }
     _ = id.key().wait_until(forever, () => Inboxes.has_room(id) or Inboxes.is_closing(id))
     if not Inboxes.has_room(id) { return }
-    if unread_since is not none and has_caught_up(connection) { unread_since = none }
+    if arrivals.is_behind() and has_caught_up(connection) { arrivals.catch_up() }
 
     // A shutdown doesn't wait for a connection that is between requests.
     is_idle = Inboxes.is_empty(id)
@@ -84,7 +83,7 @@ fn read_requests(edit connection: listener.Connection, clock: site_clock.Kind, i
       continue
     }
 
-    arrived = unread_since else site_clock.now(clock)
+    arrived = arrivals.earliest_time()
     request = protocol.parse(line) catch reason {
       Inboxes.add(id, :outcome(:refused(reason)), arrived)
 
