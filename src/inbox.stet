@@ -3,11 +3,11 @@
 import tasks
 import server/listener
 import ./client { Client }
+import ./connection_limit { OpenConnection }
 import ./protocol { Command, Request }
 import ./refusal { Refusal }
+import ./turns { Turns }
 import ./units { Name, Time }
-
-const max_connections = 16  // For each client.
 
 // An open connection is read this many lines ahead, and the rest wait in its socket.
 const max_read_ahead = 1_000
@@ -17,7 +17,7 @@ const max_client_lines = 20_000
 
 const command_due = tasks.Notify.new()
 const inbox_changed = tasks.Notify.new()
-const all_done = tasks.Notify.new()
+const inbox_removed = tasks.Notify.new()
 
 pub type Outcome = saved | refused(Refusal) | down
 
@@ -53,22 +53,13 @@ pub locked port Inboxes = Rack {
   finish,
   oldest_line_from,
   oldest_site_stop,
-  shut,
-  has_shut,
-  is_all_done,
+  has_none_left,
 }
 
 default Inboxes = Rack {}
 
-type Rack {
-  clients: Map<Client, Map<Int, Inbox>> = Map(),
-  // The inboxes whose first line is a command that may now be saved. Their clients take turns,
-  // since only so many commands are saved at once.
-  due: Map<Client, Deque<InboxId>> = Map(),
-  turns: Deque<Client> = Deque(),
-  opened: Int = 0,
-  is_shut: Bool = false,
-}
+// Every client's inboxes, by their numbers.
+type Rack { clients: Map<Client, Map<Int, Inbox>> = Map(), opened: Int = 0, turns: Turns = Turns() }
 
 fn Rack.inboxes(self, client: Client) -> edit Map<Int, Inbox> {
   @clients.get(client) else panic("a client's row is never removed")
@@ -87,24 +78,21 @@ pub fn open(client: Client) -> Lease { Lease { id: Inboxes.open(client) } }
 
 fn Rack.open(edit self, client: Client) -> InboxId {
   edit inboxes = @clients.get_or_insert(client, Map())
-  if to_replace(inboxes) is some(number) { @close(InboxId { client, number }) }
+  if connection_limit.to_replace(open_connections(inboxes)) is some(number) {
+    @close(InboxId { client, number })
+  }
 
   @opened += 1
   @inboxes(client).put(@opened, Inbox {})
   InboxId { client, number: @opened }
 }
 
-// Returns the earliest connection, if the client has no room for another. One that has hung up and
-// is only owed replies goes first, since its client no longer counts it.
-fn to_replace(inboxes: Map<Int, Inbox>) -> Int? {
-  open_ones = inboxes.filter_map((number, inbox) => if inbox.stage is :open {
-    (inbox.lines.last()?.entry is not some(:end(_)), number)
+fn open_connections(inboxes: Map<Int, Inbox>) -> List<OpenConnection> {
+  inboxes.filter_map((number, inbox) => if inbox.stage is :open {
+    OpenConnection { number, has_hung_up: inbox.lines.last()?.entry is some(:end(_)) }
   } else {
     none
   })
-
-  if open_ones.size < max_connections { return none }
-  open_ones.min()?.1
 }
 
 fn Rack.has_room(self, id: InboxId) -> Bool {
@@ -158,18 +146,12 @@ pub fn wait_for_job() -> tasks.Next<Job> { command_due.wait_for_item(() => Inbox
 
 fn Rack.begin_saving(edit self, id: InboxId) {
   @inbox(id).is_saving = true
-  edit due = @due.get_or_insert(id.client, Deque())
-  if due.is_empty() { @turns.push_back(id.client) }
-  due.push_back(id)
+  @turns.add(id)
   command_due.wake_all()
 }
 
 fn Rack.next_command(edit self) -> Job? {
-  client = try @turns.pop_front()
-  edit due = @due.get_or_insert(client, Deque())
-  id = due.pop_front() else panic("a client only has a turn while it has a command due")
-  if not due.is_empty() { @turns.push_back(client) }
-
+  id = try @turns.take_next()
   line = @inbox(id).lines[0]
   :request(:command(command)) = line.entry else panic("only a command is ever due")
   Job { inbox: id, command, arrived: line.arrived }
@@ -192,8 +174,15 @@ fn Rack.finish(edit self, job: Job, outcome: Outcome) {
 fn Rack.carry_on_alone(edit self, id: InboxId) {
   if not @is_empty(id) { return @begin_saving(id) }
   _ = @inboxes(id.client).swap_remove(id.number)
-  all_done.wake_all()
+  inbox_removed.wake_all()
 }
+
+// An inbox is removed once its connection has ended and its commands have been carried out.
+pub fn wait_until_none_left(time_limit: Duration) {
+  _ = inbox_removed.wait_until(time_limit, () => Inboxes.has_none_left())
+}
+
+fn Rack.has_none_left(self) -> Bool { @clients.all((_, inboxes) => inboxes.is_empty()) }
 
 // ## For dating signs of life
 // An inbox's lines are in the order of their arrival.
@@ -224,20 +213,3 @@ fn Rack.oldest_site_stop(self, pour: Name, before: Time) -> Time? {
 
   oldest
 }
-
-// ## For a shutdown
-
-// There will be no more connections.
-fn Rack.shut(edit self) {
-  @is_shut = true
-  all_done.wake_all()
-}
-
-// Waits until the inboxes are shut, and then for a while for the commands that were left behind.
-pub fn wait_for_shutdown() {
-  _ = all_done.wait_until(forever, () => Inboxes.has_shut())
-  _ = all_done.wait_until(3s, () => Inboxes.is_all_done())
-}
-
-fn Rack.has_shut(self) -> Bool { @is_shut }
-fn Rack.is_all_done(self) -> Bool { @clients.all((_, inboxes) => inboxes.is_empty()) }

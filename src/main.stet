@@ -11,11 +11,11 @@ import server/listener
 import server/saved_state
 import ./changes
 import ./client { Client }
-import ./inbox { Inboxes }
 import ./news
 import ./site_clock
 import ./state { database }
 import ./talk
+import ./wind_down
 
 data Options {
   listen: net.Address,             // where trucks, pumps and the site connect
@@ -63,9 +63,8 @@ fn serve(address: net.Address, tokens: config.Tokens, clock: site_clock.Kind) {
 locked port DiskThread = cores.Crew<()>
 
 fn run_store(clock: site_clock.Kind) {
-  database.upkeep().run(
-    () => tasks.cancel_when(inbox.wait_for_shutdown, () => changes.save_all(clock))
-  ) catch e {
+  database.upkeep()
+      .run(() => tasks.cancel_when(wind_down.wait_for_end, () => changes.save_all(clock))) catch e {
     Log.line("{e}")
     tasks.quit(e.exit_code())
   }
@@ -86,7 +85,7 @@ fn main() {
         () => {
           if not DiskThread.start(()) { fail config.exit_error(1, "can't start a thread") }
           serve(options.listen, tokens, options.clock)
-          Inboxes.shut()
+          wind_down.begin()
         },
         _ => run_store(options.clock),
       )
