@@ -45,11 +45,11 @@ pub locked port Inboxes = Rack {
   add,
   is_empty,
   is_closing,
-  has_next,
-  next,
+  can_advance,
+  advance,
   close,
   abandon,
-  next_command,
+  take_job,
   finish,
   oldest_line_from,
   oldest_site_stop,
@@ -109,19 +109,26 @@ fn Rack.add(edit self, id: InboxId, take entry: Entry, arrived: Time) {
 
 fn Rack.is_empty(self, id: InboxId) -> Bool { @inbox(id).lines.is_empty() }
 fn Rack.is_closing(self, id: InboxId) -> Bool { @inbox(id).stage is :closing }
-fn Rack.has_next(self, id: InboxId) -> Bool { not @is_empty(id) and not @inbox(id).is_saving }
+fn Rack.can_advance(self, id: InboxId) -> Bool { not @is_empty(id) and not @inbox(id).is_saving }
 
-// Takes the next entry to answer. If that's a command, this has it saved instead, so no command
-// runs until the request before it has been answered.
-fn Rack.next(edit self, id: InboxId) -> Entry? {
-  if not @has_next(id) { return none }
-  if @inbox(id).lines[0].entry is :request(:command(_)) {
+pub type Progress =
+  | answer(Entry)  // This has been taken out of the inbox, for the connection to answer.
+  | saving         // The first line is a command, whose outcome will take its place.
+  | empty
+
+// Deals with the inbox's first line. A command is only handed over for saving here, so that it
+// doesn't run until the request before it has been answered.
+fn Rack.advance(edit self, id: InboxId) -> Progress {
+  edit inbox = @inbox(id)
+  if inbox.is_saving { return :saving }
+  if inbox.lines.first()?.entry is some(:request(:command(_))) {
     @begin_saving(id)
-    return none
+    return :saving
   }
 
+  line = inbox.lines.pop_front() else return :empty
   id.key().wake_all()
-  @inbox(id).lines.pop_front()?.entry
+  :answer(line.entry)
 }
 
 fn Rack.close(edit self, id: InboxId) {
@@ -142,7 +149,7 @@ fn Rack.abandon(edit self, id: InboxId) {
 
 pub data Job { inbox: InboxId, command: Command, arrived: Time }
 
-pub fn wait_for_job() -> tasks.Next<Job> { command_due.wait_for_item(() => Inboxes.next_command()) }
+pub fn wait_for_job() -> tasks.Next<Job> { command_due.wait_for_item(() => Inboxes.take_job()) }
 
 fn Rack.begin_saving(edit self, id: InboxId) {
   @inbox(id).is_saving = true
@@ -150,7 +157,7 @@ fn Rack.begin_saving(edit self, id: InboxId) {
   command_due.wake_all()
 }
 
-fn Rack.next_command(edit self) -> Job? {
+fn Rack.take_job(edit self) -> Job? {
   id = try @turns.take_next()
   line = @inbox(id).lines[0]
   :request(:command(command)) = line.entry else panic("only a command is ever due")

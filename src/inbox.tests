@@ -11,7 +11,7 @@ test "the commands that one client has left behind don't hold up another's" {
   var rack = Rack {}
   for _ in 0..1_000 { rack.leave_command(truck, :arrive("101")) }
   rack.leave_command(site, :stop("slab"))
-  senders = List.filled_by(1_002, _ => rack.next_command()?.inbox.client)
+  senders = List.filled_by(1_002, _ => rack.take_job()?.inbox.client)
   expect senders[..3] == [truck, site, truck]
   expect senders.count(sender => sender == truck) == 1_000
 }
@@ -26,6 +26,6 @@ test "a client has room for 20,000 lines, whichever connections they came on" {
 
   other = rack.open(site)
   expect rack.has_room(other)
-  rack.finish(rack.next_command() else panic("they're all due"), :saved)
+  rack.finish(rack.take_job() else panic("they're all due"), :saved)
   expect rack.has_room(id)
 }

@@ -143,11 +143,12 @@ fn answer_requests(socket: net.ConnId, clock: site_clock.Kind, id: InboxId) {
 // Returns none if there's news first.
 fn wait_for_entry(id: InboxId, edition: Int) -> Entry? {
   while tasks.yield_now() {
-    if Inboxes.next(id) is some(entry) { return entry }
+    if Inboxes.advance(id) is :answer(entry) { return entry }
     if news.edition() != edition { return none }
     _ = tasks.cancel_on_wake(
       news.key,
-      () => id.key().wait_until(forever, () => Inboxes.has_next(id) or news.edition() != edition),
+      () => id.key()
+        .wait_until(forever, () => Inboxes.can_advance(id) or news.edition() != edition),
     )
   }
 
