@@ -23,22 +23,39 @@ fn with_clock(clock: site_clock.Kind, scene: fn()) {
   )
 }
 
-// Sends a line on the named connection, which stays open, and returns the lines that come back.
+fn replies_in(lines: Str) -> List<Text> {
+  lines.lines()
+    .filter(line => line.starts_with("OK") or line.starts_with("ERR"))
+    .map(line => "{line}")
+}
+
+// Sends a line on the named connection, which stays open, and reads up to its reply. Returns all
+// that came back, including any lines that were pushed.
 fn send(connection: Str, line: Str) -> Text {
-  write_bytes(connection, "{line}\n", 10s).bytes().utf8_lossy().trim_end()
+  received = write_bytes_until(
+    connection,
+    "{line}\n",
+    10s,
+    so_far => not replies_in(so_far.bytes().utf8_lossy()).is_empty(),
+  )
+  received.bytes().utf8_lossy().trim_end()
+}
+
+// Sends a line, and returns just its reply, or "" if none came.
+fn reply_to(connection: Str, line: Str) -> Text { replies_in(send(connection, line)).join("\n") }
+
+// Sends commands that each have to get OK, after the lines that they changed.
+fn does(connection: Str, lines: [Str]) {
+  for line in lines { expect send(connection, line).lines().last() == "OK" }
+}
+
+// Sends text, and returns whatever has come back so far without waiting for any reply.
+fn send_ahead(connection: Str, text: Str) -> Text {
+  write_bytes(connection, text, 1ms).bytes().utf8_lossy()
 }
 
 // Returns the lines that have been pushed to a connection.
-fn receive(connection: Str) -> Text {
-  write_bytes(connection, "", 1ms).bytes().utf8_lossy().trim_end()
-}
-
-// Sends a line, and returns just its reply.
-fn reply_to(connection: Str, line: Str) -> Text { send(connection, line).lines().last() else "" }
-
-fn does(connection: Str, lines: [Str]) {
-  for line in lines { expect reply_to(connection, line) == "OK" }
-}
+fn receive(connection: Str) -> Text { send_ahead(connection, "").trim_end() }
 
 // Signs in on a new connection, and returns what the server says first. A client's second
 // connection has a name such as "truck-1/again".
@@ -425,20 +442,6 @@ fn shows(connection: Str, subject: Str, fields: Str) -> Bool {
   line is some(text) and fields.words().all(field => text.words().has(field))
 }
 
-fn replies_in(reply: scenarios.Reply) -> List<Text> {
-  lines = reply.bytes().utf8_lossy()
-  lines.lines()
-    .filter(line => line.starts_with("OK") or line.starts_with("ERR"))
-    .map(line => "{line}")
-}
-
-// Like reply_to, for when pushed lines may come well before the reply, or after it.
-fn racing_reply_to(connection: Str, line: Str) -> Text {
-  received =
-    write_bytes_until(connection, "{line}\n", 10s, reply => not replies_in(reply).is_empty())
-  replies_in(received).join("\n")
-}
-
 test "when a DONE comes on three connections at once, it counts once and clears one truck" {
   with_server(() => {
     begin_pour()
@@ -446,7 +449,7 @@ test "when a DONE comes on three connections at once, it counts once and clears 
     _ = connect("pump-a/again")
     senders = ["pump-a", "pump-a/again", "site-kim"]
     replies =
-      simulate(only: [], () => tasks.map(senders, name => racing_reply_to(name, "DONE one 8000 0")))
+      simulate(only: [], () => tasks.map(senders, name => reply_to(name, "DONE one 8000 0")))
     expect replies == ["OK", "OK", "OK"]
     expect shows("site-kim", "POUR slab", "loads=1 placed=8000")
     expect shows("site-kim", "LOAD two", "do=discharge")
@@ -459,10 +462,8 @@ test "when two trucks book the same load at once, only one gets it" {
     for name in names { _ = connect(name) }
     does("site-kim", ["OPEN slab pump-a 5400 2700 500 30"])
     trucks = ["truck-1", "truck-2"]
-    replies = simulate(
-      only: [],
-      () => tasks.map(trucks, name => racing_reply_to(name, "MIX one slab 8000 0")),
-    )
+    replies =
+      simulate(only: [], () => tasks.map(trucks, name => reply_to(name, "MIX one slab 8000 0")))
     expect replies.sorted() == ["ERR conflict", "OK"]
   })
 }
@@ -605,7 +606,7 @@ test "a reply isn't held back while the commands behind it are saved" {
   with_clock(:real, () => {
     begin_pour()
     set_disk_fault(:slow(1s))
-    _ = write_bytes("pump-a", "STOP slab\n" + "BEAT slab\n".repeat(20), 1ms)
+    _ = send_ahead("pump-a", "STOP slab\n" + "BEAT slab\n".repeat(20))
     wait(4s)
     lines = receive("pump-a")
     expect lines.contains("WARN slab level=interrupted") and lines.lines().has("OK")
@@ -616,7 +617,7 @@ test "a pump whose STOP is slow to save is still warned before the deadline" {
   with_clock(:real, () => {
     begin_pour()
     set_disk_fault(:slow(60s))
-    _ = write_bytes("pump-a", "STOP slab\n", 1ms)
+    _ = send_ahead("pump-a", "STOP slab\n")
     wait(35s)
     expect receive("pump-a").contains("WARN slab level=urgent")
   })
@@ -644,7 +645,7 @@ test "whatever a client sends, and however slow the disk is, it gets each warnin
     )
     _ = receive(sender)
     set_disk_fault(:slow(each(900ms, 15s, 60s)))
-    _ = write_bytes(sender, "{line}\n".repeat(each(1, 50)), 1ms)
+    _ = send_ahead(sender, "{line}\n".repeat(each(1, 50)))
 
     // These are due 20, 30 and 40 seconds into the pour.
     wait(10s)
@@ -661,7 +662,7 @@ test "a STOP that's slow to save is kept, even if its sender has gone" {
     does("pump-a", ["STOP slab"])  // This is hold 2, and a silence adds no other.
     set_disk_fault(:slow(60s))
     wait(2s)  // The next STOP has to queue behind the saving of the time.
-    _ = write_bytes("site-kim", "STOP slab\n", 1ms)
+    _ = send_ahead("site-kim", "STOP slab\n")
     close("site-kim")
     wait(3m)
     expect shows("pump-a", "POUR slab", "hold=3")
@@ -670,7 +671,7 @@ test "a STOP that's slow to save is kept, even if its sender has gone" {
 
 // The site's connection fails at the first of two warnings that come while its STOP is being saved.
 fn send_stop_and_vanish() {
-  _ = write_bytes("site-kim", "STOP slab\n", 1ms)
+  _ = send_ahead("site-kim", "STOP slab\n")
   close("site-kim")
   for (skip, level) in [(5m, "interrupted"), (20m, "near")] {
     move_clock(skip)
@@ -717,15 +718,13 @@ test "a RESUME that answers a silence doesn't end a STOP that was still being sa
     begin_pour()
     wait(5s)
     set_disk_fault(:slow(5s))
-    _ = write_bytes("site-kim", "STOP slab\n", 1ms)
+    _ = send_ahead("site-kim", "STOP slab\n")
     wait(3.5s)
     line = receive("pump-a").lines().first_where(line => line.contains("state=silent")) else ""
     hold = line.words().filter_map(word => word.strip_prefix("hold=")).first() else "none"
 
     set_disk_fault(:ok)
-    at_once = send("pump-a", "RESUME slab {hold}")
-    wait(10s)  // The reply has to wait for the slow saves.
-    expect "{at_once}\n{receive("pump-a")}".lines().has("ERR stale")
+    expect reply_to("pump-a", "RESUME slab {hold}") == "ERR stale"
     expect shows("pump-a", "LOAD one", "do=hold")
   })
 }
@@ -838,9 +837,8 @@ test "when two calls, a late truck and the end of the patience race, one truck g
       ("site-kim/clock", "CLOCK 300"),
       ("truck-2", "ARRIVE 102"),
     ]
-    at_once = simulate(only: [], () => tasks.map(moves, ((name, line)) => send(name, line)))
-    wait(1s)  // What another's command pushed may have come ahead of the reply.
-    for i, (name, _) in moves { expect "{at_once[i]}\n{receive(name)}".lines().has("OK") }
+    replies = simulate(only: [], () => tasks.map(moves, ((name, line)) => reply_to(name, line)))
+    expect replies == ["OK", "OK", "OK", "OK"]
 
     [cleared] = [102, 103, 104].filter(id => shows("pump-a", "LOAD {id}", "do=discharge"))[..]
       else panic("it isn't just one")
@@ -935,16 +933,14 @@ test "when two changes with one number race, only one is made" {
     begin_long_pour()
     moves = [("site-kim/hot", 1800), ("site-kim/cool", 3000)]
     for (name, _) in moves { _ = connect(name) }
-    at_once =
-      simulate(only: [], () => tasks.map(moves, ((name, time)) => send(name, "BOND slab 1 {time}")))
-    wait(1s)  // What the other's command pushed may have come ahead of the reply.
+    replies = simulate(
+      only: [],
+      () => tasks.map(moves, ((name, time)) => reply_to(name, "BOND slab 1 {time}")),
+    )
 
     made = if shows("pump-a", "POUR slab", "bond=1800") { 1800 } else { 3000 }
     expect shows("pump-a", "POUR slab", "deadline={made} bond={made} changes=1")
-    for i, (name, time) in moves {
-      reply = if time == made { "OK" } else { "ERR conflict" }
-      expect "{at_once[i]}\n{receive(name)}".lines().has(reply)
-    }
+    expect replies == if made == 1800 { ["OK", "ERR conflict"] } else { ["ERR conflict", "OK"] }
   })
 }
 
@@ -1170,7 +1166,7 @@ fn begin_slab(bond_time: Int = 2700, silence_limit: Int = 30) {
 
 // Sends a HELLO and this text in one write, on a new connection, and closes it.
 fn send_and_hang_up(name: Str, text: Str) {
-  _ = write_bytes("{name}/brief", "HELLO {token_of(name)}\n{text}", 1ms)
+  _ = send_ahead("{name}/brief", "HELLO {token_of(name)}\n{text}")
   close("{name}/brief")
 }
 
@@ -1274,7 +1270,7 @@ test "a shutdown waits for the commands that have arrived, whether or not their 
     begin_slab()
     has_gone = each(false, true)
     set_disk_fault(:slow(700ms))
-    _ = write_bytes("pump-a", "BEAT slab\nBEAT slab\nSTOP slab\n", 1ms)
+    _ = send_ahead("pump-a", "BEAT slab\nBEAT slab\nSTOP slab\n")
     if has_gone { close("pump-a") }
     wait(800ms)
     send_sigterm()
@@ -1289,11 +1285,6 @@ test "a shutdown waits for the commands that have arrived, whether or not their 
 }
 
 // ## A pump that's ahead of the disk
-
-// Sends lines, and returns whatever has come back so far without waiting for their replies.
-fn send_ahead(connection: Str, lines: Str) -> Text {
-  write_bytes(connection, lines, 1ms).bytes().utf8_lossy()
-}
 
 // The server's time too, on the real clock.
 fn date() -> Int { checkpoint().at / 1_000 }
@@ -1340,7 +1331,7 @@ test "on a slow disk, a pump that waits for each reply isn't held" {
     began = time_on("pump-a")
     while time_on("pump-a") < began + 30 {
       wait(1s)
-      _ = write_bytes_until("pump-a", "BEAT slab\n", 10s, reply => reply.contains("OK\n"))
+      expect reply_to("pump-a", "BEAT slab") == "OK"
     }
 
     expect not receive("truck-1").contains("do=hold")
@@ -1537,7 +1528,10 @@ test "each client keeps its latest 16 open connections, and no STOP that it sent
     wait(5s)
     expect connect("truck-1").contains(" hold={hold} ")
     for seats in clients {
-      for name in seats.open { expect reply_to(name, "TIME") == "OK time=0" }
+      for name in seats.open {
+        _ = receive(name)  // These include the replies to its STOPs.
+        expect reply_to(name, "TIME") == "OK time=0"
+      }
     }
   })
 }
