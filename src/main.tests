@@ -66,6 +66,31 @@ fn connect(connection: Str) -> Text {
   greeting
 }
 
+// Signs everyone in, opens the slab and starts its pump. Loads are booked from 101 up, in truck-1
+// and so on, and all but the late ones arrive. So 101 is left discharging unless it's late, and
+// nobody has any lines left to read.
+fn begin_pour(
+  bond_time: Int = 2700,
+  silence_limit: Int = 30,
+  patience: Int? = none,
+  loads: Int = 2,
+  late: [Int] = [],
+) {
+  for name in names { _ = connect(name) }
+  last_term = patience.map(seconds => " {seconds}") else ""
+  does("site-kim", ["OPEN slab pump-a 5400 {bond_time} 500 {silence_limit}{last_term}"])
+  now = time_on("site-kim")
+  for id in 101..101 + loads {
+    truck = "truck-{id - 100}"
+    does(truck, ["MIX {id} slab 8000 {now}", "DEPART {id}"])
+    if not late.has(id) { does(truck, ["ARRIVE {id}"]) }
+  }
+
+  resumed = send("pump-a", "RESUME slab 1")
+  expect resumed.ends_with("\nOK") and resumed.contains("LOAD 101 do=discharge") != late.has(101)
+  for name in names { _ = receive(name) }
+}
+
 test "nothing is done or shown for a client without a token" {
   with_server(() => {
     first_line = each("HELLO wrong", "HELLO", "SHOW POUR slab")
@@ -108,7 +133,7 @@ test "a line that isn't a command closes the connection, and the lines after it 
 
 test "a verb with the wrong arguments gets ERR bad, and leaves the connection open" {
   with_server(() => {
-    begin_slab(silence_limit: 3600)
+    begin_pour(silence_limit: 3600)
     verbs = "SHOW OPEN FINISH BEAT STOP RELEASE RESUME MIX DEPART ARRIVE CANCEL CALL PUMPED DONE"
       + " OVERRIDE BOND CLOCK"
     for line in verbs.words().list() + ["TIME 1", "SHOW TRUCK 101"] {
@@ -286,33 +311,21 @@ test "between pours, a slow date can be put right while the server is down" {
   })
 }
 
-// Connects everyone, and leaves load one discharging, with load two waiting behind it. The surface
-// lasts for 40 seconds, and the pump has to speak every 10.
-fn begin_pour() {
-  for name in names { _ = connect(name) }
-  does("site-kim", ["OPEN slab pump-a 5400 40 500 10"])
-  does("pump-a", ["RESUME slab 1"])
-  now = time_on("pump-a")
-  does("truck-1", ["MIX one slab 8000 {now}", "DEPART one", "ARRIVE one"])
-  does("truck-2", ["MIX two slab 8000 {now}", "DEPART two", "ARRIVE two"])
-  for name in names { _ = receive(name) }
-}
-
 test "each client is pushed the lines that concern it, and only when they change" {
   with_server(() => {
-    begin_pour()
+    begin_pour(bond_time: 40, silence_limit: 10)
     pour = "POUR slab pump=pump-a state=running hold=1 deadline=40 overrides=0 loads=1 placed=8000"
-    one =
-      "LOAD one do=leave stage=done pour=slab truck=truck-1 litres=8000 placed=8000 expires=5400"
-    two = "LOAD two do=discharge until=10 place=pump stage=discharging pour=slab truck=truck-2"
+    left =
+      "LOAD 101 do=leave stage=done pour=slab truck=truck-1 litres=8000 placed=8000 expires=5400"
+    cleared = "LOAD 102 do=discharge until=10 place=pump stage=discharging pour=slab truck=truck-2"
       + " litres=8000 placed=0 expires=5400"
-    expect send("pump-a", "DONE one 8000 0") == "{one}\n{pour}\n{two}\nOK"
-    expect receive("site-kim") == "{one}\n{pour}\n{two}"
-    expect receive("truck-1") == "{pour}\n{one}"
-    expect receive("truck-2") == "{pour}\n{two}"
+    expect send("pump-a", "DONE 101 8000 0") == "{left}\n{pour}\n{cleared}\nOK"
+    expect receive("site-kim") == "{left}\n{pour}\n{cleared}"
+    expect receive("truck-1") == "{pour}\n{left}"
+    expect receive("truck-2") == "{pour}\n{cleared}"
     for name in ["truck-3", "truck-4", "pump-b"] { expect receive(name) == pour }
 
-    expect send("pump-a", "DONE one 8000 0") == "OK"
+    expect send("pump-a", "DONE 101 8000 0") == "OK"
     wait(3s)
     for name in names { expect receive(name) == "" }
   })
@@ -320,7 +333,7 @@ test "each client is pushed the lines that concern it, and only when they change
 
 test "a pump is warned about another pump's pour, but isn't sent its loads" {
   with_server(() => {
-    begin_pour()
+    begin_pour(bond_time: 40, silence_limit: 10)
     if each(false, true) { does("site-kim", ["OPEN wall pump-b 5400 40 500 10"]) }
     _ = receive("pump-b")
     does("pump-a", ["STOP slab"])
@@ -333,8 +346,8 @@ test "a pump is warned about another pump's pour, but isn't sent its loads" {
 
 test "when a pour is finished, everyone is told and its warning is lifted" {
   with_server(() => {
-    begin_pour()
-    does("site-kim", ["STOP slab", "CANCEL two", "DONE one 300 0"])
+    begin_pour(bond_time: 40, silence_limit: 10)
+    does("site-kim", ["STOP slab", "CANCEL 102", "DONE 101 300 0"])
     _ = receive("truck-3")
     does("site-kim", ["FINISH slab"])
     expect receive("truck-3").lines() == [
@@ -349,27 +362,27 @@ test "when a pour is finished, everyone is told and its warning is lifted" {
 
 test "SHOW gives one line about any pour or load, even one that has ended" {
   with_server(() => {
-    begin_pour()
-    does("pump-a", ["DONE one 8000 0"])
+    begin_pour(bond_time: 40, silence_limit: 10)
+    does("pump-a", ["DONE 101 8000 0"])
     _ = receive("truck-3")
-    expect send("truck-3", "SHOW LOAD one").lines() == [
-      "LOAD one do=leave stage=done pour=slab truck=truck-1 litres=8000 placed=8000 expires=5400",
+    expect send("truck-3", "SHOW LOAD 101").lines() == [
+      "LOAD 101 do=leave stage=done pour=slab truck=truck-1 litres=8000 placed=8000 expires=5400",
       "OK",
     ]
-    expect send("truck-3", "SHOW LOAD three") == "ERR missing"
+    expect send("truck-3", "SHOW LOAD 103") == "ERR missing"
     expect receive("truck-3") == ""
   })
 }
 
 test "a client that reconnects is told how things stand now" {
   with_server(() => {
-    begin_pour()
+    begin_pour(bond_time: 40, silence_limit: 10)
     close("truck-1")
     does("pump-a", ["STOP slab"])
     expect connect("truck-1").lines() == [
       "POUR slab pump=pump-a state=stopped hold=2 deadline=40 overrides=0 loads=0 placed=0",
       "WARN slab level=interrupted deadline=40",
-      "LOAD one do=hold place=pump stage=discharging pour=slab truck=truck-1 litres=8000 placed=0"
+      "LOAD 101 do=hold place=pump stage=discharging pour=slab truck=truck-1 litres=8000 placed=0"
         + " expires=5400",
       "OK truck-1 clock=test time=0",
     ]
@@ -382,40 +395,40 @@ test "a client that reconnects is told how things stand now" {
 // This is why README.md has a client forget its old lines.
 test "a pump that reconnects is sent all that's current, and nothing of a load that has left" {
   with_server(() => {
-    begin_pour()
+    begin_pour(bond_time: 40, silence_limit: 10)
     close("pump-a")
-    does("site-kim", ["DONE one 8000 0"])
+    does("site-kim", ["DONE 101 8000 0"])
     expect connect("pump-a").lines() == [
       "POUR slab pump=pump-a state=running hold=1 deadline=40 overrides=0 loads=1 placed=8000",
-      "LOAD two do=discharge until=10 place=pump stage=discharging pour=slab truck=truck-2"
+      "LOAD 102 do=discharge until=10 place=pump stage=discharging pour=slab truck=truck-2"
         + " litres=8000 placed=0 expires=5400",
       "OK pump-a clock=test time=0",
     ]
 
-    expect shows("pump-a", "LOAD one", "do=leave stage=done")
+    expect shows("pump-a", "LOAD 101", "do=leave stage=done")
   })
 }
 
 test "a replacement pump that signs in with the broken one's token keeps the queue and the deadline" {
   with_server(() => {
-    begin_pour()
+    begin_pour(bond_time: 40, silence_limit: 10)
     close("pump-a")
     does("site-kim", ["CLOCK 15"])
     expect connect("pump-a/replacement").contains("state=silent hold=2 deadline=40")
     does("pump-a/replacement", ["RESUME slab 2"])
     expect shows("site-kim", "POUR slab", "state=running deadline=40")
-    expect shows("site-kim", "LOAD one", "do=discharge")
-    expect shows("site-kim", "LOAD two", "do=wait place=1")
+    expect shows("site-kim", "LOAD 101", "do=discharge")
+    expect shows("site-kim", "LOAD 102", "do=wait place=1")
   })
 }
 
 test "when a pump goes silent, trucks are held and everyone is warned, even if the disk is failing" {
   with_clock(:real, () => {
-    begin_pour()
+    begin_pour(bond_time: 40, silence_limit: 10)
     set_disk_fault(each(:ok, :full, :slow(60s)))
     wait(11s)
-    expect receive("truck-1").contains("LOAD one do=hold")
-    expect receive("truck-2").contains("LOAD two do=hold")
+    expect receive("truck-1").contains("LOAD 101 do=hold")
+    expect receive("truck-2").contains("LOAD 102 do=hold")
     expect receive("truck-3").contains("WARN slab level=interrupted")
 
     for level in ["near", "urgent", "cold"] {
@@ -427,7 +440,7 @@ test "when a pump goes silent, trucks are held and everyone is warned, even if t
 
 test "a client that only listens is still connected, and warned, hours later" {
   with_server(() => {
-    begin_pour()
+    begin_pour(bond_time: 40, silence_limit: 10)
     wait(3h)
     _ = connect("site-kim/again")
     does("site-kim/again", ["CLOCK 20"])
@@ -444,16 +457,16 @@ fn shows(connection: Str, subject: Str, fields: Str) -> Bool {
 
 test "when a DONE comes on three connections at once, it counts once and clears one truck" {
   with_server(() => {
-    begin_pour()
-    does("truck-3", ["MIX three slab 8000 0", "DEPART three", "ARRIVE three"])
+    begin_pour(bond_time: 40, silence_limit: 10)
+    does("truck-3", ["MIX 103 slab 8000 0", "DEPART 103", "ARRIVE 103"])
     _ = connect("pump-a/again")
     senders = ["pump-a", "pump-a/again", "site-kim"]
     replies =
-      simulate(only: [], () => tasks.map(senders, name => reply_to(name, "DONE one 8000 0")))
+      simulate(only: [], () => tasks.map(senders, name => reply_to(name, "DONE 101 8000 0")))
     expect replies == ["OK", "OK", "OK"]
     expect shows("site-kim", "POUR slab", "loads=1 placed=8000")
-    expect shows("site-kim", "LOAD two", "do=discharge")
-    expect shows("site-kim", "LOAD three", "do=wait place=1")
+    expect shows("site-kim", "LOAD 102", "do=discharge")
+    expect shows("site-kim", "LOAD 103", "do=wait place=1")
   })
 }
 
@@ -463,14 +476,14 @@ test "when two trucks book the same load at once, only one gets it" {
     does("site-kim", ["OPEN slab pump-a 5400 2700 500 30"])
     trucks = ["truck-1", "truck-2"]
     replies =
-      simulate(only: [], () => tasks.map(trucks, name => reply_to(name, "MIX one slab 8000 0")))
+      simulate(only: [], () => tasks.map(trucks, name => reply_to(name, "MIX 101 slab 8000 0")))
     expect replies.sorted() == ["ERR conflict", "OK"]
   })
 }
 
 test "when a RESUME races with the site's STOP, the pour ends up held" {
   with_server(() => {
-    begin_pour()
+    begin_pour(bond_time: 40, silence_limit: 10)
     does("pump-a", ["STOP slab"])
     _ = simulate(
       only: [],
@@ -479,13 +492,13 @@ test "when a RESUME races with the site's STOP, the pour ends up held" {
         () => reply_to("site-kim", "STOP slab"),
       ),
     )
-    expect shows("site-kim", "LOAD one", "do=hold")
+    expect shows("site-kim", "LOAD 101", "do=hold")
   })
 }
 
 test "when a RELEASE races with another STOP from the site, the pour ends up halted" {
   with_server(() => {
-    begin_pour()
+    begin_pour(bond_time: 40, silence_limit: 10)
     _ = connect("site-kim/again")
     does("site-kim", ["STOP slab"])
     _ = simulate(
@@ -497,13 +510,13 @@ test "when a RELEASE races with another STOP from the site, the pour ends up hal
       ),
     )
     expect reply_to("pump-a", "RESUME slab 3") == "ERR halted"
-    expect shows("site-kim", "LOAD one", "do=hold")
+    expect shows("site-kim", "LOAD 101", "do=hold")
   })
 }
 
 test "a halt outlasts a restart, and everyone is told of it and of its release" {
   with_server(() => {
-    begin_pour()
+    begin_pour(bond_time: 40, silence_limit: 10)
     does("site-kim", ["STOP slab"])
     for name in ["pump-a", "truck-3"] { expect receive(name).contains("state=halted hold=2") }
 
@@ -517,7 +530,7 @@ test "a halt outlasts a restart, and everyone is told of it and of its release" 
     does("site-kim/again", ["RELEASE slab 2"])
     expect receive("truck-1/again")
       == "POUR slab pump=pump-a state=stopped hold=2 deadline=40 overrides=0 loads=0 placed=0"
-    expect send("pump-a/again", "RESUME slab 2").contains("LOAD one do=discharge")
+    expect send("pump-a/again", "RESUME slab 2").contains("LOAD 101 do=discharge")
   })
 }
 
@@ -525,57 +538,57 @@ test "a halt outlasts a restart, and everyone is told of it and of its release" 
 // full disk or a failed sync, at each write and sync in turn.
 test "whatever fails, a confirmed DONE is kept, and sending it again counts the load once" {
   with_server(() => {
-    begin_pour()
-    reply = simulate(() => reply_to("pump-a", "DONE one 8000 0"))
+    begin_pour(bond_time: 40, silence_limit: 10)
+    reply = simulate(() => reply_to("pump-a", "DONE 101 8000 0"))
     if reply == "" { wait(10s) }  // A DONE whose connection was reset may still be being saved.
 
     _ = connect("pump-a/again")
     was_saved = shows("pump-a/again", "POUR slab", "loads=1 placed=8000")
     expect was_saved or reply != "OK"
-    expect shows("pump-a/again", "LOAD one", if was_saved { "do=leave" } else { "do=discharge" })
-    expect shows("pump-a/again", "LOAD two", if was_saved { "do=discharge" } else { "do=wait" })
+    expect shows("pump-a/again", "LOAD 101", if was_saved { "do=leave" } else { "do=discharge" })
+    expect shows("pump-a/again", "LOAD 102", if was_saved { "do=discharge" } else { "do=wait" })
 
-    does("pump-a/again", ["DONE one 8000 0"])
+    does("pump-a/again", ["DONE 101 8000 0"])
     expect shows("pump-a/again", "POUR slab", "loads=1 placed=8000")
   })
 }
 
 test "a clearance that can't be saved isn't given" {
   with_server(() => {
-    begin_pour()
+    begin_pour(bond_time: 40, silence_limit: 10)
     set_disk_fault(:full)
-    expect send("pump-a", "DONE one 8000 0") == "ERR down"
+    expect send("pump-a", "DONE 101 8000 0") == "ERR down"
     wait(2s)
     expect receive("truck-2") == ""
 
     set_disk_fault(:ok)
-    does("pump-a", ["DONE one 8000 0"])
-    expect receive("truck-2").contains("LOAD two do=discharge")
+    does("pump-a", ["DONE 101 8000 0"])
+    expect receive("truck-2").contains("LOAD 102 do=discharge")
   })
 }
 
 test "once a failing disk recovers, late loads are rejected again without any command" {
   with_clock(:real, () => {
-    begin_pour()
+    begin_pour(bond_time: 40, silence_limit: 10)
     now = time_on("truck-3")
-    does("truck-3", ["MIX three slab 8000 {now - (5400 - 960) + 20}"])
+    does("truck-3", ["MIX 103 slab 8000 {now - (5400 - 960) + 20}"])
     set_disk_fault(:full)
     wait(5s)
     set_disk_fault(:ok)
     expect not receive("truck-3").contains("stage=rejected")
     wait(20s)
-    expect receive("truck-3").contains("LOAD three do=leave stage=rejected reason=too_late")
+    expect receive("truck-3").contains("LOAD 103 do=leave stage=rejected reason=too_late")
   })
 }
 
 test "a deadline that passes while the server is down needs an override, which is logged" {
   with_clock(:real, () => {
-    begin_pour()
+    begin_pour(bond_time: 40, silence_limit: 10)
     power_loss()
     wait(1m)
     start([])
     greeting = connect("pump-a/again")
-    expect greeting.contains("LOAD one do=hold") and greeting.contains("state=cold hold=2")
+    expect greeting.contains("LOAD 101 do=hold") and greeting.contains("state=cold hold=2")
     expect reply_to("pump-a/again", "RESUME slab 2") == "ERR cold"
 
     since = checkpoint()
@@ -583,7 +596,7 @@ test "a deadline that passes while the server is down needs an override, which i
     (_, deadline) = (warning else "").cut_last('=')
     does("site-kim/again", ["OVERRIDE slab {deadline else ""}"])
     expect since.was_logged("site-kim") and since.was_logged("accepted a cold joint")
-    expect send("pump-a/again", "RESUME slab 2").contains("LOAD one do=discharge")
+    expect send("pump-a/again", "RESUME slab 2").contains("LOAD 101 do=discharge")
   })
 }
 
@@ -591,7 +604,7 @@ test "a load that expires during an outage isn't cleared, even if the date was o
   with_clock(:real, () => {
     _ = connect("site-kim/first")
     move_clock(-3h)
-    begin_pour()
+    begin_pour(bond_time: 40, silence_limit: 10)
     power_loss()
     wait(2h)
     start([])
@@ -604,7 +617,7 @@ test "a load that expires during an outage isn't cleared, even if the date was o
 
 test "a reply isn't held back while the commands behind it are saved" {
   with_clock(:real, () => {
-    begin_pour()
+    begin_pour(bond_time: 40, silence_limit: 10)
     set_disk_fault(:slow(1s))
     _ = send_ahead("pump-a", "STOP slab\n" + "BEAT slab\n".repeat(20))
     wait(4s)
@@ -615,7 +628,7 @@ test "a reply isn't held back while the commands behind it are saved" {
 
 test "a pump whose STOP is slow to save is still warned before the deadline" {
   with_clock(:real, () => {
-    begin_pour()
+    begin_pour(bond_time: 40, silence_limit: 10)
     set_disk_fault(:slow(60s))
     _ = send_ahead("pump-a", "STOP slab\n")
     wait(35s)
@@ -633,14 +646,14 @@ fn receive_levels(connection: Str) -> List<Text> {
 test "whatever a client sends, and however slow the disk is, it gets each warning in time" {
   set_time_limit(120s)
   with_clock(:real, () => {
-    begin_pour()
+    begin_pour(bond_time: 40, silence_limit: 10)
     does("site-kim", ["STOP slab"])
     (sender, line) = each(
       ("pump-a", "BEAT slab"),
       ("pump-a", "RESUME slab 1"),
-      ("site-kim", "CANCEL two"),
-      ("truck-1", "ARRIVE one"),
-      ("truck-3", "MIX three slab 8000 0"),
+      ("site-kim", "CANCEL 102"),
+      ("truck-1", "ARRIVE 101"),
+      ("truck-3", "MIX 103 slab 8000 0"),
       ("truck-3", "SHOW POUR slab"),
     )
     _ = receive(sender)
@@ -658,7 +671,7 @@ test "whatever a client sends, and however slow the disk is, it gets each warnin
 
 test "a STOP that's slow to save is kept, even if its sender has gone" {
   with_clock(:real, () => {
-    begin_pour()
+    begin_pour(bond_time: 40, silence_limit: 10)
     does("pump-a", ["STOP slab"])  // This is hold 2, and a silence adds no other.
     set_disk_fault(:slow(60s))
     wait(2s)  // The next STOP has to queue behind the saving of the time.
@@ -684,7 +697,7 @@ fn send_stop_and_vanish() {
 
 test "a STOP is saved even if its sender's connection fails as a warning is pushed to it" {
   with_clock(:real, () => {
-    begin_long_pour()
+    begin_pour(silence_limit: 300, loads: 1)
     since = checkpoint()
     set_disk_fault(:slow(60s))
     wait(2s)  // The STOP has to queue behind the saving of the time.
@@ -700,7 +713,7 @@ test "a STOP is saved even if its sender's connection fails as a warning is push
 // all, so the store would drop it if its task were canceled.
 test "a STOP that waits for the disk to recover is saved, even if its sender's connection fails" {
   with_clock(:real, () => {
-    begin_long_pour()
+    begin_pour(silence_limit: 300, loads: 1)
     set_disk_fault(each(:error, :full))
     wait(1s)
     set_disk_fault(:slow(60s))
@@ -715,8 +728,8 @@ test "a STOP that waits for the disk to recover is saved, even if its sender's c
 
 test "a RESUME that answers a silence doesn't end a STOP that was still being saved" {
   with_clock(:real, () => {
-    begin_pour()
-    wait(5s)
+    begin_pour(bond_time: 40, silence_limit: 10)
+    wait(6s)  // The silence limit runs out while the STOP is being saved.
     set_disk_fault(:slow(5s))
     _ = send_ahead("site-kim", "STOP slab\n")
     wait(3.5s)
@@ -725,26 +738,11 @@ test "a RESUME that answers a silence doesn't end a STOP that was still being sa
 
     set_disk_fault(:ok)
     expect reply_to("pump-a", "RESUME slab {hold}") == "ERR stale"
-    expect shows("pump-a", "LOAD one", "do=hold")
+    expect shows("pump-a", "LOAD 101", "do=hold")
   })
 }
 
 // ## Passes and calls
-
-// The patience is 300. Leaves load 101 discharging, these loads waiting, and the rest of 102 to 104
-// on their way.
-fn begin_patient_pour(arrived: [Int]) {
-  for name in names { _ = connect(name) }
-  does("site-kim", ["OPEN slab pump-a 5400 2700 500 3600 300"])
-  now = time_on("site-kim")
-  for id in 101..=104 {
-    does("truck-{id - 100}", ["MIX {id} slab 8000 {now}", "DEPART {id}"])
-  }
-
-  does("pump-a", ["RESUME slab 1"])
-  does("truck-1", ["ARRIVE 101"])
-  for id in arrived { does("truck-{id - 100}", ["ARRIVE {id}"]) }
-}
 
 // Restarts the server, and signs the site and the pump in again.
 fn restart(shutdown: Shutdown) {
@@ -757,7 +755,7 @@ fn restart(shutdown: Shutdown) {
 test "a restart keeps the patience, how much of it has gone, and who has been passed" {
   with_server(() => {
     shutdown = each(Shutdown.all)
-    begin_patient_pour([103, 104])
+    begin_pour(silence_limit: 3600, patience: 300, loads: 4, late: [102])
     does("site-kim", ["CLOCK 900"])
     does("pump-a", ["DONE 101 8000 900"])
     does("site-kim", ["CLOCK 1100"])
@@ -778,7 +776,7 @@ test "a restart keeps the patience, how much of it has gone, and who has been pa
 
 test "a restart keeps the calls, and their order" {
   with_server(() => {
-    begin_patient_pour([102, 103, 104])
+    begin_pour(silence_limit: 3600, patience: 300, loads: 4)
     does("site-kim", ["CALL 104", "CALL 103", "CALL 104"])
     expect shows("site-kim", "LOAD 101", "do=discharge")
     for (id, place) in [(104, 1), (103, 2), (102, 3)] {
@@ -799,7 +797,7 @@ test "a restart keeps the calls, and their order" {
 
 test "each call that's accepted is logged with its sender" {
   with_server(() => {
-    begin_patient_pour([103])
+    begin_pour(silence_limit: 3600, patience: 300, loads: 4, late: [102, 104])
     for (load, reply) in [(103, "OK"), (103, "OK"), (102, "ERR turn")] {
       since = checkpoint()
       expect reply_to("site-kim", "CALL {load}") == reply
@@ -811,7 +809,7 @@ test "each call that's accepted is logged with its sender" {
 
 test "on the real clock a pass needs no message, and the patience runs during an outage" {
   with_clock(:real, () => {
-    begin_patient_pour([103])
+    begin_pour(silence_limit: 3600, patience: 300, loads: 4, late: [102, 104])
     does("pump-a", ["DONE 101 8000 {time_on("pump-a")}"])
     power_loss()
     wait(295s)
@@ -828,7 +826,7 @@ test "on the real clock a pass needs no message, and the patience runs during an
 
 test "when two calls, a late truck and the end of the patience race, one truck gets the pump" {
   with_server(() => {
-    begin_patient_pour([103, 104])
+    begin_pour(silence_limit: 3600, patience: 300, loads: 4, late: [102])
     does("pump-a", ["DONE 101 8000 0"])
     for name in ["site-kim/again", "site-kim/clock"] { _ = connect(name) }
     moves = [
@@ -850,7 +848,7 @@ test "when two calls, a late truck and the end of the patience race, one truck g
 
 test "whatever fails, a confirmed CALL is kept, and sending it again counts one pass" {
   with_server(() => {
-    begin_patient_pour([103])
+    begin_pour(silence_limit: 3600, patience: 300, loads: 4, late: [102, 104])
     does("pump-a", ["DONE 101 8000 0"])
     reply = simulate(() => reply_to("site-kim", "CALL 103"))
     if reply == "" { wait(10s) }  // A CALL whose connection was reset may still be being saved.
@@ -867,24 +865,9 @@ test "whatever fails, a confirmed CALL is kept, and sending it again counts one 
 
 // ## Changing the bond time
 
-const open_all_day_slab = "OPEN slab pump-a 5400 2700 500 3600 2000"
-
-// Leaves the pump running, and loads 101 to 103 on their way.
-fn begin_all_day_pour() {
-  for name in names { _ = connect(name) }
-  does("site-kim", [open_all_day_slab])
-  now = time_on("site-kim")
-  for id in 101..=103 {
-    does("truck-{id - 100}", ["MIX {id} slab 8000 {now}", "DEPART {id}"])
-  }
-
-  does("pump-a", ["RESUME slab 1"])
-  for name in names { _ = receive(name) }
-}
-
 test "everyone is told of a new bond time" {
   with_server(() => {
-    begin_all_day_pour()
+    begin_pour(silence_limit: 3600, patience: 2000, loads: 3, late: [101, 102, 103])
     pour = "POUR slab pump=pump-a state=running hold=1 deadline=none overrides=0 loads=0 placed=0"
       + " bond=1800 changes=1"
     expect send("site-kim", "BOND slab 1 1800") == "{pour}\nOK"
@@ -894,7 +877,7 @@ test "everyone is told of a new bond time" {
 
 test "a restart keeps the bond time, the count of changes and the terms from OPEN" {
   with_server(() => {
-    begin_all_day_pour()
+    begin_pour(silence_limit: 3600, patience: 2000, loads: 3, late: [101, 102, 103])
     does("truck-1", ["ARRIVE 101"])
     does("site-kim", ["CLOCK 600"])
     does("pump-a", ["PUMPED 101 4000 600"])
@@ -902,7 +885,10 @@ test "a restart keeps the bond time, the count of changes and the terms from OPE
     expect receive("truck-1").contains("LOAD 101 do=discharge until=2400")
 
     restart(each(Shutdown.all))
-    for line in ["BOND slab 1 1800", open_all_day_slab] { expect send("site-kim", line) == "OK" }
+    for line in ["BOND slab 1 1800", "OPEN slab pump-a 5400 2700 500 3600 2000"] {
+      expect send("site-kim", line) == "OK"
+    }
+
     expect shows("site-kim", "POUR slab", "deadline=2400 bond=1800 changes=1")
     expect send("site-kim", "OPEN slab pump-a 5400 1800 500 3600 2000") == "ERR conflict"
     does("site-kim", ["CLOCK 900"])
@@ -913,7 +899,7 @@ test "a restart keeps the bond time, the count of changes and the terms from OPE
 
 test "each BOND that's accepted is logged with its sender" {
   with_server(() => {
-    begin_all_day_pour()
+    begin_pour(silence_limit: 3600, patience: 2000, loads: 3, late: [101, 102, 103])
     for (change, reply) in [
       ("1 1800", "OK"),
       ("1 1800", "OK"),
@@ -930,7 +916,7 @@ test "each BOND that's accepted is logged with its sender" {
 
 test "when two changes with one number race, only one is made" {
   with_server(() => {
-    begin_long_pour()
+    begin_pour(silence_limit: 300, loads: 1)
     moves = [("site-kim/hot", 1800), ("site-kim/cool", 3000)]
     for (name, _) in moves { _ = connect(name) }
     replies = simulate(
@@ -946,8 +932,7 @@ test "when two changes with one number race, only one is made" {
 
 test "whatever fails, a confirmed BOND is kept, and sending it again moves the deadline once" {
   with_server(() => {
-    begin_long_pour()
-    _ = receive("site-kim")
+    begin_pour(silence_limit: 300, loads: 1)
     reply = simulate(() => reply_to("site-kim", "BOND slab 1 1800"))
     if reply == "" { wait(10s) }  // A BOND whose connection was reset may still be being saved.
 
@@ -963,7 +948,7 @@ test "whatever fails, a confirmed BOND is kept, and sending it again moves the d
 
 test "a longer bond time doesn't undo a deadline that passed while the server was down" {
   with_clock(:real, () => {
-    begin_pour()
+    begin_pour(bond_time: 40, silence_limit: 10)
     power_loss()
     wait(1m)
     start([])
@@ -975,15 +960,6 @@ test "a longer bond time doesn't undo a deadline that passed while the server wa
 }
 
 // ## A date that goes back during an outage
-
-// Leaves load 101 discharging. A mix lasts 90 minutes and the surface 45, and the pump has to speak
-// every 5.
-fn begin_long_pour() {
-  for name in ["site-kim", "pump-a", "truck-1"] { _ = connect(name) }
-  does("site-kim", ["OPEN slab pump-a 5400 2700 500 300"])
-  does("truck-1", ["MIX 101 slab 8000 {time_on("truck-1")}", "DEPART 101", "ARRIVE 101"])
-  expect send("pump-a", "RESUME slab 1").contains("LOAD 101 do=discharge")
-}
 
 // Starts the server. If it refuses, returns how many seconds earlier it says that the date is.
 fn try_to_start() -> Int? {
@@ -997,7 +973,7 @@ fn try_to_start() -> Int? {
 
 test "the server won't start during a pour until a date that has gone back is put right" {
   with_clock(:real, () => {
-    begin_long_pour()
+    begin_pour(silence_limit: 300, loads: 1)
     power_loss()
     saved = (stored_rows("pours"), stored_rows("loads"))
     wait(2h)
@@ -1043,7 +1019,7 @@ test "during a pour, the server counts an outage by the date, or won't start if 
 ) {
   set_time_limit(120s)
   with_clock(:real, () => {
-    begin_long_pour()
+    begin_pour(silence_limit: 300, loads: 1)
     var pump: Text = "pump-a"
     for i, outage in outages {
       move_clock(1m * outage.date_change)
@@ -1084,7 +1060,7 @@ test "during a pour, the server counts an outage by the date, or won't start if 
 test "if it was the old date that was wrong, the server starts by that one, and keeps its pace" {
   with_clock(:real, () => {
     move_clock(24h)
-    begin_long_pour()
+    begin_pour(silence_limit: 300, loads: 1)
     before = time_on("pump-a")
     power_loss()
     wait(10m)
@@ -1105,7 +1081,7 @@ test "if it was the old date that was wrong, the server starts by that one, and 
 
 test "the date may be 5 seconds earlier than it was at the last save, and no more" {
   with_clock(:real, () => {
-    begin_long_pour()
+    begin_pour(silence_limit: 300, loads: 1)
     wait(each(0ms, 250ms, 500ms, 750ms))
     last_save = checkpoint()
     does("pump-a", ["BEAT slab"])
@@ -1119,7 +1095,7 @@ test "the date may be 5 seconds earlier than it was at the last save, and no mor
 
 test "the server starts if the date has gone back only a little, or between pours" {
   with_clock(:real, () => {
-    begin_long_pour()
+    begin_pour(silence_limit: 300, loads: 1)
     before = time_on("pump-a")
     kill()
     move_clock(-2s)
@@ -1137,7 +1113,7 @@ test "the server starts if the date has gone back only a little, or between pour
 
 test "a test clock starts whatever the date is, and its time isn't taken for a date" {
   with_server(() => {
-    begin_long_pour()
+    begin_pour(silence_limit: 300, loads: 1)
     does("site-kim", ["CLOCK 4000000000"])
     kill()
     move_clock(-3h)
@@ -1152,18 +1128,6 @@ test "a test clock starts whatever the date is, and its time isn't taken for a d
 
 // ## Hanging up
 
-// Leaves load 101 discharging, with 102 waiting behind it.
-fn begin_slab(bond_time: Int = 2700, silence_limit: Int = 30) {
-  for name in ["site-kim", "pump-a", "truck-1", "truck-2"] { _ = connect(name) }
-  does("site-kim", ["OPEN slab pump-a 5400 {bond_time} 500 {silence_limit}"])
-  now = time_on("site-kim")
-  for id in 101..=102 {
-    does("truck-{id - 100}", ["MIX {id} slab 8000 {now}", "DEPART {id}", "ARRIVE {id}"])
-  }
-
-  does("pump-a", ["RESUME slab 1"])
-}
-
 // Sends a HELLO and this text in one write, on a new connection, and closes it.
 fn send_and_hang_up(name: Str, text: Str) {
   _ = send_ahead("{name}/brief", "HELLO {token_of(name)}\n{text}")
@@ -1172,7 +1136,7 @@ fn send_and_hang_up(name: Str, text: Str) {
 
 test "a STOP behind other lines is carried out after its sender has hung up" {
   with_server(() => {
-    begin_slab()
+    begin_pour()
     set_disk_fault(:slow(1s))
     send_and_hang_up("pump-a", "PUMPED 101 500 0\n{"BEAT slab\n".repeat(5)}STOP slab\n")
     wait(20s)
@@ -1187,7 +1151,7 @@ test "a STOP behind other lines is carried out after its sender has hung up" {
 
 test "a STOP isn't carried out if it's cut short, or behind a line that closes the connection" {
   with_server(() => {
-    begin_slab()
+    begin_pour()
     set_disk_fault(:slow(1s))
     send_and_hang_up("pump-a", "BEAT slab\nNONSENSE\nSTOP slab\n")
     send_and_hang_up("pump-a", "BEAT slab\nSTOP slab")
@@ -1234,7 +1198,7 @@ test "whenever a client hangs up, just the whole lines that it had sent are carr
   })
 
   with_server(() => {
-    begin_slab()
+    begin_pour()
     set_disk_fault(:slow(1ms * delay), optional: true)
     sent = write_bytes("pump-a/brief", "HELLO {token_of("pump-a")}\n{text}", 1ms)
     wait(1ms * lingering)
@@ -1258,7 +1222,7 @@ test "each request in a batch is answered as things stood after the one before i
 
 test "a connection stays open however long its command waits for the disk" {
   with_server(() => {
-    begin_slab()
+    begin_pour()
     set_disk_fault(:slow(45s))
     expect write_bytes("pump-a", "BEAT slab\n", 5m).bytes() == "OK\n"
     expect time_on("pump-a") == 0
@@ -1267,7 +1231,7 @@ test "a connection stays open however long its command waits for the disk" {
 
 test "a shutdown waits for the commands that have arrived, whether or not their sender has gone" {
   with_server(() => {
-    begin_slab()
+    begin_pour()
     has_gone = each(false, true)
     set_disk_fault(:slow(700ms))
     _ = send_ahead("pump-a", "BEAT slab\nBEAT slab\nSTOP slab\n")
@@ -1296,7 +1260,7 @@ fn numbers_in(lines: Str, field: Str) -> List<Int> {
 
 test "on a slow disk, a truck is held within the silence limit of its pump's STOP or last BEAT" {
   with_clock(:real, () => {
-    begin_slab(silence_limit: 10)
+    begin_pour(silence_limit: 10)
     sends_stop = each(false, true)
     set_disk_fault(:slow(1.5s))
     var to_pump = ""
@@ -1326,7 +1290,7 @@ test "on a slow disk, a truck is held within the silence limit of its pump's STO
 
 test "on a slow disk, a pump that waits for each reply isn't held" {
   with_clock(:real, () => {
-    begin_slab(silence_limit: 10)
+    begin_pour(silence_limit: 10)
     set_disk_fault(:slow(1.5s))
     began = time_on("pump-a")
     while time_on("pump-a") < began + 30 {
@@ -1400,8 +1364,9 @@ fn Watch.play(edit self, burst: Burst) {
 
 fn watch_slab(bursts: [Burst], keeps_beating: Bool) {
   with_clock(:real, () => {
-    begin_slab(silence_limit: watched_limit)
+    begin_pour(silence_limit: watched_limit)
     _ = connect("pump-a/again")
+    does("pump-a", ["BEAT slab"])
     var watch = Watch { heard_at: date() }
     for burst in bursts {
       watch.play(burst)
@@ -1444,7 +1409,7 @@ test "a STOP that's waiting, or that couldn't be saved, isn't undone by BEATs on
 test "BEATs that are too far ahead to be read yet still count from when they were sent" {
   set_time_limit(120s)
   with_clock(:real, () => {
-    begin_slab(silence_limit: 20)
+    begin_pour(silence_limit: 20)
     set_disk_fault(:slow(5ms))
     at_once = send_ahead("pump-a", "BEAT slab\n".repeat(1_500))
     sent_by = date()
@@ -1461,7 +1426,7 @@ test "BEATs that are too far ahead to be read yet still count from when they wer
 
 test "a client's 17th connection replaces its earliest, and nobody else's" {
   with_server(() => {
-    begin_slab()
+    begin_pour()
     for i in 2..=16 { _ = connect("truck-1/{i}") }
     for i in 2..=16 { expect time_on("truck-1/{i}") == 0 }
     close("truck-1/16")
@@ -1559,8 +1524,8 @@ test "whenever a sync stalls, everyone is warned on time and can still sign in" 
   set_time_limit(120s)
   with_clock(:real, () => {
     wait(65s)
-    begin_slab(bond_time: 160, silence_limit: 75)
-    lines = receive("site-kim")
+    begin_pour(bond_time: 160, silence_limit: 75)
+    lines = send("site-kim", "SHOW POUR slab") + "\n" + send("site-kim", "SHOW LOAD 101")
     deadline = numbers_in(lines, "deadline").last() else panic("it has no deadline")
     until = numbers_in(lines, "until").last() else panic("nobody is cleared")
     wait(1s * starts_at)
@@ -1569,11 +1534,12 @@ test "whenever a sync stalls, everyone is warned on time and can still sign in" 
     if sends_command { _ = send_ahead("truck-1", "ARRIVE 101\n") }
 
     expect_told_at(until, "level=interrupted", ["truck-1", "site-kim"])
-    _ = connect("truck-3")
+    _ = connect("truck-3/late")
+    listeners = ["truck-1", "truck-3/late", "site-kim", "pump-a"]
     for (left, level) in [(80, "near"), (40, "urgent"), (0, "cold")] {
-      expect_told_at(deadline - left, "level={level}", ["truck-1", "truck-3", "site-kim", "pump-a"])
+      expect_told_at(deadline - left, "level={level}", listeners)
     }
 
-    expect time_on("truck-3") >= deadline
+    expect time_on("truck-3/late") >= deadline
   })
 }
