@@ -30,7 +30,8 @@ pub type Pump {
   // The second when the pump last stopped running. A hold from old data has none.
   pub readonly stopped_at: Time? = none,
   pub readonly bond_changes: Size = 0,
-  // The seconds of a longer bond time that weren't added to the deadline, because it had passed.
+  // How far the deadline is short of where the bond time would put it. A longer time adds to this
+  // instead of ending a cold joint, a shorter one takes it back, and an override clears it.
   pub readonly withheld: Int = 0,
 }
   // A pump that has gone silent doesn't count as running.
@@ -184,6 +185,24 @@ pub fn Pump.override(edit self, deadline: Int) {
   @overrides += 1
 }
 
+pub fn Pump.warning(self) -> Warning? {
+  // There's a warning from halfway to the deadline, or sooner if the pump is held.
+  claim if @deadline is some(deadline)
+      and (@flow is not :running or 2 * (deadline - @now) <= @bond_time) {
+    result is not none
+  }
+
+  claim (result == :cold) == @is_cold()
+
+  left = (try @deadline) - @now
+  if left <= 0 { return :cold }
+  if left <= @bond_time.ceil_div(4) { return :urgent }
+  if left <= @bond_time.ceil_div(2) { return :near }
+  if @flow is :running { none } else { :interrupted }
+}
+
+// ## Changing the bond time
+
 // Whether the deadline has moved by the difference between the bond times. One that had passed
 // need only have stayed passed.
 pub spec fn Pump.has_deadline_moved_from(self, was: Pump) -> Bool {
@@ -194,7 +213,15 @@ pub spec fn Pump.has_deadline_moved_from(self, was: Pump) -> Bool {
   }
 }
 
-// The changes are numbered from 1, so a repeated or late copy can't move the deadline again.
+// Moves the deadline by the difference between the new time and the old, unless that would end a
+// cold joint. For example, at 1300, with a bond time of 2700 and the latest concrete placed at 0:
+//
+//   new time  difference  deadline  withheld
+//        180       -2520       180         0  The pour is now cold.
+//       1800       +1620       180      1620  A deadline of 1800 would end that, so it stays.
+//       2700        +900      1080      1620  1080 has passed too, so the deadline moves.
+//       1500       -1200      1080       420  All of this comes out of what was withheld.
+//       1000        -500      1000         0  So does 420 of this, and the rest moves the deadline.
 pub fn Pump.change_bond_time(edit self, change: Int, bond_time: Seconds) {
   claim if change == old @bond_changes + 1 {
     succeeds and @bond_changes == change and @bond_time == bond_time
@@ -212,43 +239,43 @@ pub fn Pump.change_bond_time(edit self, change: Int, bond_time: Seconds) {
     @flow == old @flow and @hold == old @hold
   }
 
-  if change > 0 and change == @bond_changes {
-    if bond_time != @bond_time { fail Refusal.conflict }
-    return
-  }
-
-  if change != @bond_changes + 1 { fail Refusal.stale }
-  if @deadline is some(deadline) {
-    difference = bond_time - @bond_time
-    shift = if difference < 0 {
-      min(difference + @withheld, 0)  // A shorter time first takes back what was withheld.
-    } else if @is_cold() and deadline + difference > @now {
-      0  // Only an override ends a cold joint.
-    } else {
-      difference
-    }
-
-    if @flow is :running and deadline + shift <= @now { @stop() }
-    @deadline = deadline + shift
-    @withheld += difference - shift
+  if @check_change(change, bond_time) is :repeat { return }
+  if bond_time < @bond_time {
+    @shorten_deadline(@bond_time - bond_time)
+  } else {
+    @extend_deadline(bond_time - @bond_time)
   }
 
   @bond_time = bond_time
   @bond_changes = change
 }
 
-pub fn Pump.warning(self) -> Warning? {
-  // There's a warning from halfway to the deadline, or sooner if the pump is held.
-  claim if @deadline is some(deadline)
-      and (@flow is not :running or 2 * (deadline - @now) <= @bond_time) {
-    result is not none
+type BondChange = next | repeat
+
+// The changes are numbered from 1, so a repeated or late copy can't move the deadline again.
+fn Pump.check_change(self, change: Int, bond_time: Seconds) -> BondChange {
+  if change == @bond_changes + 1 { return :next }
+  if change == 0 or change != @bond_changes { fail Refusal.stale }
+  if bond_time != @bond_time { fail Refusal.conflict }
+  :repeat
+}
+
+// Only an override ends a cold joint, so if these seconds would, they're all withheld.
+fn Pump.extend_deadline(edit self, seconds: Size) {
+  deadline = @deadline else return
+  if @is_cold() and deadline + seconds > @now {
+    @withheld += seconds
+  } else {
+    @deadline = deadline + seconds
   }
+}
 
-  claim (result == :cold) == @is_cold()
-
-  left = (try @deadline) - @now
-  if left <= 0 { return :cold }
-  if left <= @bond_time.ceil_div(4) { return :urgent }
-  if left <= @bond_time.ceil_div(2) { return :near }
-  if @flow is :running { none } else { :interrupted }
+// The seconds come out of those that were withheld first, since the deadline never had them.
+fn Pump.shorten_deadline(edit self, seconds: Size) {
+  deadline = @deadline else return
+  taken_back = min(seconds, @withheld)
+  earlier = deadline - (seconds - taken_back)
+  if @flow is :running and earlier <= @now { @stop() }
+  @deadline = earlier
+  @withheld -= taken_back
 }
