@@ -6,16 +6,20 @@ import ./refusal { Refusal }
 import ./units { Litres, LitresPerMinute, Name, Patience, Seconds, Time }
 
 // What the site supplies when it opens a pour. These never change, so that a repeated OPEN can be
-// compared with them. The current bond time is the Pump's.
+// compared with them.
 pub data Terms {
   pump: Name,
-  mix_life: Seconds,       // how long a load stays usable after it's mixed
-  bond_time: Seconds,      // how long placed concrete can sit and still bond with the next layer
-  rate: LitresPerMinute,   // the slowest that the pump is expected to empty a truck
-  silence_limit: Seconds,  // how long the pump may go without a message
+  mix_life: Seconds,  // How long a load stays usable after it's mixed.
+  // How long placed concrete can sit and still bond with the next layer. A BOND replaces this, so
+  // deadlines have to go by `Pump.bond_time`.
+  opening_bond_time: Seconds,
+  rate: LitresPerMinute,   // The slowest that the pump is expected to empty a truck.
+  silence_limit: Seconds,  // How long the pump may go without a message.
   // How long a free pump waits for a late truck. With none, it waits as long as that takes.
   patience: Patience? = none,
 }
+
+pub Terms is Bytes { opening_bond_time as "bond_time" }
 
 // What a pump says of a load: the litres that it has placed so far, and when the last went in.
 pub data Report { load: Name, total: Litres, at: Time }
@@ -102,7 +106,7 @@ pub type Pour {
   claim every load in @queue { load.expires == load.ticket.mixed_at + @terms.mix_life }
   claim if @on_pump is some(load) { load.expires == load.ticket.mixed_at + @terms.mix_life }
   claim @pump.silence_limit == @terms.silence_limit
-  claim if @pump.bond_changes == 0 { @pump.bond_time == @terms.bond_time }
+  claim if @pump.bond_changes == 0 { @pump.bond_time == @terms.opening_bond_time }
   claim every pub method { @terms == old @terms }
   claim every pub method except [change_bond_time] { @keeps_bond_time_of(old self) }
   claim every pub method except [hear_pump, resume] { @pump.last_heard == old @pump.last_heard }
@@ -112,7 +116,7 @@ pub type Pour {
 pub Pour is Bytes
 
 pub fn Pour.new(terms: Terms, now: Time) -> Pour {
-  Pour { terms, pump: Pump(terms.bond_time, terms.silence_limit, now) }
+  Pour { terms, pump: Pump(terms.opening_bond_time, terms.silence_limit, now) }
 }
 
 // The four things that only a DONE, a RESUME, a RELEASE and an OVERRIDE can end.

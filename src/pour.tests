@@ -13,8 +13,13 @@ const saved_cold_pour: Text =
 test "a pour that an earlier build saved keeps its terms, and the seconds that were withheld" {
   saved = codec.from_hex(saved_cold_pour) else panic("it isn't hex")
   var pour = bytes.try_decode<Pour>(saved) else panic("old data has to open")
-  expect pour.terms
-    == Terms { pump: "pump-a", mix_life: 5400, bond_time: 2700, rate: 500, silence_limit: 3600 }
+  expect pour.terms == Terms {
+    pump: "pump-a",
+    mix_life: 5400,
+    opening_bond_time: 2700,
+    rate: 500,
+    silence_limit: 3600,
+  }
 
   for (change, time, deadline) in [(3, 2700, 1080), (4, 1500, 1080), (5, 1000, 1000)] {
     pour.change_bond_time(change, time)

@@ -42,7 +42,7 @@ pub fn parse(line: [u8]) -> Request {
       :open(parse_name(pour), Terms {
         pump: parse_pump(pump),
         mix_life: parse_seconds(mix_life),
-        bond_time: parse_seconds(bond_time),
+        opening_bond_time: parse_seconds(bond_time),
         rate: parse_rate(rate),
         silence_limit: parse_seconds(silence_limit),
         patience: parse_patience(words[7..]),

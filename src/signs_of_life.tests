@@ -9,7 +9,14 @@ const truck = Client { name: "truck-1", role: :truck }
 
 fn with_open_slab() -> State {
   var state = State.new()
-  terms = Terms { pump: "pump-a", mix_life: 5400, bond_time: 2700, rate: 500, silence_limit: 30 }
+  terms = Terms {
+    pump: "pump-a",
+    mix_life: 5400,
+    opening_bond_time: 2700,
+    rate: 500,
+    silence_limit: 30,
+  }
+
   state.open_pour("slab", terms)
   state
 }

@@ -4,7 +4,7 @@
 const terms = Terms {
   pump: "pump-a",
   mix_life: 5400,
-  bond_time: 2700,
+  opening_bond_time: 2700,
   rate: 500,
   silence_limit: 30,
 }
