@@ -144,7 +144,7 @@ pub fn run(edit state: State, client: Client, command: Command, heard_at: Time) 
     })
     :done(report) => {
       if client.role is :pump { state.hear_pump_of_load(report.load, heard_at) }
-      state.release_load(report)
+      state.record_done(report)
     }
     :override(name, deadline) => state.edit_pour(name, pour => pour.override(deadline))
     :bond(name, change, bond_time) => state.change_bond_time(name, change, bond_time)

@@ -1,6 +1,7 @@
 import ./board
 
-// Handles a command as talk.stet does, but without a disk, and returns the reply.
+// Carries out a line's command on a draft, as changes.stet does but with no disk, and returns the
+// reply that the client would get.
 fn State.send(edit self, sender: Str, line: Str) -> Text {
   client = Client.named(sender) else panic("the sender's name has no role")
   request = protocol.parse(line) catch reason { return "ERR {reason.name}" }

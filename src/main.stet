@@ -79,7 +79,7 @@ fn main() {
   folder: Path = options.data?.path() else "data"
   with saved_state.Store = database.open_in(folder) {
     if options.clock is :real { check_date() }
-    with news.Editions = news.new(database.state()), DiskThread = cores.Crew<()>.new(1) {
+    with news.News = news.new(database.state()), DiskThread = cores.Crew<()>.new(1) {
       cores.with_threads(
         DiskThread,
         () => {

@@ -36,17 +36,17 @@ pub type Pour {
   pub readonly litres_placed: Int = 0,
   pub readonly is_finished: Bool = false,
 }
-  // **One truck.** Only the truck on the pump can be discharging, and it keeps the pump until it's
-  // released. That's also the only time that anything is counted.
+  // **One truck.** Only the truck on the pump can be discharging, and it keeps the pump until its
+  // DONE. That's also the only time that anything is counted.
   claim every load in @queue { load.stage is not :discharging }
-  claim every pub method except [release] {
+  claim every pub method except [record_done] {
     (if old @on_pump is some(was) { @on_pump?.ticket == was.ticket })
       and @loads_placed == old @loads_placed
       and @litres_placed == old @litres_placed
   }
 
-  // **No copies.** Only booking adds a load, and only dispatch and release hand one back.
-  claim every pub method except [book, dispatch, release] {
+  // **No copies.** Only booking adds a load, and only dispatch and a DONE hand one back.
+  claim every pub method except [book, dispatch, record_done] {
     every id: Name { @count_of(id) == (old self).count_of(id) }
   }
   claim every pub method except [book] {
@@ -72,7 +72,7 @@ pub type Pour {
       if @is_called(id) { (old self).is_called(id) }
     }
   }
-  claim every pub method except [release] { @freed_at == old @freed_at }
+  claim every pub method except [record_done] { @freed_at == old @freed_at }
 
   // **Holds.** It takes a resume to end a hold, and an override to get past a cold joint. A halt
   // has to be lifted first.
@@ -86,7 +86,7 @@ pub type Pour {
     if (old @pump).is_cold() { @pump.is_cold() }
   }
   claim if @on_pump is not none { @pump.deadline is not none }
-  claim every pub method except [record_progress, release, override, change_bond_time] {
+  claim every pub method except [record_progress, record_done, override, change_bond_time] {
     if old @pump.deadline is not none { @pump.deadline == old @pump.deadline }
   }
 
@@ -119,19 +119,34 @@ pub fn Pour.new(terms: Terms, now: Time) -> Pour {
   Pour { terms, pump: Pump(terms.opening_bond_time, terms.silence_limit, now) }
 }
 
-// The four things that only a DONE, a RESUME, a RELEASE and an OVERRIDE can end.
+// ## Safeguards
+// Each of these can be taken away by just one command.
+
+pub spec fn Pour.keeps_safeguards_of(self, was: Pour) -> Bool {
+  @keeps_truck_of(was)
+    and @keeps_hold_of(was)
+    and @keeps_halt_of(was)
+    and @keeps_cold_joint_of(was)
+    and @keeps_turns_of(was)
+    and @keeps_bond_time_of(was)
+}
+
+// A truck's use of the pump, which only a DONE can end.
 pub spec fn Pour.keeps_truck_of(self, was: Pour) -> Bool {
   if was.on_pump is some(load) { @on_pump?.ticket == load.ticket }
 }
 
+// A hold, which only a RESUME can end.
 pub spec fn Pour.keeps_hold_of(self, was: Pour) -> Bool {
   if was.pump.flow is not :running { @pump.flow is not :running }
 }
 
+// A halt, which only a RELEASE can lift.
 pub spec fn Pour.keeps_halt_of(self, was: Pour) -> Bool {
   if was.pump.flow is :halted { @pump.flow is :halted }
 }
 
+// A cold joint, which only an OVERRIDE can accept.
 pub spec fn Pour.keeps_cold_joint_of(self, was: Pour) -> Bool {
   if was.pump.is_cold() { @pump.is_cold() }
 }
@@ -148,14 +163,7 @@ pub spec fn Pour.keeps_bond_time_of(self, was: Pour) -> Bool {
   @pump.bond_time == was.pump.bond_time and @pump.bond_changes == was.pump.bond_changes
 }
 
-pub spec fn Pour.ends_nothing_of(self, was: Pour) -> Bool {
-  @keeps_truck_of(was)
-    and @keeps_hold_of(was)
-    and @keeps_halt_of(was)
-    and @keeps_cold_joint_of(was)
-    and @keeps_turns_of(was)
-    and @keeps_bond_time_of(was)
-}
+// ## Time passing, and the end of the pour
 
 pub fn Pour.advance(edit self, to: Time) { @pump.advance(to) }
 
@@ -515,7 +523,7 @@ pub fn Pour.record_progress(edit self, report: Report) {
 }
 
 // Takes a load's last report, frees the pump, counts the load and returns it.
-pub fn Pour.release(edit self, report: Report) -> Load {
+pub fn Pour.record_done(edit self, report: Report) -> Load {
   // Only the load on the pump is counted, and it's then gone, so a repeat is refused.
   claim if succeeds {
     (old @on_pump)?.ticket == result.ticket

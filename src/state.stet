@@ -71,7 +71,7 @@ pub State is saved_state.Stored {
 
 // Lets time pass. A time that has already been reached changes nothing.
 pub fn State.advance(edit self, to: Time) {
-  claim @now == max(old @now, to) and @ends_nothing_of(old self)
+  claim @now == max(old @now, to) and @keeps_safeguards_of(old self)
   claim @hears_nobody_since(old self)
   claim if (old self).is_valid() { @is_valid() and @follows(old self) }
 
@@ -159,7 +159,7 @@ fn State.settle(edit self, name: Name, take pour: Pour) {
     and saved.pump.last_heard == (old pour).pump.last_heard
     and saved.pump.flow == (old pour).pump.flow
     and ((old pour).pump.deadline is none or saved.pump.deadline == (old pour).pump.deadline)
-    and saved.ends_nothing_of(old pour)
+    and saved.keeps_safeguards_of(old pour)
     and not saved.stands_idle()
 
   rejected = pour.dispatch()
@@ -216,7 +216,7 @@ pub fn State.latest_load(self, truck: Name) -> Name? { @trucks.get(truck)?.lates
 pub fn State.book_load(edit self, ticket: Ticket) {
   // An ID is booked by the first ticket that has it, and never again.
   claim if (old self).has_load(ticket.id) { identical(self, old self) }
-  claim if succeeds { @has_load(ticket.id) and @ends_nothing_of(old self) }
+  claim if succeeds { @has_load(ticket.id) and @keeps_safeguards_of(old self) }
   claim if succeeds { @hears_nobody_since(old self) }
   claim if (old self).is_valid() and (old self).has_room_for(ticket) { succeeds }
   claim if succeeds and (old self).is_valid() { @is_valid() and @follows(old self) }
@@ -264,14 +264,14 @@ pub fn State.edit_pour_of_load(edit self, id: Name, make_edit: fn(edit Pour) fai
 pub fn State.hear_pump_of_load(edit self, id: Name, at: Time) {
   claim if succeeds and (old self).is_valid() { @is_valid() and @follows(old self) }
   claim if succeeds and (old self).is_valid() {
-    @ends_nothing_of(old self) and @has_heard(old self, (old self).pour_for(id), at)
+    @keeps_safeguards_of(old self) and @has_heard(old self, (old self).pour_for(id), at)
   }
 
   row = @loads.get(id) else fail Refusal.missing
   if not @pour(row.pour).is_finished { @edit_pour(row.pour, pour => pour.hear_pump(at)) }
 }
 
-pub fn State.release_load(edit self, report: Report) {
+pub fn State.record_done(edit self, report: Report) {
   // The first DONE that's accepted ends the load with its total, and a repeat changes nothing.
   claim if not (old self).is_open_load(report.load) { identical(self, old self) }
   claim if succeeds and (old self).is_valid() {
@@ -288,7 +288,7 @@ pub fn State.release_load(edit self, report: Report) {
   }
 
   var pour = @pour(row.pour)
-  @record_end(pour.release(report))
+  @record_end(pour.record_done(report))
   @settle(row.pour, pour)
 }
 

@@ -39,8 +39,8 @@ fn is_allowed(make_edit: fn(edit State) fails Refusal) -> Bool {
 }
 
 test "a pour can't count litres without ending the load that they came from" {
-  expect is_allowed(state => state.release_load(emptied))
-  expect not is_allowed(state => state.edit_pour("slab", pour => { _ = pour.release(emptied) }))
+  expect is_allowed(state => state.record_done(emptied))
+  expect not is_allowed(state => state.edit_pour("slab", pour => { _ = pour.record_done(emptied) }))
 }
 
 test "a load that has ended can't be brought back" {

@@ -126,9 +126,9 @@ fn answer_requests(socket: net.ConnId, clock: site_clock.Kind, id: InboxId) {
     // A reply is never a clearance, so only the feed's lines can be.
     invariant not says_discharge(reply)
 
-    edition = news.edition()
+    seen = news.announcements()
     send_news(socket, edit feed, clock, reply)
-    reply = match wait_for_entry(id, edition) {
+    reply = match wait_for_entry(id, seen) {
       none => ""
       some(:request(request)) => respond(edit feed, clock, request)
       some(:outcome(:saved)) => "OK\n"
@@ -140,15 +140,15 @@ fn answer_requests(socket: net.ConnId, clock: site_clock.Kind, id: InboxId) {
   }
 }
 
-// Returns none if there's news first.
-fn wait_for_entry(id: InboxId, edition: Int) -> Entry? {
+// Returns none if there's an announcement first, beyond the number that have been seen.
+fn wait_for_entry(id: InboxId, seen: Int) -> Entry? {
   while tasks.yield_now() {
     if Inboxes.advance(id) is :answer(entry) { return entry }
-    if news.edition() != edition { return none }
+    if news.announcements() != seen { return none }
     _ = tasks.cancel_on_wake(
       news.key,
       () => id.key()
-        .wait_until(forever, () => Inboxes.can_advance(id) or news.edition() != edition),
+        .wait_until(forever, () => Inboxes.can_advance(id) or news.announcements() != seen),
     )
   }
 

@@ -156,12 +156,12 @@ spec fn State.keeps_pours_of(self, before: State) -> Bool {
   }
 }
 
-// No pump has been freed, no load has been called, no bond time has been replaced, and no hold,
-// halt or cold joint has ended.
-pub spec fn State.ends_nothing_of(self, before: State) -> Bool {
+// Every pour has kept its safeguards: no pump has been freed, no load has been called, no bond time
+// has been replaced, and no hold, halt or cold joint has ended.
+pub spec fn State.keeps_safeguards_of(self, before: State) -> Bool {
   every name: Name {
     if before.pours.row(name) is some(was) {
-      @pours.row(name) is some(pour) and pour.ends_nothing_of(was)
+      @pours.row(name) is some(pour) and pour.keeps_safeguards_of(was)
     }
   }
 }
