@@ -31,76 +31,90 @@ pub fn parse_hello(line: [u8]) -> Text? {
   token
 }
 
+// Fails with `unknown` if the line doesn't begin with a verb, and `bad` if the rest doesn't fit it.
 pub fn parse(line: [u8]) -> Request {
   text = line.utf8() else fail Refusal.unknown
   words = text.words().list()
-  match words[..] {
-    ["TIME"] => :time
-    ["SHOW", "POUR", pour] => :show_pour(parse_name(pour))
-    ["SHOW", "LOAD", load] => :show_load(parse_name(load))
-    ["OPEN", pour, pump, mix_life, bond_time, rate, silence_limit, ..] => :command(
-      :open(parse_name(pour), Terms {
-        pump: parse_pump(pump),
-        mix_life: parse_seconds(mix_life),
-        opening_bond_time: parse_seconds(bond_time),
-        rate: parse_rate(rate),
-        silence_limit: parse_seconds(silence_limit),
-        patience: parse_patience(words[7..]),
-      })
-    )
-    ["FINISH", pour] => :command(:finish(parse_name(pour)))
-    ["BEAT", pour] => :command(:beat(parse_name(pour)))
-    ["STOP", pour] => :command(:stop(parse_name(pour)))
-    ["RELEASE", pour, hold] => :command(:release(parse_name(pour), parse_number(hold)))
-    ["RESUME", pour, hold] => :command(:resume(parse_name(pour), parse_number(hold)))
-    ["MIX", load, pour, litres, mixed_at] =>
-      :command(:mix(parse_name(load), parse_name(pour), parse_litres(litres), parse_time(mixed_at)))
-    ["DEPART", load] => :command(:depart(parse_name(load)))
-    ["ARRIVE", load] => :command(:arrive(parse_name(load)))
-    ["CANCEL", load] => :command(:cancel(parse_name(load)))
-    ["CALL", load] => :command(:call(parse_name(load)))
-    ["PUMPED", load, total, at] => :command(:pumped(parse_report(load, total, at)))
-    ["DONE", load, total, at] => :command(:done(parse_report(load, total, at)))
-    ["OVERRIDE", pour, deadline] => :command(:override(parse_name(pour), parse_number(deadline)))
-    ["BOND", pour, change, bond_time] =>
-      :command(:bond(parse_name(pour), parse_number(change), parse_seconds(bond_time)))
-    ["CLOCK", time] => :command(:set_clock(parse_time(time)))
-    ["HELLO", ..] => fail Refusal.turn
-    [word, ..] if is_verb(word) => fail Refusal.bad
+  verb = words.first() else fail Refusal.unknown
+  var args = Arguments { words: words[1..] }
+  request: Request = match verb {
+    "HELLO" => fail Refusal.turn
+    "TIME" => :time
+    "SHOW" => match args.word() {
+      "POUR" => :show_pour(args.name())
+      "LOAD" => :show_load(args.name())
+      else => fail Refusal.bad
+    }
+    else => :command(parse_command(verb, edit args))
+  }
+
+  if not args.words.is_empty() { fail Refusal.bad }
+  request
+}
+
+fn parse_command(verb: Str, edit args: Arguments) -> Command {
+  match verb {
+    "OPEN" => :open(args.name(), args.terms())
+    "FINISH" => :finish(args.name())
+    "BEAT" => :beat(args.name())
+    "STOP" => :stop(args.name())
+    "RELEASE" => :release(args.name(), args.number())
+    "RESUME" => :resume(args.name(), args.number())
+    "MIX" => :mix(args.name(), args.name(), args.litres(), args.time())
+    "DEPART" => :depart(args.name())
+    "ARRIVE" => :arrive(args.name())
+    "CANCEL" => :cancel(args.name())
+    "CALL" => :call(args.name())
+    "PUMPED" => :pumped(args.report())
+    "DONE" => :done(args.report())
+    "OVERRIDE" => :override(args.name(), args.number())
+    "BOND" => :bond(args.name(), args.number(), args.seconds())
+    "CLOCK" => :set_clock(args.time())
     else => fail Refusal.unknown
   }
 }
 
-fn is_verb(word: Str) -> Bool {
-  word is "TIME" | "SHOW" | "OPEN" | "FINISH" | "BEAT" | "STOP" | "RELEASE" | "RESUME" | "MIX"
-    | "DEPART" | "ARRIVE" | "CANCEL" | "CALL" | "PUMPED" | "DONE" | "OVERRIDE" | "BOND" | "CLOCK"
+// The words after the verb that are still to be read. Each method takes the next of them, and fails
+// with `bad` if they're missing, malformed or out of range.
+type Arguments { words: [Str] }
+
+fn Arguments.word(edit self) -> Str {
+  word = @words.first() else fail Refusal.bad
+  @words = @words[1..]
+  word
 }
 
-fn parse_name(word: Str) -> Name { Name.of(word) else fail Refusal.bad }
-fn parse_number(word: Str) -> Int { word.parse_digits(10) else fail Refusal.bad }
-fn parse_time(word: Str) -> Time { Time.of(parse_number(word)) else fail Refusal.bad }
-fn parse_litres(word: Str) -> Litres { Litres.of(parse_number(word)) else fail Refusal.bad }
-fn parse_seconds(word: Str) -> Seconds { Seconds.of(parse_number(word)) else fail Refusal.bad }
+fn Arguments.name(edit self) -> Name { Name.of(@word()) else fail Refusal.bad }
+fn Arguments.number(edit self) -> Int { @word().parse_digits(10) else fail Refusal.bad }
+fn Arguments.time(edit self) -> Time { Time.of(@number()) else fail Refusal.bad }
+fn Arguments.litres(edit self) -> Litres { Litres.of(@number()) else fail Refusal.bad }
+fn Arguments.seconds(edit self) -> Seconds { Seconds.of(@number()) else fail Refusal.bad }
 
-fn parse_report(load: Str, total: Str, at: Str) -> Report {
-  Report { load: parse_name(load), total: parse_litres(total), at: parse_time(at) }
+fn Arguments.report(edit self) -> Report { Report { load: @name(), total: @litres(), at: @time() } }
+
+fn Arguments.terms(edit self) -> Terms {
+  Terms {
+    pump: @pump(),
+    mix_life: @seconds(),
+    opening_bond_time: @seconds(),
+    rate: @rate(),
+    silence_limit: @seconds(),
+    patience: @patience(),
+  }
 }
 
-fn parse_pump(word: Str) -> Name {
-  client = Client.named(word) else fail Refusal.bad
+fn Arguments.pump(edit self) -> Name {
+  client = Client.named(@word()) else fail Refusal.bad
   if client.role is not :pump { fail Refusal.bad }
   client.name
 }
 
-// OPEN's last word is optional.
-fn parse_patience(words: [Str]) -> Patience? {
-  match words {
-    [] => none
-    [word] => Patience.of(parse_number(word)) else fail Refusal.bad
-    else => fail Refusal.bad
-  }
+fn Arguments.rate(edit self) -> LitresPerMinute {
+  LitresPerMinute.of(@number()) else fail Refusal.bad
 }
 
-fn parse_rate(word: Str) -> LitresPerMinute {
-  LitresPerMinute.of(parse_number(word)) else fail Refusal.bad
+// OPEN's last word is optional.
+fn Arguments.patience(edit self) -> Patience? {
+  if @words.is_empty() { return none }
+  Patience.of(@number()) else fail Refusal.bad
 }
