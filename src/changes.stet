@@ -62,17 +62,19 @@ fn submit(clock: site_clock.Kind, client: Client, command: Command, heard_at: Ti
     if command is :stop(_) { tx.allow_when_full() }
     reading.record_in(edit state)
     commands.run(edit state, client, command, heard_at)
-    if command is :override(pour, deadline) {
-      tx.log_after_commit("{client.name} accepted a cold joint in {pour}, due at {deadline}")
-    }
-
-    if command is :call(load) { tx.log_after_commit("{client.name} called load {load}") }
-    if command is :bond(pour, change, seconds) {
-      tx.log_after_commit(
-        "{client.name} set the bond time of {pour} to {seconds} seconds, as change {change}"
-      )
-    }
+    if log_line(client, command) is some(line) { tx.log_after_commit(line) }
   })
+}
+
+// Returns what to log once the command is saved, for those whose sender has to be on record.
+fn log_line(client: Client, command: Command) -> LogLine? {
+  match command {
+    :override(pour, deadline) => "{client.name} accepted a cold joint in {pour}, due at {deadline}"
+    :call(load) => "{client.name} called load {load}"
+    :bond(pour, change, seconds) =>
+      "{client.name} set the bond time of {pour} to {seconds} seconds, as change {change}"
+    else => none
+  }
 }
 
 // The first save is at once, for whatever fell due while the server was down.

@@ -11,8 +11,13 @@ import ./units { Name, Time }
 spec fn is_entitled(state: State, client: Client, command: Command) -> Bool {
   is_site = client.role is :site
   match command {
-    :open(_, _) | :release(_, _) | :override(_, _) | :finish(_) | :set_clock(_) => is_site
-    :call(_) | :bond(_, _, _) => is_site
+    :open(_, _)
+      | :bond(_, _, _)
+      | :call(_)
+      | :override(_, _)
+      | :release(_, _)
+      | :finish(_)
+      | :set_clock(_) => is_site
     :mix(_, _, _, _) => client.role is :truck
     :depart(load) | :arrive(load) => state.is_carried_by(load, client.name)
     :cancel(load) => is_site or state.is_carried_by(load, client.name)
@@ -159,9 +164,13 @@ pub fn may_send(state: State, client: Client, command: Command) -> Bool {
   claim if state.is_valid() { (succeeds and result) == is_entitled(state, client, command) }
 
   match command {
-    :open(_, _) | :finish(_) | :release(_, _) | :override(_, _) | :set_clock(_) =>
-      client.role is :site
-    :call(_) | :bond(_, _, _) => client.role is :site
+    :open(_, _)
+      | :finish(_)
+      | :release(_, _)
+      | :call(_)
+      | :override(_, _)
+      | :bond(_, _, _)
+      | :set_clock(_) => client.role is :site
     :beat(pour) | :resume(pour, _) => is_pump_of(state, pour, client)
     :mix(_, _, _, _) => client.role is :truck
     :depart(load) | :arrive(load) => is_truck_of(state, load, client)
