@@ -131,6 +131,7 @@ pub fn State.open_pour(edit self, name: Name, terms: Terms) {
 pub fn State.change_bond_time(edit self, name: Name, change: Int, bond_time: Seconds) {
   claim if (old self).open_row(name)?.pump.bond_changes == change - 1 { succeeds }
   claim if succeeds { @has_taken_bond(old self, name, change, bond_time) }
+  claim if succeeds { @hears_nobody_since(old self) }
   claim if succeeds and (old self).is_valid() { @is_valid() and @follows(old self) }
 
   @edit_pour(name, pour => pour.change_bond_time(change, bond_time))
@@ -279,6 +280,7 @@ pub fn State.record_done(edit self, report: Report) {
   }
 
   claim if (old self).is_valid() and (old self).expects(report) { succeeds }
+  claim if succeeds { @hears_nobody_since(old self) }
   claim if succeeds and (old self).is_valid() { @is_valid() and @follows(old self) }
 
   row = @loads.get(report.load) else fail Refusal.missing
