@@ -804,14 +804,14 @@ test "after the site's STOP, nobody is cleared until it releases and the pump th
 
 const open_without_patience = "OPEN slab pump-a 5400 2700 500 3600"
 
-// Loads 101 to 104 are on their way, in truck-1 to truck-4.
-fn four_on_the_road(patience: Int?) -> State {
+// The pump is running, and this many loads are on their way: 101 in truck-1, and so on.
+fn on_the_road(loads: Int, patience: Int?) -> State {
   var state = running(match patience {
     some(seconds) => "{open_without_patience} {seconds}"
     none => open_without_patience
   })
 
-  for id in 101..=104 {
+  for id in 101..101 + loads {
     state.does("truck-{id - 100}", ["MIX {id} slab 8000 0", "DEPART {id}"])
   }
 
@@ -827,7 +827,7 @@ fn State.finishes(edit self, id: Int, time: Int) {
 
 // Load 101 finished at 900, so the pump is free and the deadline is 3600. The rest are late.
 fn after_first_load(patience: Int?) -> State {
-  var state = four_on_the_road(patience)
+  var state = on_the_road(loads: 4, patience: patience)
   state.arrives(101)
   state.finishes(101, 900)
   state
@@ -876,7 +876,7 @@ test "when the patience runs out, the earliest truck on site passes, and the lat
 }
 
 test "the patience runs from when the DONE was taken, whoever sent it and whatever time it gives" {
-  var state = four_on_the_road(300)
+  var state = on_the_road(loads: 4, patience: 300)
   state.arrives(101)
   state.arrives(103)
   state.wait_until(900)
@@ -976,7 +976,7 @@ test "without patience, only a called truck passes" {
 }
 
 test "called loads go first, in the order of their calls, and pass only those booked before them" {
-  var state = four_on_the_road(300)
+  var state = on_the_road(loads: 4, patience: 300)
   for id in 101..=104 { state.arrives(id) }
   state.does("site-kim", ["CALL 103", "CALL 104"])
   before = state.pour("slab")
@@ -1027,7 +1027,7 @@ test "a load that has ended can't be called, even while it's still on the pump" 
 }
 
 test "before the first DONE, patience does nothing, but a call does" {
-  var state = four_on_the_road(0)
+  var state = on_the_road(loads: 4, patience: 0)
   state.arrives(102)
   state.wait_until(1000)
   expect state.load_has("102", "do=wait place=2") and state.slab_has("deadline=none")
@@ -1042,28 +1042,16 @@ test "before the first DONE, patience does nothing, but a call does" {
 
 // ## Changing the bond time
 
-const open_all_day_slab = "OPEN slab pump-a 5400 2700 500 3600 2000"
-
-// Loads 101 to 103 are on their way, in truck-1 to truck-3.
-fn three_on_the_road() -> State {
-  var state = running(open_all_day_slab)
-  for id in 101..=103 {
-    state.does("truck-{id - 100}", ["MIX {id} slab 8000 0", "DEPART {id}"])
-  }
-
-  state
-}
-
 // Load 101 has been on the pump since time 0 with nothing reported, so the deadline is 2700.
 fn first_load_at(time: Int) -> State {
-  var state = three_on_the_road()
+  var state = on_the_road(loads: 3, patience: 2000)
   state.arrives(101)
   state.wait_until(time)
   state
 }
 
 test "a bond time that's changed before there's a deadline gives the first one" {
-  var state = three_on_the_road()
+  var state = on_the_road(loads: 3, patience: 2000)
   state.does(each("site-kim", "site-lee"), ["BOND slab 1 1800"])
   expect board.pour_line("slab", state.pour("slab"), 0)
     == "POUR slab pump=pump-a state=running hold=1 deadline=none overrides=0 loads=0 placed=0"
@@ -1078,7 +1066,7 @@ test "a shorter bond time moves the deadline once, and OPEN is compared with the
   var state = first_load_at(600)
   state.does("pump-a", ["PUMPED 101 4000 600"])
   expect state.slab_has("deadline=3300")
-  for line in ["BOND slab 1 1800", "BOND slab 1 1800", open_all_day_slab] {
+  for line in ["BOND slab 1 1800", "BOND slab 1 1800", "{open_without_patience} 2000"] {
     state.does("site-kim", [line])
     expect state.slab_has("deadline=2400 bond=1800 changes=1")
     expect state.load_has("101", "do=discharge until=2400")
@@ -1212,7 +1200,7 @@ test "a shorter bond time takes back what a longer one withheld before it moves 
 }
 
 test "a BOND has to come from the site, for an open pour, with a time from a second to a week" {
-  var state = three_on_the_road()
+  var state = on_the_road(loads: 3, patience: 2000)
   for sender in ["pump-a", "truck-1"] {
     expect state.send(sender, "BOND {each("slab", "deck")} 1 1800") == "ERR denied"
   }

@@ -379,6 +379,13 @@ fn open(edit state: State, model: Model) {
   send(edit state, "site-kim", "OPEN {model.name} pump-{model.name} {terms} {patience}")
 }
 
+// Sends a message to the server, and applies it to the model.
+fn play(edit state: State, edit models: List<Model>, pour: Str, message: Message) {
+  (sender, line) = message.sender_and_line(pour)
+  send(edit state, sender, line)
+  apply_to_site(edit models, pour, message)
+}
+
 // The parameter is only there to have this run many times, with other choices each time.
 test "what every client is told matches the model, whatever is repeated, late or reconnected" (
   _run: u64,
@@ -396,9 +403,7 @@ test "what every client is told matches the model, whatever is repeated, late or
     (pour, message) = if is_repeat { sim.one_of(history.last_items(24)) } else { pick_step(models) }
 
     history.push((pour, message))
-    (sender, line) = message.sender_and_line(pour)
-    send(edit state, sender, line)
-    apply_to_site(edit models, pour, message)
+    play(edit state, edit models, pour, message)
 
     for i, name in names {
       if Sim.below(20) == 0 { screens[i] = Screen.connect(name) }
@@ -417,9 +422,7 @@ test "in a busy pour with late trucks and calls, the order matches the model" (_
     open(edit state, models[0])
     for _ in 0..300 {
       message = models[0].pick_busy_message()
-      (sender, line) = message.sender_and_line("slab")
-      send(edit state, sender, line)
-      apply_to_site(edit models, "slab", message)
+      play(edit state, edit models, "slab", message)
       screen.refresh(state)
       screen.check("site-kim", models[0])
     }
@@ -434,9 +437,7 @@ test "when the bond time keeps changing, deadlines and holds match the model" (_
     open(edit state, models[0])  // After the first, these are repeats.
     message = models[0].pick_changeable_message(history)
     history.push(message)
-    (sender, line) = message.sender_and_line("slab")
-    send(edit state, sender, line)
-    apply_to_site(edit models, "slab", message)
+    play(edit state, edit models, "slab", message)
     screen.refresh(state)
     screen.check("site-kim", models[0])
   }
