@@ -11,8 +11,8 @@ import tempfile
 import time
 
 sys.path.insert(0, str(pathlib.Path(__file__).parent.parent / "test"))
-from run import SLAB_NAMES, begin_slab, server
-from stalled_disk import delaying, rides_out_the_stall, warned_on_time
+from helpers.harness import SLAB_NAMES, begin_slab, server
+from helpers.stalls import delaying, rides_out_the_stall, warned_on_time
 
 
 @contextlib.contextmanager

@@ -3,7 +3,7 @@
 import asyncio
 import time
 
-from run import Client, server
+from helpers.harness import Client, server
 
 
 async def everyone_follows_each_change(truck_count):

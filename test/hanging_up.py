@@ -6,7 +6,7 @@ import socket
 import struct
 import termios
 
-from run import PORT, SLAB_NAMES, begin_slab, server, token_of
+from helpers.harness import PORT, SLAB_NAMES, begin_slab, server, token_of
 
 
 def send_and_hang_up(name, text, resets):

@@ -4,7 +4,7 @@ import asyncio
 import resource
 import socket
 
-from run import PORT, SLAB_NAMES, Client, begin_slab, server, token_of
+from helpers.harness import PORT, SLAB_NAMES, Client, begin_slab, server, token_of
 
 # This end keeps every connection.
 _, most_files = resource.getrlimit(resource.RLIMIT_NOFILE)

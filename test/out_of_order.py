@@ -3,7 +3,7 @@
 import asyncio
 import time
 
-from run import Client, server
+from helpers.harness import Client, server
 
 
 async def long_queue_out_of_order(truck_count):

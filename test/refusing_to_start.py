@@ -4,7 +4,7 @@ import asyncio
 import os
 import subprocess
 
-from run import PORT, Client, server, token_of
+from helpers.harness import PORT, Client, server, token_of
 
 
 def exit_code(folder, name="site-kim", **variables):

@@ -3,7 +3,7 @@
 import asyncio
 import itertools
 
-from run import Client, server
+from helpers.harness import Client, server
 
 # The longest names fill the memory soonest.
 FILLER_POUR = "p" * 32

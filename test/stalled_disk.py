@@ -1,65 +1,11 @@
 #!/usr/bin/env python3
 """Hangs the built server's calls on its files with strace, on the real clock."""
 import asyncio
-import contextlib
 import os
 import pathlib
-import shutil
-import subprocess
-import time
 
-from run import SLAB_NAMES, Client, begin_slab, server
-
-
-class CannotTrace(Exception):
-    pass
-
-
-@contextlib.contextmanager
-def delaying(process, call, delay):
-    if not shutil.which("strace"):
-        raise CannotTrace("strace isn't installed")
-
-    strace = subprocess.Popen([
-        "strace", "-qf", "-o", "/dev/null", "-p", str(process.pid),
-        "-e", f"trace={call}", "-e", f"inject={call}:delay_enter={delay}",
-    ])
-    try:
-        while "TracerPid:\t0\n" in pathlib.Path(f"/proc/{process.pid}/status").read_text():
-            if strace.poll() is not None:
-                raise CannotTrace("strace can't attach to the server")
-            time.sleep(0.01)
-
-        yield strace
-    finally:
-        strace.kill()
-        strace.wait()
-
-
-async def warned_on_time(clients, bond_time):
-    """The pump says nothing more. Each line has to come within two seconds of its time."""
-    await clients[0].does("TIME")
-    deadline = int(clients[0].lines["POUR slab"]["deadline"])
-    for due, subject, field, value in sorted([
-        (int(clients[0].lines["LOAD 101"]["until"]), "LOAD 101", "do", "hold"),
-        (deadline - (bond_time + 1) // 2, "WARN slab", "level", "near"),
-        (deadline - (bond_time + 3) // 4, "WARN slab", "level", "urgent"),
-        (deadline, "WARN slab", "level", "cold"),
-    ]):
-        for client in clients:
-            await client.sees(subject, field, value)
-            assert due <= time.time() <= due + 2, (value, time.time() - due)
-
-
-async def rides_out_the_stall(truck, end_stall):
-    """The site can sign in during the stall, and its STOP is saved afterward."""
-    site = await Client.connect("site-kim")
-    stop = asyncio.create_task(site.does("STOP slab"))
-    await asyncio.sleep(1)
-    assert not stop.done(), "the disk didn't stall"
-    end_stall()
-    await stop
-    await truck.sees("POUR slab", "hold", "3")
+from helpers.harness import SLAB_NAMES, begin_slab, server
+from helpers.stalls import CannotTrace, delaying, rides_out_the_stall, warned_on_time
 
 
 async def warnings_come_while_a_call_hangs(call):
@@ -70,9 +16,8 @@ async def warnings_come_while_a_call_hangs(call):
             await rides_out_the_stall(truck, end_stall=strace.kill)
 
 
-if __name__ == "__main__":
-    try:
-        for hung_call in ["pwrite64", "fdatasync"]:
-            asyncio.run(warnings_come_while_a_call_hangs(hung_call))
-    except CannotTrace as reason:
-        pathlib.Path(os.environ["SKIP_FILE"]).write_text(str(reason))
+try:
+    for hung_call in ["pwrite64", "fdatasync"]:
+        asyncio.run(warnings_come_while_a_call_hangs(hung_call))
+except CannotTrace as reason:
+    pathlib.Path(os.environ["SKIP_FILE"]).write_text(str(reason))

@@ -1,5 +1,4 @@
-#!/usr/bin/env python3
-"""Runs the built server on real sockets: a pour on the real clock, and a very large site.
+"""Starts the built server, and talks to it on real sockets.
 
 The test runner sets PROGRAM and PORT.
 """
@@ -84,62 +83,3 @@ async def begin_slab(bond_time=2700, silence_limit=30):
 
     await pump.does("RESUME slab 1")
     return site, pump, *trucks
-
-
-async def silent_pump_and_a_crash():
-    names = ["site-kim", "pump-a", "truck-1"]
-    with server("small", names):
-        site, pump, truck = [await Client.connect(name) for name in names]
-        now = (await truck.send("TIME"))[1].removeprefix("time=")
-        await site.does("OPEN slab pump-a 5400 8 500 4")
-        await truck.does(f"MIX one slab 8000 {now}", "DEPART one", "ARRIVE one")
-        await pump.does("RESUME slab 1")
-        assert pump.lines["LOAD one"]["do"] == "discharge"
-        await truck.sees("LOAD one", "do", "hold")
-        await truck.sees("WARN slab", "level", "cold")
-
-    with server("small", names) as process:
-        site, pump, truck = [await Client.connect(name) for name in names]
-        assert await pump.send("RESUME slab 2") == ["ERR", "cold"]
-        await site.does(f"OVERRIDE slab {site.lines['POUR slab']['deadline']}")
-        await pump.does("RESUME slab 2")
-        assert pump.lines["LOAD one"]["do"] == "discharge"
-        process.terminate()
-        assert process.wait(20) == 0
-
-
-async def large_site(pour_count, truck_count):
-    pump_names = [f"pump-{p}" for p in range(pour_count)]
-    truck_names = [f"truck-{t}" for t in range(truck_count)]
-    with server(f"large-{pour_count}", ["site-kim", *pump_names, *truck_names], "--clock", "test"):
-        site = await Client.connect("site-kim")
-        await site.does(*(f"OPEN {p} pump-{p} 5400 2700 500 30" for p in range(pour_count)))
-        pumps = [await Client.connect(name) for name in pump_names]
-        trucks = [await Client.connect(name) for name in truck_names]
-        await asyncio.gather(*(
-            truck.does(f"MIX {t} {t % pour_count} 8000 0", f"DEPART {t}", f"ARRIVE {t}")
-            for t, truck in enumerate(trucks)
-        ))
-
-        async def pump_all(p, pump):
-            await pump.does(f"RESUME {p} 1")
-            for _ in range(p, truck_count, pour_count):
-                [load] = [key for key, line in pump.lines.items() if line.get("do") == "discharge"]
-                done = f"DONE {load.split()[1]} 8000 0"
-                await pump.does(done, done)
-
-        began = time.monotonic()
-        await asyncio.gather(*(pump_all(p, pump) for p, pump in enumerate(pumps)))
-        for t, truck in enumerate(trucks):
-            await truck.sees(f"LOAD {t}", "stage", "done")
-
-        await site.does("TIME")
-        placed = sum(int(site.lines[f"POUR {p}"]["placed"]) for p in range(pour_count))
-        assert placed == 8000 * truck_count
-        print(f"{truck_count} trucks, {pour_count} pours: {time.monotonic() - began:.1f} s")
-
-
-if __name__ == "__main__":
-    asyncio.run(silent_pump_and_a_crash())
-    asyncio.run(large_site(pour_count=1, truck_count=320))
-    asyncio.run(large_site(pour_count=32, truck_count=320))
