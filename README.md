@@ -91,7 +91,7 @@ A request that gets `ERR` has changed nothing, unless the word is `down`.
 | `denied` | The request isn't for this client to send, or it's a `CLOCK` on the real clock. |
 | `missing` | There's no such pour or load. |
 | `conflict` | It contradicts what the server was told before about that pour, load or change. |
-| `busy` | The pump already has an open pour, the truck still has a load, or the pour to be finished still has one. |
+| `busy` | The pump already has an open pour, the truck still has a load, or the pour to be finished still has loads. |
 | `turn` | The load isn't at the stage for it, or it's a second `HELLO`. |
 | `over` | The total is more than the truck carried. |
 | `future` | The time that it gives hasn't come yet. |
@@ -301,10 +301,10 @@ Nothing is sent or read during such a stall, so a client should stop at its `unt
 and treat the last `deadline` that it was given as standing.
 
 ## What's proved
-In short, the compiler proves that every clearance is safe by what the server has saved, that two trucks
-are never cleared for one pump, that no load is counted twice, and that only the right command from the
-right client ends a hold or accepts a cold joint. Reading requests, keeping time, sending lines promptly
-and recovering from a crash are only tested.
+In short, the compiler proves that, going by what the server has saved, every clearance is safe, two
+trucks are never cleared for one pump, and no load is counted twice. It also proves that only the right
+command from the right client ends a saved hold or accepts a cold joint. Reading requests, keeping time,
+sending lines promptly and recovering from a crash are only tested.
 
 **These are proved of what's sent** (src/clearance.stet, board.stet, feed.stet and talk.stet):
 - Every `do=discharge` is for the load on a pump, and is safe at every second from the clock's
