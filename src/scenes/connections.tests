@@ -204,3 +204,17 @@ test "a shutdown waits for the commands that have arrived, whether or not their 
     expect connect("truck-1/again").contains("state=stopped hold=2")
   })
 }
+
+test "a shutdown allows a few seconds more for commands whose connection has already ended" {
+  with_server(() => {
+    begin_pour()
+    set_disk_fault(:slow(700ms))
+    send_and_hang_up("pump-a", "{"BEAT slab\n".repeat(5)}STOP slab\n")
+    wait(2s)
+    send_sigterm()
+
+    set_disk_fault(:ok)
+    start([])
+    expect connect("truck-1/again").contains("state=stopped hold=2")
+  })
+}
